@@ -1,0 +1,27 @@
+// Sorts the user's items and finds the runs of equal ones. This is the only code that calls the
+// user's comparison. After it, an item is just its index in the sorted list.
+
+// For each item, `ends` has the index just past the last item that's equal to it. So two items
+// compare as their ends do, and an item's end is also the first item that's greater.
+pub data Runs { ends: List<Int> } where every i, end in ends { i < end <= ends.size }
+
+// Equal items stay in the order that they were given.
+pub fn sort_into_runs<T: Copy>(items: [T], before: fn(T, T) -> Bool) -> (List<T>, Runs) {
+  var sorted = copy items
+  sorted.sort_with((a, b) => is_strictly_before(a, b, before))
+
+  var ends = List<Int>()
+  for end in 1..=sorted.size {
+    if end == sorted.size or is_strictly_before(sorted[end - 1], sorted[end], before) {
+      ends.grow_to(end, end)
+    }
+  }
+
+  (sorted, Runs { ends })
+}
+
+// Asking both ways makes `<=` mean the same as `<`. Otherwise it would hide every tie, and the
+// user would get duplicates.
+fn is_strictly_before<T>(a: T, b: T, before: fn(T, T) -> Bool) -> Bool {
+  before(a, b) and not before(b, a)
+}

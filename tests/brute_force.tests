@@ -1,0 +1,43 @@
+// The slow and obvious way to list each sequence: make every arrangement as if all the items were
+// different, and then remove the duplicates. It shares no code with the package.
+
+// Cards compare by rank alone. The serial number shows which of several equal cards was used.
+pub data Card { rank: Int, serial: Int }
+
+pub fn by_rank(a: Card, b: Card) -> Bool { a.rank < b.rank }
+
+pub fn cards(ranks: [Int]) -> List<Card> {
+  List.filled_by(ranks.size, serial => Card { rank: ranks[serial], serial })
+}
+
+// Returns a hand for each way that up to `most` cards can tie, with the high cards first.
+pub fn hands(most: Int) -> List<List<Card>> {
+  var all: List<List<Int>> = [[]], longest: List<List<Int>> = [[0]]
+  for _ in 0..most {
+    all.extend(longest)
+    longest = longest.flat_map(ranks => [[ranks[0]] + ranks, [ranks[0] + 1] + ranks].list())
+  }
+
+  all.map(ranks => cards(ranks))
+}
+
+fn ranks_of(hand: [Card]) -> List<Int> { hand.map(card => card.rank) }
+
+// Keeps the first of each set of duplicates, and sorts what's left into dictionary order.
+fn distinct_in_order(all: [List<Card>]) -> List<List<Card>> {
+  var seen = Set<List<Int>>()
+  all.filter(hand => seen.add(ranks_of(hand))).sorted_by(hand => ranks_of(hand))
+}
+
+fn all_orderings(hand: [Card]) -> List<List<Card>> {
+  if hand.is_empty() { return [[]] }
+
+  var all = List<List<Card>>()
+  for i, card in hand {
+    for rest in all_orderings(hand[..i] + hand[i + 1..]) { all.push([card] + rest) }
+  }
+
+  all
+}
+
+pub fn permutations(hand: [Card]) -> List<List<Card>> { distinct_in_order(all_orderings(hand)) }
