@@ -22,3 +22,49 @@ fn restart_from(edit picks: [Int], lowest: Int) {
   leader = picks.partition_point(pick => pick < lowest)
   picks[..leader + 1].rotate_right(1)
 }
+
+// Returns the number of permutations, or none if it overflows.
+pub fn total(runs: Runs) -> Int? { Int.of(shortest_tail(runs, Int.max_value()).count) }
+
+// Returns the permutation at `position`, or none if there are too few.
+pub fn at(runs: Runs, position: Int) -> List<Int>? {
+  require position >= 0
+
+  tail = shortest_tail(runs, position)
+  if tail.count <= position { return none }
+
+  // The items before the tail don't move until every permutation of the tail has been seen.
+  var picks = List.filled_by(tail.start, i => i)
+  var unused = runs.list(tail.start), count = tail.count, to_skip = i128(position)
+  for slots_left in reverse 1..=runs.ends.size - tail.start {
+    for edit run in unused {
+      // Each of the unused items goes first in an equal share of the permutations.
+      share = count * run.size() / slots_left
+      if to_skip < share {
+        picks.push(run.start)
+        run.start += 1
+        count = share
+        break
+      }
+
+      to_skip -= share
+    }
+  }
+
+  picks
+}
+
+// The items from `start` on, and how many permutations they have.
+data Tail { start: Int, count: i128 }
+
+// Returns the shortest tail that has more than `limit` permutations, or else all the items. One
+// more item multiplies the count by at most the tail's length, so the count stays within an i128.
+fn shortest_tail(runs: Runs, limit: Int) -> Tail {
+  var start = runs.ends.size, count: i128 = 1
+  while start > 0 and count <= limit {
+    start -= 1
+    count = count * (runs.ends.size - start) / (runs.ends[start] - start)
+  }
+
+  Tail { start, count }
+}

@@ -1,0 +1,47 @@
+// What every kind of cursor has to do.
+
+import combinatorics { Cursor, OutOfRange }
+
+pub const last_position = Int.max_value()
+
+// A position that has another after it.
+pub type Position = Int where 0 <= it < last_position
+
+pub fn numbers(count: Int) -> List<Int> { List.filled_by(count, i => i) }
+
+pub fn ascending(a: Int, b: Int) -> Bool { a < b }
+
+// Checks a new cursor's steps, its total and a jump to each position against the whole sequence.
+pub fn expect_sequence<T: Copy + Equal>(start: Cursor<T>, expected: [List<T>]) {
+  var stepped = copy start, jumped = copy start
+  for position in 0..=expected.size {
+    jumped.jump_to(position)
+    expect jumped == stepped
+    expect stepped.total() == expected.size
+
+    for refused in [-1, expected.size + 1, last_position] {
+      expect jumped.jump_to(refused) fails OutOfRange { position: refused }
+      expect jumped == stepped
+    }
+
+    expect stepped.next() == expected.get(position)
+  }
+
+  jumped.jump_to(0)
+  expect jumped == start
+}
+
+// For a sequence that's too long to list, checks that a step leads to where the next jump does.
+pub fn expect_step_matches_jump<T: Copy + Equal>(start: Cursor<T>, position: Int) {
+  var stepped = copy start, jumped = copy start
+  stepped.jump_to(position)
+  expect stepped.next() is not none
+  jumped.jump_to(position + 1)
+  expect jumped == stepped
+}
+
+pub fn arrangement_at<T: Copy>(start: Cursor<T>, position: Int) -> List<T>? {
+  var cursor = copy start
+  cursor.jump_to(position)
+  cursor.next()
+}
