@@ -6,8 +6,8 @@
 
 pub module
 
-import ./orders/permutations as permutation_order
-import ./orders/runs { Runs, sort_into_runs }
+import ./orders/family { Family }
+import ./orders/runs { sort_into_runs }
 
 // A sequence has more arrangements than an Int can hold.
 pub data Overflow {}
@@ -26,7 +26,7 @@ OutOfRange is Shown {
 // A place in a sequence of lists. A copy of a cursor moves independently of the original.
 pub type Cursor<T: Copy> {
   items: List<T>,
-  runs: Runs,
+  family: Family,
   // The indexes in `items` of the arrangement that comes next, or none at the end.
   upcoming: List<Int>?,
 }
@@ -36,7 +36,19 @@ Cursor is Equal
 // Returns a cursor over the distinct orderings of all the items, in dictionary order.
 pub fn permutations<T: Copy>(items: [T], before: fn(T, T) -> Bool) -> Cursor<T> {
   (sorted, runs) = sort_into_runs(items, before)
-  Cursor { items: sorted, runs, upcoming: List.filled_by(items.size, i => i) }
+  cursor_at_start(sorted, :permutations(runs))
+}
+
+// Returns a cursor over the distinct ways to choose `size` of the items. Each is sorted, and they
+// come in dictionary order. There are none if `size` is more than the number of items.
+pub fn combinations<T: Copy>(items: [T], size: Size, before: fn(T, T) -> Bool) -> Cursor<T> {
+  (sorted, runs) = sort_into_runs(items, before)
+  cursor_at_start(sorted, :combinations(runs, size))
+}
+
+fn cursor_at_start<T: Copy>(take items: List<T>, take family: Family) -> Cursor<T> {
+  upcoming = family.first()
+  Cursor { items, family, upcoming }
 }
 
 pub Cursor<T: Copy> is Iterator {
@@ -44,21 +56,19 @@ pub Cursor<T: Copy> is Iterator {
   fn next(edit self) -> List<T>? {
     edit picks = try @upcoming
     arrangement = picks.map(i => @items[i])
-    if not permutation_order.advance(@runs, edit picks) { @upcoming = none }
+    if not @family.advance(edit picks) { @upcoming = none }
     arrangement
   }
 }
 
 // Returns how many arrangements the whole sequence has, wherever the cursor is.
-pub fn Cursor.total(self) -> Int fails Overflow {
-  permutation_order.total(@runs) else fail Overflow {}
-}
+pub fn Cursor.total(self) -> Int fails Overflow { @family.total() else fail Overflow {} }
 
 // Moves the cursor to where a new one would be after `position` steps, so a jump to the total
 // finishes it. This works even if the total overflows.
 pub fn Cursor.jump_to(edit self, position: Int) fails OutOfRange {
   if position < 0 { fail OutOfRange { position } }
-  target = permutation_order.at(@runs, position)
-  if target is none and permutation_order.total(@runs) != position { fail OutOfRange { position } }
+  target = @family.at(position)
+  if target is none and @family.total() != position { fail OutOfRange { position } }
   @upcoming = target
 }

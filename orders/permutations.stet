@@ -3,6 +3,8 @@
 
 import ./runs { Runs }
 
+pub fn first(runs: Runs) -> List<Int> { List.filled_by(runs.ends.size, i => i) }
+
 // Changes `picks` to the next permutation, or returns false if it's the last.
 pub fn advance(runs: Runs, edit picks: [Int]) -> Bool {
   for slot in reverse 1..picks.size {

@@ -41,3 +41,13 @@ fn all_orderings(hand: [Card]) -> List<List<Card>> {
 }
 
 pub fn permutations(hand: [Card]) -> List<List<Card>> { distinct_in_order(all_orderings(hand)) }
+
+fn all_subsets(hand: [Card]) -> List<List<Card>> {
+  var all: List<List<Card>> = [[]]
+  for card in hand.sorted_by(card => card.rank) { all.append(all.map(subset => subset + [card])) }
+  all
+}
+
+pub fn combinations(hand: [Card], size: Int) -> List<List<Card>> {
+  distinct_in_order(all_subsets(hand).filter(subset => subset.size == size))
+}

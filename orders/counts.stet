@@ -1,0 +1,17 @@
+// A count is an `Int?`, where none means that it overflows. Such a count is greater than any
+// position, which is all that a jump has to know about it.
+
+pub fn is_within(position: Int, count: Int?) -> Bool {
+  if count is some(known) { position < known } else { true }
+}
+
+// A jump goes through groups of consecutive arrangements, with `position` counted from the start of
+// the current group. Returns true if it's in this group, and otherwise counts it from the next.
+pub fn lands_in(edit position: Int, group_size: Int?) -> Bool {
+  if group_size is some(size) and position >= size {
+    position -= size
+    return false
+  }
+
+  true
+}
