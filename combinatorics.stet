@@ -7,7 +7,7 @@
 pub module
 
 import ./orders/family { Family }
-import ./orders/runs { sort_into_runs }
+import ./orders/runs { Span, sort_into_runs }
 
 // A sequence has more arrangements than an Int can hold.
 pub data Overflow {}
@@ -44,6 +44,20 @@ pub fn permutations<T: Copy>(items: [T], before: fn(T, T) -> Bool) -> Cursor<T> 
 pub fn combinations<T: Copy>(items: [T], size: Size, before: fn(T, T) -> Bool) -> Cursor<T> {
   (sorted, runs) = sort_into_runs(items, before)
   cursor_at_start(sorted, :combinations(runs, size))
+}
+
+// Returns a cursor over the distinct ways to choose one item from each list, in dictionary order.
+// So the last list's item changes fastest.
+pub fn product<T: Copy>(lists: [List<T>], before: fn(T, T) -> Bool) -> Cursor<T> {
+  var items = List<T>(), slots = List<Span>()
+  for list in lists {
+    (sorted, runs) = sort_into_runs(list, before)
+    start = items.size
+    for run in runs.list() { items.push(sorted[run.start]) }
+    slots.push(Span { start, end: items.size })
+  }
+
+  cursor_at_start(items, :product(slots))
 }
 
 fn cursor_at_start<T: Copy>(take items: List<T>, take family: Family) -> Cursor<T> {

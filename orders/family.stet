@@ -3,15 +3,17 @@
 
 import ./combinations
 import ./permutations
-import ./runs { Runs }
+import ./product
+import ./runs { Runs, Span }
 
-pub type Family = permutations(Runs) | combinations(Runs, Size)
+pub type Family = permutations(Runs) | combinations(Runs, Size) | product(List<Span>)
 
 // Returns the first arrangement, or none if there aren't any.
 pub fn Family.first(self) -> List<Int>? {
   match self {
     :permutations(runs) => permutations.first(runs)
     :combinations(runs, size) => combinations.first(runs, size)
+    :product(slots) => product.first(slots)
   }
 }
 
@@ -20,6 +22,7 @@ pub fn Family.advance(self, edit picks: List<Int>) -> Bool {
   match self {
     :permutations(runs) => permutations.advance(runs, edit picks)
     :combinations(runs, _) => combinations.advance(runs, edit picks)
+    :product(slots) => product.advance(slots, edit picks)
   }
 }
 
@@ -28,6 +31,7 @@ pub fn Family.total(self) -> Int? {
   match self {
     :permutations(runs) => permutations.total(runs)
     :combinations(runs, size) => combinations.total(runs, size)
+    :product(slots) => product.total(slots)
   }
 }
 
@@ -38,5 +42,6 @@ pub fn Family.at(self, position: Int) -> List<Int>? {
   match self {
     :permutations(runs) => permutations.at(runs, position)
     :combinations(runs, size) => combinations.at(runs, size, position)
+    :product(slots) => product.at(slots, position)
   }
 }

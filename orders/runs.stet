@@ -26,16 +26,16 @@ fn is_strictly_before<T>(a: T, b: T, before: fn(T, T) -> Bool) -> Bool {
   before(a, b) and not before(b, a)
 }
 
-// The indexes of some equal items.
-pub data Run { start: Int, end: Int }
+// A range of indexes.
+pub data Span { start: Int, end: Int }
 
-pub fn Run.size(self) -> Int { @end - @start }
+pub fn Span.size(self) -> Int { @end - @start }
 
 // Returns the runs of the items from `first` on, the first of which may be only part of one.
-pub fn Runs.list(self, first: Int = 0) -> List<Run> {
-  var found = List<Run>(), start = first
+pub fn Runs.list(self, first: Int = 0) -> List<Span> {
+  var found = List<Span>(), start = first
   while start < @ends.size {
-    found.push(Run { start, end: @ends[start] })
+    found.push(Span { start, end: @ends[start] })
     start = @ends[start]
   }
 

@@ -51,3 +51,12 @@ fn all_subsets(hand: [Card]) -> List<List<Card>> {
 pub fn combinations(hand: [Card], size: Int) -> List<List<Card>> {
   distinct_in_order(all_subsets(hand).filter(subset => subset.size == size))
 }
+
+pub fn product(lists: [List<Card>]) -> List<List<Card>> {
+  var all: List<List<Card>> = [[]]
+  for list in lists {
+    all = all.flat_map(tuple => list.map(card => tuple + [card]))
+  }
+
+  distinct_in_order(all)
+}
