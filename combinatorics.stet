@@ -60,6 +60,13 @@ pub fn product<T: Copy>(lists: [List<T>], before: fn(T, T) -> Bool) -> Cursor<T>
   cursor_at_start(items, :product(slots))
 }
 
+// Returns a cursor over the distinct subsets of the items. Each is sorted, and they come in
+// dictionary order, starting with the empty one.
+pub fn power_set<T: Copy>(items: [T], before: fn(T, T) -> Bool) -> Cursor<T> {
+  (sorted, runs) = sort_into_runs(items, before)
+  cursor_at_start(sorted, :power_set(runs))
+}
+
 fn cursor_at_start<T: Copy>(take items: List<T>, take family: Family) -> Cursor<T> {
   upcoming = family.first()
   Cursor { items, family, upcoming }

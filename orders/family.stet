@@ -3,10 +3,15 @@
 
 import ./combinations
 import ./permutations
+import ./power_set
 import ./product
 import ./runs { Runs, Span }
 
-pub type Family = permutations(Runs) | combinations(Runs, Size) | product(List<Span>)
+pub type Family =
+  | permutations(Runs)
+  | combinations(Runs, Size)
+  | product(List<Span>)
+  | power_set(Runs)
 
 // Returns the first arrangement, or none if there aren't any.
 pub fn Family.first(self) -> List<Int>? {
@@ -14,6 +19,7 @@ pub fn Family.first(self) -> List<Int>? {
     :permutations(runs) => permutations.first(runs)
     :combinations(runs, size) => combinations.first(runs, size)
     :product(slots) => product.first(slots)
+    :power_set(_) => List<Int>()
   }
 }
 
@@ -23,6 +29,7 @@ pub fn Family.advance(self, edit picks: List<Int>) -> Bool {
     :permutations(runs) => permutations.advance(runs, edit picks)
     :combinations(runs, _) => combinations.advance(runs, edit picks)
     :product(slots) => product.advance(slots, edit picks)
+    :power_set(runs) => power_set.advance(runs, edit picks)
   }
 }
 
@@ -32,6 +39,7 @@ pub fn Family.total(self) -> Int? {
     :permutations(runs) => permutations.total(runs)
     :combinations(runs, size) => combinations.total(runs, size)
     :product(slots) => product.total(slots)
+    :power_set(runs) => power_set.total(runs)
   }
 }
 
@@ -43,5 +51,6 @@ pub fn Family.at(self, position: Int) -> List<Int>? {
     :permutations(runs) => permutations.at(runs, position)
     :combinations(runs, size) => combinations.at(runs, size, position)
     :product(slots) => product.at(slots, position)
+    :power_set(runs) => power_set.at(runs, position)
   }
 }

@@ -60,3 +60,5 @@ pub fn product(lists: [List<Card>]) -> List<List<Card>> {
 
   distinct_in_order(all)
 }
+
+pub fn power_set(hand: [Card]) -> List<List<Card>> { distinct_in_order(all_subsets(hand)) }
