@@ -7,7 +7,8 @@
 pub module
 
 import ./orders/family { Family }
-import ./orders/runs { Span, sort_into_runs }
+import ./orders/partitions { Deal }
+import ./orders/runs { Runs, Span, rarest_first, sort_into_runs }
 
 // A sequence has more arrangements than an Int can hold.
 pub data Overflow {}
@@ -92,4 +93,38 @@ pub fn Cursor.jump_to(edit self, position: Int) fails OutOfRange {
   target = @family.at(position)
   if target is none and @family.total() != position { fail OutOfRange { position } }
   @upcoming = target
+}
+
+// A place in a sequence of set partitions. It works as a Cursor does, but each arrangement is a
+// list of blocks.
+pub type PartitionCursor<T: Copy> {
+  items: List<T>,
+  runs: Runs,
+  // The partition that comes next, or none at the end.
+  upcoming: Deal?,
+}
+
+PartitionCursor is Equal
+
+// Returns a cursor over the distinct ways to split the items into blocks that aren't empty.
+//
+// The items are lined up with the rarest first, and otherwise in sorted order. Blocks are numbered
+// by their first items, and partitions come in the dictionary order of the items' block numbers,
+// each at the first place where it appears. So the first has one block, and the last has a block
+// for each item.
+pub fn partitions<T: Copy>(items: [T], before: fn(T, T) -> Bool) -> PartitionCursor<T> {
+  (sorted, sorted_runs) = sort_into_runs(items, before)
+  (lined_up, runs) = rarest_first(sorted, sorted_runs)
+  upcoming = Deal.first(runs)
+  PartitionCursor { items: lined_up, runs, upcoming }
+}
+
+pub PartitionCursor<T: Copy> is Iterator {
+  // Returns the partition at the cursor and moves past it, or returns none at the end.
+  fn next(edit self) -> List<List<T>>? {
+    edit deal = try @upcoming
+    blocks = deal.arrange(@items)
+    if not deal.advance(@runs) { @upcoming = none }
+    blocks
+  }
 }

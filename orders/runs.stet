@@ -20,6 +20,17 @@ pub fn sort_into_runs<T: Copy>(items: [T], before: fn(T, T) -> Bool) -> (List<T>
   (sorted, Runs { ends })
 }
 
+// Reorders sorted items so that shorter runs come first, and runs of one length stay in order.
+pub fn rarest_first<T: Copy>(sorted: [T], runs: Runs) -> (List<T>, Runs) {
+  var items = List<T>(), ends = List<Int>()
+  for run in runs.list().sorted_by(run => run.size()) {
+    items.extend(sorted[run.start..run.end])
+    ends.grow_to(items.size, items.size)
+  }
+
+  (items, Runs { ends })
+}
+
 // Asking both ways makes `<=` mean the same as `<`. Otherwise it would hide every tie, and the
 // user would get duplicates.
 fn is_strictly_before<T>(a: T, b: T, before: fn(T, T) -> Bool) -> Bool {

@@ -62,3 +62,19 @@ pub fn product(lists: [List<Card>]) -> List<List<Card>> {
 }
 
 pub fn power_set(hand: [Card]) -> List<List<Card>> { distinct_in_order(all_subsets(hand)) }
+
+pub fn partitions(hand: [Card]) -> List<List<List<Card>>> {
+  var all: List<List<List<Card>>> = [[]]
+  for card in hand.sorted_by(card => (hand.count(other => other.rank == card.rank), card.rank)) {
+    all = all.flat_map(blocks => List.filled_by(blocks.size + 1, i => with_card(blocks, i, card)))
+  }
+
+  var seen = Set<List<List<Int>>>()
+  all.filter(blocks => seen.add(blocks.map(block => ranks_of(block).sorted()).sorted()))
+}
+
+fn with_card(blocks: [List<Card>], block: Int, card: Card) -> List<List<Card>> {
+  var grown = copy blocks
+  if block == grown.size { grown.push([card]) } else { grown[block].push(card) }
+  grown
+}
