@@ -7,6 +7,7 @@
 pub module
 
 import ./orders/family { Family }
+import ./orders/partition_counts
 import ./orders/partitions { Deal }
 import ./orders/runs { Runs, Span, rarest_first, sort_into_runs }
 
@@ -127,4 +128,9 @@ pub PartitionCursor<T: Copy> is Iterator {
     if not deal.advance(@runs) { @upcoming = none }
     blocks
   }
+}
+
+// Returns how many partitions the whole sequence has, wherever the cursor is.
+pub fn PartitionCursor.total(self) -> Int fails Overflow {
+  partition_counts.total(@runs) else fail Overflow {}
 }

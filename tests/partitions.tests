@@ -1,6 +1,6 @@
-import combinatorics { partitions }
+import combinatorics { Overflow, partitions }
 import ./brute_force { by_rank, hands }
-import ./checks { ascending }
+import ./checks { ascending, numbers }
 
 test "partitions go from one block to a block for each item" {
   expect partitions([3, 1, 2], ascending).list()
@@ -14,6 +14,60 @@ test "the rarest items are dealt first" {
 
 test "partitions match brute force" {
   for hand in hands(7) {
-    expect partitions(hand, by_rank).list() == brute_force.partitions(hand)
+    expected = brute_force.partitions(hand)
+    expect partitions(hand, by_rank).list() == expected
+    expect partitions(hand, by_rank).total() == expected.size
   }
+}
+
+// Returns `copies[0]` zeros, `copies[1]` ones, and so on.
+fn repeated(copies: [Int]) -> List<Int> {
+  numbers(copies.size).flat_map(item => List.filled(copies[item], item))
+}
+
+test "the total is exact up to the last one that fits" {
+  // These are the Bell number B(25), the partition number p(405), and term 14 of OEIS A020555.
+  expect partitions(numbers(25), ascending).total() == 4_638_590_332_229_999_353
+  expect partitions(repeated([405]), ascending).total() == 9_147_679_068_859_117_602
+  expect partitions(repeated(List.filled(14, 2)), ascending).total() == 1_419_799_938_299_929_267
+
+  expect partitions(numbers(26), ascending).total() fails Overflow {}
+  expect partitions(repeated([406]), ascending).total() fails Overflow {}
+  expect partitions(repeated(List.filled(15, 2)), ascending).total() fails Overflow {}
+}
+
+test "an overflow is found without a long search" {
+  for items in [numbers(5000), repeated([5000]), repeated([2000, 1, 2000])] {
+    expect partitions(items, ascending).total() fails Overflow {}
+  }
+}
+
+// Counts partitions another way, as change is counted: each possible block is a coin, and an amount
+// is a number whose digits are the copies of each of four items.
+fn count_by_blocks(copies: [Int; 4]) -> Int {
+  radix = 16  // The sum of two amounts never carries.
+  var amounts: List<Int> = [0]
+  for most in copies {
+    amounts = amounts.flat_map(high => numbers(most + 1).map(low => high * radix + low))
+  }
+
+  var ways = Map.of(amounts, amount => (amount, Int(amount == 0)))
+  for block in amounts[1..] {
+    for amount in amounts {
+      if ways.has(amount + block) { ways[amount + block] += ways[amount] }
+    }
+  }
+
+  ways[amounts[amounts.size - 1]]
+}
+
+type Copies = Int where 0 <= it <= 5
+
+test "totals too large for brute force match a count by blocks" (
+  a: Copies,
+  b: Copies,
+  c: Copies,
+  d: Copies,
+) {
+  expect partitions(repeated([a, b, c, d]), ascending).total() == count_by_blocks([a, b, c, d])
 }

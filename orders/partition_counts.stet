@@ -1,0 +1,140 @@
+// Counts set partitions, in the order that partitions.stet makes them.
+//
+// Here a run of equal items is dealt by deciding how many of them each block gets. Blocks that are
+// equal so far form a group, and within a group no block gets more than the one before it. The
+// number of ways to finish a deal depends only on the sizes of its groups and not on what their
+// blocks hold, so a few remembered counts stand for a great many deals.
+
+import ./runs { Runs }
+
+// 26 different items have more partitions than an Int holds, and adding items never makes fewer.
+const overflowing_runs = 26
+
+// Returns the number of partitions, or none if it overflows.
+pub fn total(runs: Runs) -> Int? {
+  var counter = Counter.new(runs)
+  counter.ways_to_finish(counter.start_run(0, []))
+}
+
+// A deal that's partway through one run. It has reached the first waiting group or, if there is
+// none, the endless group of empty blocks. The next choice is how many of that group's blocks get
+// exactly `share` items each, and its other blocks will get fewer.
+data Stage {
+  run: Int,
+  // How many of the run's items are still to be dealt.
+  left: Int,
+  share: Int,
+  // The sizes of the groups that have had their part of this run, and of those that haven't.
+  served: List<Int>,
+  waiting: List<Int>,
+}
+
+// Returns the numbers of blocks that can be chosen. A deal with more comes earlier in the order.
+fn Stage.choices(self) -> (Int, Int) {
+  most = @left / @share
+  if @waiting.first() is some(group) { return (0, min(most, group)) }
+
+  // The empty blocks are the last group, and 1 is the last share, so no item may be left over.
+  (if @share == 1 { most } else { 0 }, most)
+}
+
+type Counter {
+  run_sizes: List<Int>,
+  // For each run, how many items come after it.
+  items_after: List<Int>,
+  known: Map<Stage, Int?>,
+}
+
+fn Counter.new(runs: Runs) -> Counter {
+  spans = runs.list()
+  Counter {
+    run_sizes: spans.map(run => run.size()),
+    items_after: spans.map(run => runs.ends.size - run.end),
+    known: Map(),
+  }
+}
+
+fn Counter.is_done(self, stage: Stage) -> Bool { stage.run == @run_sizes.size }
+
+fn Counter.start_run(self, run: Int, take groups: List<Int>) -> Stage {
+  size = if run == @run_sizes.size { 0 } else { @run_sizes[run] }
+  Stage { run, left: size, share: size, served: [], waiting: groups }
+}
+
+// Gives a share to each of the next `blocks` blocks, and returns the stage of the next choice.
+fn Counter.after(self, take stage: Stage, blocks: Int) -> Stage {
+  stage.left -= stage.share * blocks
+  stage.share = min(stage.share - 1, stage.left)
+  if blocks > 0 { stage.served.push(blocks) }
+
+  if not stage.waiting.is_empty() {
+    stage.waiting[0] -= blocks
+    if stage.waiting[0] == 0 or stage.share == 0 {
+      passed_over = stage.waiting.remove(0)
+      if passed_over > 0 { stage.served.push(passed_over) }
+      stage.share = stage.left
+    }
+  }
+
+  if stage.left == 0 { @start_run(stage.run + 1, stage.served + stage.waiting) } else { stage }
+}
+
+// Returns the number of partitions that continue from this stage, or none if it overflows.
+fn Counter.ways_to_finish(edit self, take stage: Stage) -> Int? {
+  if @is_done(stage) { return 1 }
+  if @run_sizes.size - stage.run > overflowing_runs { return none }
+
+  simple = simplified(stage, @items_after[stage.run])
+  if @known.get(simple) is some(ways) { return ways }
+
+  ways = if @items_after[simple.run] == 0 and simple.share == simple.left {
+    ways_to_deal_last_run(simple.left, simple.waiting)
+  } else {
+    @sum_over_choices(simple)
+  }
+
+  @known[simple] = ways
+  ways
+}
+
+fn Counter.sum_over_choices(edit self, stage: Stage) -> Int? {
+  // Choices that leave few items come first, so an overflow is found before any long search.
+  (fewest, most) = stage.choices()
+  var sum = 0
+  for blocks in reverse fewest..=most {
+    sum = try sum.checked_add(try @ways_to_finish(@after(stage, blocks)))
+  }
+
+  sum
+}
+
+// With nothing to follow, the groups that result don't matter, so this needs no stages. What a
+// group gets can be built from layers, where a layer of width w gives an item to each of its first
+// w blocks. So this counts the ways to make up `items` from layers, as one would from coins.
+fn ways_to_deal_last_run(items: Int, groups: [Int]) -> Int? {
+  var ways = List.filled(items + 1, 0)
+  ways[0] = 1
+  for width in 1..=items {
+    // The empty blocks are one more group that's wide enough.
+    for _ in 0..groups.count(group => group >= width) + 1 {
+      // No entry is more than the last, so that overflows if any does.
+      for n in width..=items { ways[n] = try ways[n].checked_add(ways[n - width]) }
+    }
+  }
+
+  ways[items]
+}
+
+// Returns a stage that has as many ways to finish, and that similar stages share. The order of the
+// groups doesn't matter, and nor do blocks beyond the number of items that could go into them.
+fn simplified(take stage: Stage, items_after: Int) -> Stage {
+  if items_after == 0 { stage.served.clear() }
+  for edit group in stage.served { group = min(group, items_after) }
+  for edit group in stage.waiting { group = min(group, stage.left + items_after) }
+  stage.served.sort()
+
+  // A group that's down to a smaller share has to stay first.
+  fixed = if stage.share < stage.left { min(1, stage.waiting.size) } else { 0 }
+  stage.waiting[fixed..].sort()
+  stage
+}
