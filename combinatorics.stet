@@ -134,3 +134,12 @@ pub PartitionCursor<T: Copy> is Iterator {
 pub fn PartitionCursor.total(self) -> Int fails Overflow {
   partition_counts.total(@runs) else fail Overflow {}
 }
+
+// Moves the cursor to where a new one would be after `position` steps, so a jump to the total
+// finishes it. This works even if the total overflows, and costs about as much as counting.
+pub fn PartitionCursor.jump_to(edit self, position: Int) fails OutOfRange {
+  if position < 0 { fail OutOfRange { position } }
+  target = partition_counts.at(@runs, position)
+  if target is none and partition_counts.total(@runs) != position { fail OutOfRange { position } }
+  @upcoming = target.map(block_of => Deal.of(@runs, block_of))
+}

@@ -1,10 +1,12 @@
-// Counts set partitions, in the order that partitions.stet makes them.
+// Counts set partitions, and finds one by its position in the order that partitions.stet makes
+// them.
 //
 // Here a run of equal items is dealt by deciding how many of them each block gets. Blocks that are
 // equal so far form a group, and within a group no block gets more than the one before it. The
 // number of ways to finish a deal depends only on the sizes of its groups and not on what their
 // blocks hold, so a few remembered counts stand for a great many deals.
 
+import ./counts { is_within, lands_in }
 import ./runs { Runs }
 
 // 26 different items have more partitions than an Int holds, and adding items never makes fewer.
@@ -14,6 +16,28 @@ const overflowing_runs = 26
 pub fn total(runs: Runs) -> Int? {
   var counter = Counter.new(runs)
   counter.ways_to_finish(counter.start_run(0, []))
+}
+
+// Returns each item's block number in the partition at `position`, or none if there are too few.
+pub fn at(runs: Runs, position: Int) -> List<Int>? {
+  require position >= 0
+
+  var counter = Counter.new(runs), stage = counter.start_run(0, [])
+  if not is_within(position, counter.ways_to_finish(stage)) { return none }
+
+  var block_of = List<Int>(), to_skip = position
+  while not counter.is_done(stage) {
+    var blocks = stage.most_blocks()
+    while not lands_in(edit to_skip, counter.ways_to_finish(counter.after(stage, blocks))) {
+      blocks -= 1
+    }
+
+    first_block = stage.served.sum()
+    for block in first_block..first_block + blocks { block_of.grow_by(stage.share, block) }
+    stage = counter.after(stage, blocks)
+  }
+
+  block_of
 }
 
 // A deal that's partway through one run. It has reached the first waiting group or, if there is
@@ -29,13 +53,15 @@ data Stage {
   waiting: List<Int>,
 }
 
-// Returns the numbers of blocks that can be chosen. A deal with more comes earlier in the order.
-fn Stage.choices(self) -> (Int, Int) {
-  most = @left / @share
-  if @waiting.first() is some(group) { return (0, min(most, group)) }
+// A deal that chooses more blocks comes earlier in the order.
+fn Stage.most_blocks(self) -> Int {
+  full_shares = @left / @share
+  if @waiting.first() is some(group) { min(full_shares, group) } else { full_shares }
+}
 
-  // The empty blocks are the last group, and 1 is the last share, so no item may be left over.
-  (if @share == 1 { most } else { 0 }, most)
+// The empty blocks are the last group, and 1 is the last share, so no item may be left after those.
+fn Stage.fewest_blocks(self) -> Int {
+  if @waiting.is_empty() and @share == 1 { @left } else { 0 }
 }
 
 type Counter {
@@ -99,9 +125,8 @@ fn Counter.ways_to_finish(edit self, take stage: Stage) -> Int? {
 
 fn Counter.sum_over_choices(edit self, stage: Stage) -> Int? {
   // Choices that leave few items come first, so an overflow is found before any long search.
-  (fewest, most) = stage.choices()
   var sum = 0
-  for blocks in reverse fewest..=most {
+  for blocks in reverse stage.fewest_blocks()..=stage.most_blocks() {
     sum = try sum.checked_add(try @ways_to_finish(@after(stage, blocks)))
   }
 

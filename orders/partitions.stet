@@ -19,6 +19,13 @@ pub fn Deal.first(runs: Runs) -> Deal {
   deal
 }
 
+// Replays a deal, given each item's block number.
+pub fn Deal.of(runs: Runs, block_of: [Int]) -> Deal {
+  var deal = Deal {}
+  for block in block_of { deal.add_item(runs, block) }
+  deal
+}
+
 // Changes this to the next partition, or returns false if it's the last.
 pub fn Deal.advance(edit self, runs: Runs) -> Bool {
   while @block_of.pop() is some(block) {

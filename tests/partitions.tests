@@ -1,6 +1,6 @@
-import combinatorics { Overflow, partitions }
+import combinatorics { OutOfRange, Overflow, partitions }
 import ./brute_force { by_rank, hands }
-import ./checks { ascending, numbers }
+import ./checks { Position, last_position, ascending, numbers }
 
 test "partitions go from one block to a block for each item" {
   expect partitions([3, 1, 2], ascending).list()
@@ -15,9 +15,30 @@ test "the rarest items are dealt first" {
 test "partitions match brute force" {
   for hand in hands(7) {
     expected = brute_force.partitions(hand)
-    expect partitions(hand, by_rank).list() == expected
-    expect partitions(hand, by_rank).total() == expected.size
+    var stepped = partitions(hand, by_rank), jumped = copy stepped
+    expect stepped.total() == expected.size
+    for position in 0..=expected.size {
+      jumped.jump_to(position)
+      expect jumped == stepped
+      expect stepped.next() == expected.get(position)
+    }
+
+    expect stepped.next() is none and stepped.total() == expected.size
   }
+}
+
+test "a refused jump leaves the cursor where it was" {
+  var cursor = partitions([1, 2, 3], ascending)
+  cursor.jump_to(3)
+  position = each(-1, 6, last_position)
+  expect cursor.jump_to(position) fails OutOfRange { position }
+  expect cursor.next() == [[1], [2, 3]]
+}
+
+test "a copy of a partition cursor moves by itself" {
+  var original = partitions([1, 2], ascending), other = copy original
+  expect other.next() == [[1, 2]] and other.next() == [[1], [2]]
+  expect original.next() == [[1, 2]]
 }
 
 // Returns `copies[0]` zeros, `copies[1]` ones, and so on.
@@ -70,4 +91,68 @@ test "totals too large for brute force match a count by blocks" (
   d: Copies,
 ) {
   expect partitions(repeated([a, b, c, d]), ascending).total() == count_by_blocks([a, b, c, d])
+}
+
+test "the last partition has a block for each item" {
+  items = repeated(each(List.filled(25, 1), List.filled(14, 2), [3, 4, 4, 30]))
+  var cursor = partitions(items, ascending)
+  cursor.jump_to(cursor.total() - 1)
+  expect cursor.next() == items.map(item => [item].list())
+  expect cursor.next() is none
+}
+
+test "steps and jumps work when the total overflows" {
+  var cursor = partitions(numbers(30), ascending)
+  cursor.jump_to(last_position)
+  expect cursor.next() == [
+    [0, 1, 2, 3, 4, 7, 29],
+    [5, 6],
+    [8, 14, 16, 22],
+    [9, 23, 24],
+    [10, 15, 25],
+    [11, 17, 28],
+    [12],
+    [13],
+    [18, 19, 27],
+    [20],
+    [21, 26],
+  ]
+  expect cursor.next() == [
+    [0, 1, 2, 3, 4, 7],
+    [5, 6, 29],
+    [8, 14, 16, 22],
+    [9, 23, 24],
+    [10, 15, 25],
+    [11, 17, 28],
+    [12],
+    [13],
+    [18, 19, 27],
+    [20],
+    [21, 26],
+  ]
+}
+
+fn expect_steps_match_jump(items: [Int], position: Int, steps: Int) {
+  var stepped = partitions(items, ascending), jumped = copy stepped
+  stepped.jump_to(position)
+  for _ in 0..steps { expect stepped.next() is not none }
+  jumped.jump_to(position + steps)
+  expect jumped == stepped
+}
+
+test "anywhere among repeated items, steps match a jump" (
+  a: Copies,
+  b: Copies,
+  c: Copies,
+  d: Copies,
+  seed: Position,
+) {
+  items = repeated([a, b, c, d, 7])
+  total = partitions(items, ascending).total()
+  position = seed % total
+  expect_steps_match_jump(items, position, min(200, total - position))
+}
+
+test "far into a long sequence, a step matches a jump" (a: Copies, b: Copies, position: Position) {
+  expect_steps_match_jump(numbers(30) + repeated([a, b]), position, 1)
 }
