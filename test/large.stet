@@ -1,0 +1,82 @@
+// Runs each kind of sequence on a million items, and on the partitions that are hardest to count.
+// Anything that took quadratic time, or recursed once for each item, would never get through.
+
+import combinatorics { Cursor, combinations, partitions, permutations, power_set, product }
+
+const million = 1_000_000
+const far = Int.max_value() - 1
+
+data Mismatch { what: Text }
+
+fn check(holds: Bool, what: Str) {
+  if not holds { fail Mismatch { what } }
+}
+
+fn ascending(a: Int, b: Int) -> Bool { a < b }
+
+// Returns `count` items, which take `kinds` values in turn.
+fn items(count: Int, kinds: Int) -> List<Int> { List.filled_by(count, i => i % kinds) }
+
+fn check_lists(name: Str, take cursor: Cursor<Int>, expected_total: Int?) {
+  start = Clock.monotonic()
+  total: Int? = cursor.total() catch _ { none }
+  check(total == expected_total, "the total of {name}")
+
+  position = if total is some(known) { known / 3 } else { far }
+  var jumped = copy cursor
+  jumped.jump_to(position + 1)
+  cursor.jump_to(position)
+  check(cursor.next() is not none and cursor == jumped, "a jump in {name}")
+  Console.print("{name}: {Clock.monotonic() - start}")
+}
+
+fn check_partitions(count: Int, kinds: Int, expected_total: Int?) {
+  name = "partitions of {count} items of {kinds} kinds"
+  start = Clock.monotonic()
+  var cursor = partitions(items(count, kinds), ascending)
+  total: Int? = cursor.total() catch _ { none }
+  check(total == expected_total, "the total of {name}")
+
+  position = if total is some(known) { known / 3 } else { far }
+  var jumped = copy cursor
+  jumped.jump_to(position + 1)
+  cursor.jump_to(position)
+  check(cursor.next() is not none and cursor == jumped, "a jump in {name}")
+  Console.print("{name}: {Clock.monotonic() - start}")
+}
+
+fn main() {
+  different = items(million, million)
+  two_kinds = items(million, 2)
+  check_lists("permutations of different items", permutations(different, ascending), none)
+  check_lists("permutations of two kinds", permutations(two_kinds, ascending), none)
+  check_lists(
+    "permutations of one odd item",
+    permutations(items(million, 1) + [1], ascending),
+    million + 1,
+  )
+  check_lists("triples", combinations(different, 3, ascending), 166_666_166_667_000_000)
+  check_lists("halves of different items", combinations(different, million / 2, ascending), none)
+  check_lists("halves of two kinds", combinations(two_kinds, million / 2, ascending), 500_001)
+  check_lists("halves of 30 kinds", combinations(items(million, 30), million / 2, ascending), none)
+  check_lists(
+    "a product of long lists",
+    product([different, different], ascending),
+    million * million,
+  )
+  check_lists(
+    "a product of many lists",
+    product(List.filled(million, items(2, 2)), ascending),
+    none,
+  )
+  check_lists("subsets of different items", power_set(different, ascending), none)
+  check_lists("subsets of two kinds", power_set(two_kinds, ascending), 500_001 * 500_001)
+
+  for kinds in [1, 2, 26, million] { check_partitions(million, kinds, none) }
+
+  // These totals were worked out separately, by the method of count_by_blocks in the tests.
+  check_partitions(2 * 57, 2, 7_401_128_951_588_598_137)
+  check_partitions(3 * 23, 3, 2_561_406_294_365_372_446)
+  check_partitions(3 * 24, 3, none)
+  check_partitions(4 * 13, 4, 872_107_985_264_188_311)
+}
