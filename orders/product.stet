@@ -4,14 +4,36 @@
 import ./runs { Span }
 
 pub fn first(slots: [Span]) -> List<Int>? {
+  claim if result is some(picks) {
+    is_tuple(slots, picks) and position_of(slots, picks) == 0
+  } else {
+    exact_total(slots) == 0
+  }
+
   if has_empty(slots) { none } else { slots.map(slot => slot.start) }
 }
 
 // Changes `picks` to the next tuple, or returns false if it's the last.
 pub fn advance(slots: [Span], edit picks: [Int]) -> Bool {
+  spec was_tuple = is_tuple(slots, old picks)
+  spec from = position_of(slots, old picks)
+
+  claim if was_tuple { result == (from + 1 < exact_total(slots)) }
+  claim if was_tuple and result {
+    is_tuple(slots, picks) and position_of(slots, picks) == from + 1
+  }
+
   for i, slot in reverse slots {
+    invariant if was_tuple {
+      is_tuple(slots, picks)
+        and picks[..i] == (old picks)[..i]
+        and position_of(slots[i..], picks[i..]) == 0
+        and position_of(slots[i..], (old picks)[i..]) == exact_total(slots[i..]) - 1
+    }
+
     if picks[i] + 1 < slot.end {
       picks[i] += 1
+      proof if was_tuple { only_the_tails_differ(slots, old picks, picks, i) }
       return true
     }
 
@@ -23,20 +45,40 @@ pub fn advance(slots: [Span], edit picks: [Int]) -> Bool {
 
 // Returns the number of tuples, or none if it overflows.
 pub fn total(slots: [Span]) -> Int? {
+  claim if result is some(count) {
+    count == exact_total(slots)
+  } else {
+    exact_total(slots) > Int.max_value()
+  }
+
   // This comes first, since the slots before an empty one may overflow.
   if has_empty(slots) { return 0 }
 
   var count = 1
-  for slot in slots { count = try count.checked_mul(slot.size()) }
+  for i, slot in slots {
+    invariant count >= 1 and count * exact_total(slots[i..]) == exact_total(slots)
+
+    count = try count.checked_mul(slot.size())
+  }
+
   count
 }
 
 // Returns the tuple at `position`, or none if there are too few.
 pub fn at(slots: [Span], position: Int) -> List<Int>? {
   require position >= 0
+  claim if result is some(picks) {
+    is_tuple(slots, picks) and position_of(slots, picks) == position
+  } else {
+    position >= exact_total(slots)
+  }
 
   var picks = try first(slots), carry = position
   for i, slot in reverse slots {
+    invariant is_tuple(slots, picks) and every j in 0..i { picks[j] == slots[j].start }
+    invariant carry >= 0
+      and position == carry * exact_total(slots[i..]) + position_of(slots[i..], picks[i..])
+
     picks[i] += carry % slot.size()
     carry /= slot.size()
   }
@@ -45,3 +87,46 @@ pub fn at(slots: [Span], position: Int) -> List<Int>? {
 }
 
 fn has_empty(slots: [Span]) -> Bool { slots.any(slot => slot.size() == 0) }
+
+spec fn is_tuple(slots: [Span], picks: [Int]) -> Bool {
+  picks.size == slots.size and every i, slot in slots { slot.start <= picks[i] < slot.end }
+}
+
+spec fn exact_total(slots: [Span]) -> Int {
+  claim result >= 0
+  claim (result == 0) == any slot in slots { slot.start == slot.end }
+
+  slot = slots.first() else return 1
+  (slot.end - slot.start) * exact_total(slots[1..])
+}
+
+// How many tuples come before this one in dictionary order.
+spec fn position_of(slots: [Span], picks: [Int]) -> Int {
+  claim if is_tuple(slots, picks) { 0 <= result < exact_total(slots) }
+
+  if slots.size == 0 or picks.size == 0 { return 0 }
+  (picks[0] - slots[0].start) * exact_total(slots[1..]) + position_of(slots[1..], picks[1..])
+}
+
+proof fn only_the_tails_differ(slots: [Span], a: [Int], b: [Int], shared: Int) {
+  require 0 <= shared <= slots.size, a.size == slots.size, b.size == slots.size
+  require a[..shared] == b[..shared]
+  claim position_of(slots, b) - position_of(slots, a)
+    == position_of(slots[shared..], b[shared..]) - position_of(slots[shared..], a[shared..])
+
+  if shared > 0 {
+    only_the_tails_differ(slots[1..], a[1..], b[1..], shared - 1)
+  }
+}
+
+// So a step and a jump that reach the same position reach the same tuple.
+pub proof fn each_position_has_one_tuple(slots: [Span], a: [Int], b: [Int]) {
+  require is_tuple(slots, a), is_tuple(slots, b), position_of(slots, a) == position_of(slots, b)
+  claim a == b
+
+  if slots.size > 0 {
+    prove is_tuple(slots[1..], a[1..]) and is_tuple(slots[1..], b[1..])
+    prove a[0] == b[0]
+    each_position_has_one_tuple(slots[1..], a[1..], b[1..])
+  }
+}

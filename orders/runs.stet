@@ -38,7 +38,7 @@ fn is_strictly_before<T>(a: T, b: T, before: fn(T, T) -> Bool) -> Bool {
 }
 
 // A range of indexes.
-pub data Span { start: Int, end: Int }
+pub data Span { start: Int, end: Int } where 0 <= start <= end
 
 pub fn Span.size(self) -> Int { @end - @start }
 
