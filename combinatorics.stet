@@ -90,6 +90,8 @@ pub fn Cursor.total(self) -> Int fails Overflow { @family.total() else fail Over
 // Moves the cursor to where a new one would be after `position` steps, so a jump to the total
 // finishes it. This works even if the total overflows.
 pub fn Cursor.jump_to(edit self, position: Int) fails OutOfRange {
+  claim if fails { identical(self, old self) }
+
   if position < 0 { fail OutOfRange { position } }
   target = @family.at(position)
   if target is none and @family.total() != position { fail OutOfRange { position } }
@@ -138,6 +140,8 @@ pub fn PartitionCursor.total(self) -> Int fails Overflow {
 // Moves the cursor to where a new one would be after `position` steps, so a jump to the total
 // finishes it. This works even if the total overflows, and costs about as much as counting.
 pub fn PartitionCursor.jump_to(edit self, position: Int) fails OutOfRange {
+  claim if fails { identical(self, old self) }
+
   if position < 0 { fail OutOfRange { position } }
   target = partition_counts.at(@runs, position)
   if target is none and partition_counts.total(@runs) != position { fail OutOfRange { position } }

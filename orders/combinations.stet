@@ -10,10 +10,14 @@ pub fn first(runs: Runs, size: Size) -> List<Int>? {
 
 // Changes `picks` to the next combination, or returns false if it's the last.
 pub fn advance(runs: Runs, edit picks: [Int]) -> Bool {
+  claim if runs.is_selection(old picks) { runs.is_selection(picks) }
+  claim if result { runs.is_later(old picks, picks) }
+
   for slot in reverse 0..picks.size {
     greater = runs.ends[picks[slot]]
     if picks.size - slot <= runs.ends.size - greater {
       for later in slot..picks.size { picks[later] = greater + (later - slot) }
+      prove runs.is_later_at(old picks, picks, slot)
       return true
     }
   }

@@ -7,10 +7,19 @@ pub fn first(runs: Runs) -> List<Int> { List.filled_by(runs.ends.size, i => i) }
 
 // Changes `picks` to the next permutation, or returns false if it's the last.
 pub fn advance(runs: Runs, edit picks: [Int]) -> Bool {
+  claim is_permutation(picks, old picks)
+  claim if result { runs.is_later(old picks, picks) }
+
+  // It only stops once no item has a greater one after it.
+  claim if not result {
+    every slot in 1..picks.size { picks[slot] < runs.ends[picks[slot - 1]] }
+  }
+
   for slot in reverse 1..picks.size {
     greater = runs.ends[picks[slot - 1]]
     if picks[slot] >= greater {
       restart_from(edit picks[slot - 1..], greater)
+      prove runs.is_later_at(old picks, picks, slot - 1)
       return true
     }
   }
@@ -20,6 +29,9 @@ pub fn advance(runs: Runs, edit picks: [Int]) -> Bool {
 
 // Rearranges `picks` into their first permutation that starts with an item at or after `lowest`.
 fn restart_from(edit picks: [Int], lowest: Int) {
+  claim is_permutation(picks, old picks)
+  claim picks[0] >= lowest
+
   picks.sort()
   leader = picks.partition_point(pick => pick < lowest)
   picks[..leader + 1].rotate_right(1)

@@ -6,6 +6,9 @@ import ./runs { Runs }
 
 // Changes `picks` to the next subset, or returns false if it's the last.
 pub fn advance(runs: Runs, edit picks: List<Int>) -> Bool {
+  claim if runs.is_selection(old picks) { runs.is_selection(picks) }
+  claim if result { runs.is_later(old picks, picks) }
+
   var candidate = if picks.last() is some(last) { last + 1 } else { 0 }
   while candidate >= runs.ends.size {
     dropped = picks.pop() else return false
@@ -13,6 +16,7 @@ pub fn advance(runs: Runs, edit picks: List<Int>) -> Bool {
   }
 
   picks.push(candidate)
+  prove runs.is_later_at(old picks, picks, picks.size - 1)
   true
 }
 

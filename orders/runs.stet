@@ -52,3 +52,22 @@ pub fn Runs.list(self, first: Int = 0) -> List<Span> {
 
   found
 }
+
+// Whether the picks are in range and ascending, so that no item is used twice.
+pub spec fn Runs.is_selection(self, picks: [Int]) -> Bool {
+  (every pick in picks { 0 <= pick < @ends.size })
+    and every slot in 1..picks.size { picks[slot - 1] < picks[slot] }
+}
+
+// Whether `b` is later than `a` in dictionary order, and not just by a swap of equal items.
+pub spec fn Runs.is_later(self, a: [Int], b: [Int]) -> Bool {
+  any slot in 0..b.size { @is_later_at(a, b, slot) }
+}
+
+// The two agree before `slot`, and there `a` has ended or `b` has a greater item.
+pub spec fn Runs.is_later_at(self, a: [Int], b: [Int], slot: Int) -> Bool {
+  0 <= slot <= a.size
+    and slot < b.size
+    and a[..slot] == b[..slot]
+    and (slot == a.size or (0 <= a[slot] < @ends.size and b[slot] >= @ends[a[slot]]))
+}
