@@ -8,6 +8,12 @@ import ./runs { Runs }
 pub fn advance(runs: Runs, edit picks: List<Int>) -> Bool {
   claim if runs.is_selection(old picks) { runs.is_selection(picks) }
   claim if result { runs.is_later(old picks, picks) }
+  // No subset is skipped.
+  claim every other: List<Int> {
+    if runs.is_selection(other) and runs.is_later(old picks, other) {
+      result and not runs.is_later(other, picks)
+    }
+  }
 
   var candidate = if picks.last() is some(last) { last + 1 } else { 0 }
   while candidate >= runs.ends.size {
