@@ -12,6 +12,7 @@ pub fn first(runs: Runs, size: Size) -> List<Int>? {
 pub fn advance(runs: Runs, edit picks: [Int]) -> Bool {
   claim if runs.is_selection(old picks) { runs.is_selection(picks) }
   claim if result { runs.is_later(old picks, picks) }
+
   // No combination is skipped.
   claim every other: List<Int> {
     if other.size == picks.size and runs.is_selection(other) and runs.is_later(old picks, other) {

@@ -116,6 +116,8 @@ fn Counter.ways_to_finish(edit self, take stage: Stage) -> Int? {
   ways = if @items_after[simple.run] == 0 and simple.share == simple.left {
     ways_to_deal_last_run(simple.left, simple.waiting)
   } else {
+    // allow(may-not-terminate): each choice lowers the share, or ends a group or a run. It can't go
+    // deep either, since the count overflows once a choice leaves 26 runs, or 406 items.
     @sum_over_choices(simple)
   }
 

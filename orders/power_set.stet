@@ -8,6 +8,7 @@ import ./runs { Runs }
 pub fn advance(runs: Runs, edit picks: List<Int>) -> Bool {
   claim if runs.is_selection(old picks) { runs.is_selection(picks) }
   claim if result { runs.is_later(old picks, picks) }
+
   // No subset is skipped.
   claim every other: List<Int> {
     if runs.is_selection(other) and runs.is_later(old picks, other) {
