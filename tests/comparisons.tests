@@ -1,0 +1,29 @@
+import combinatorics { combinations, partitions, permutations, power_set, product }
+import ./checks { expect_sequence, numbers }
+
+fn ignoring_case(a: Text, b: Text) -> Bool { a.lower_ascii() < b.lower_ascii() }
+
+test "equal items are used in the order that they were given" {
+  words: List<Text> = ["b", "A", "a"]
+  expect permutations(words, ignoring_case).map(list => list.join("")) == ["Aab", "Aba", "bAa"]
+  expect combinations(words, 2, ignoring_case).map(list => list.join("")) == ["Aa", "Ab"]
+  expect product([words], ignoring_case).map(list => list.join("")) == ["A", "b"]
+}
+
+test "the comparison sets the order" {
+  expect power_set([1, 2], (a, b) => a > b).list() == [[], [2], [2, 1], [1]]
+}
+
+// Each bit of `answers` says whether one of five items is before another.
+fn is_before(answers: u32, a: Int, b: Int) -> Bool { ((answers >> (5 * a + b)) & 1) == 1 }
+
+test "a comparison that contradicts itself loses no items, and jumps still work" (answers: u32) {
+  cursor = permutations(numbers(5), (a, b) => is_before(answers, a, b))
+  all = (copy cursor).list()
+  expect all.all(list => list.sorted() == numbers(5))
+  expect_sequence(cursor, all)
+
+  splits = partitions(numbers(5), (a, b) => is_before(answers, a, b))
+  expect (copy splits).all(blocks => blocks.flat_map(block => copy block).sorted() == numbers(5))
+  expect (copy splits).count() == splits.total()
+}
