@@ -2,7 +2,7 @@
 // their run.
 
 import ./counts { is_within, lands_in }
-import ./runs { Runs }
+import ./runs { Runs, has_lower_indexes }
 
 pub fn first(runs: Runs, size: Size) -> List<Int>? {
   if size > runs.ends.size { none } else { List.filled_by(size, i => i) }
@@ -16,7 +16,7 @@ pub fn advance(runs: Runs, edit picks: [Int]) -> Bool {
   // No combination is skipped.
   claim every other: List<Int> {
     if other.size == picks.size and runs.is_selection(other) and runs.is_later(old picks, other) {
-      result and not runs.is_later(other, picks)
+      result and not has_lower_indexes(other, picks)
     }
   }
 

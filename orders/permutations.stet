@@ -12,7 +12,7 @@ pub fn advance(runs: Runs, edit picks: [Int]) -> Bool {
 
   // It only stops once no item has a greater one after it.
   claim if not result {
-    every slot in 1..picks.size { picks[slot] < runs.ends[picks[slot - 1]] }
+    every slot in 1..picks.size { (old picks)[slot] < runs.ends[(old picks)[slot - 1]] }
   }
 
   for slot in reverse 1..picks.size {

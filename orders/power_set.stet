@@ -2,7 +2,7 @@
 // ascending, and takes equal items from the start of their run.
 
 import ./counts { is_within, lands_in }
-import ./runs { Runs }
+import ./runs { Runs, has_lower_indexes }
 
 // Changes `picks` to the next subset, or returns false if it's the last.
 pub fn advance(runs: Runs, edit picks: List<Int>) -> Bool {
@@ -12,7 +12,7 @@ pub fn advance(runs: Runs, edit picks: List<Int>) -> Bool {
   // No subset is skipped.
   claim every other: List<Int> {
     if runs.is_selection(other) and runs.is_later(old picks, other) {
-      result and not runs.is_later(other, picks)
+      result and not has_lower_indexes(other, picks)
     }
   }
 

@@ -71,3 +71,11 @@ pub spec fn Runs.is_later_at(self, a: [Int], b: [Int], slot: Int) -> Bool {
     and a[..slot] == b[..slot]
     and (slot == a.size or (0 <= a[slot] < @ends.size and b[slot] >= @ends[a[slot]]))
 }
+
+// Dictionary order on the indexes themselves. Unlike `is_later`, it puts the first of two equal
+// items first, since choosing the second would skip the arrangements that have both.
+pub spec fn has_lower_indexes(a: [Int], b: [Int]) -> Bool {
+  any slot in 0..min(a.size + 1, b.size) {
+    a[..slot] == b[..slot] and (slot == a.size or a[slot] < b[slot])
+  }
+}
