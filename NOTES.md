@@ -12,3 +12,9 @@
 5. A total is exact whenever it fits, and is reported as an overflow otherwise. It's never a wrong number.
 6. I can still step and jump when the total overflows.
 7. A cursor is a value: moving a copy of it never moves the original.
+
+## Other rules
+- A comparison written with `<=` means the same as one written with `<`.
+- A comparison that contradicts itself gives an unspecified order and unspecified ties, but no item is lost, and totals and jumps still agree with the steps.
+- The comparison is only called while a cursor is made.
+- A negative combination size is the caller's mistake, and panics.
