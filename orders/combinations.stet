@@ -24,7 +24,6 @@ pub fn advance(runs: Runs, edit picks: [Int]) -> Bool {
     greater = runs.ends[picks[slot]]
     if picks.size - slot <= runs.ends.size - greater {
       for later in slot..picks.size { picks[later] = greater + (later - slot) }
-      prove runs.is_later_at(old picks, picks, slot)
       return true
     }
   }

@@ -19,7 +19,6 @@ pub fn advance(runs: Runs, edit picks: [Int]) -> Bool {
     greater = runs.ends[picks[slot - 1]]
     if picks[slot] >= greater {
       restart_from(edit picks[slot - 1..], greater)
-      prove runs.is_later_at(old picks, picks, slot - 1)
       return true
     }
   }

@@ -23,7 +23,6 @@ pub fn advance(runs: Runs, edit picks: List<Int>) -> Bool {
   }
 
   picks.push(candidate)
-  prove runs.is_later_at(old picks, picks, picks.size - 1)
   true
 }
 

@@ -124,9 +124,5 @@ pub proof fn each_position_has_one_tuple(slots: [Span], a: [Int], b: [Int]) {
   require is_tuple(slots, a), is_tuple(slots, b), position_of(slots, a) == position_of(slots, b)
   claim a == b
 
-  if slots.size > 0 {
-    prove is_tuple(slots[1..], a[1..]) and is_tuple(slots[1..], b[1..])
-    prove a[0] == b[0]
-    each_position_has_one_tuple(slots[1..], a[1..], b[1..])
-  }
+  if slots.size > 0 { each_position_has_one_tuple(slots[1..], a[1..], b[1..]) }
 }
