@@ -1,0 +1,4 @@
+test "a failure says what went wrong" {
+  expect Overflow {}.text() == "there are more than 9223372036854775807 arrangements"
+  expect OutOfRange { position: -1 }.text() == "position -1 is outside the sequence"
+}
