@@ -21,6 +21,11 @@ pub fn hands(most: Int) -> List<List<Card>> {
   all.map(ranks => cards(ranks))
 }
 
+// Returns the same hands, each in every order that can be told apart by rank.
+pub fn hands_in_every_order(most: Int) -> List<List<Card>> {
+  hands(most).flat_map(hand => permutations(hand))
+}
+
 fn ranks_of(hand: [Card]) -> List<Int> { hand.map(card => card.rank) }
 
 // Keeps the first of each set of duplicates, and sorts what's left into dictionary order.

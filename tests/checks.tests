@@ -1,6 +1,6 @@
 // What every kind of cursor has to do.
 
-import combinatorics { Cursor, OutOfRange }
+import combinatorics { Cursor, OutOfRange, PartitionCursor }
 
 pub const last_position = Int.max_value()
 
@@ -27,6 +27,30 @@ pub fn expect_sequence<T: Copy + Equal>(start: Cursor<T>, expected: [List<T>]) {
     expect stepped.next() == expected.get(position)
   }
 
+  jumped.jump_to(0)
+  expect jumped == start
+}
+
+// The same checks, for the other type of cursor.
+pub fn expect_partitions<T: Copy + Equal>(start: PartitionCursor<T>, expected: [List<List<T>>]) {
+  var stepped = copy start, jumped = copy start
+  for position in 0..=expected.size {
+    jumped.jump_to(position)
+    expect jumped == stepped
+
+    // Each of these calls counts the partitions afresh, so they aren't made at every position.
+    if [0, expected.size / 2, expected.size].has(position) {
+      expect stepped.total() == expected.size
+      for refused in [Int.min_value(), -1, expected.size + 1, last_position] {
+        expect jumped.jump_to(refused) fails OutOfRange { position: refused }
+        expect jumped == stepped
+      }
+    }
+
+    expect stepped.next() == expected.get(position)
+  }
+
+  expect stepped.next() is none and stepped.total() == expected.size
   jumped.jump_to(0)
   expect jumped == start
 }

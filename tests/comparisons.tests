@@ -1,5 +1,29 @@
 import combinatorics { combinations, partitions, permutations, power_set, product }
-import ./checks { expect_sequence, numbers }
+import ./brute_force { Card, by_rank, cards, hands_in_every_order }
+import ./checks { expect_partitions, expect_sequence, numbers }
+
+// Checks all five sequences of a hand. `before` has to order the cards by rank.
+fn expect_brute_force(hand: List<Card>, before: fn(Card, Card) -> Bool) {
+  expect_sequence(permutations(hand, before), brute_force.permutations(hand))
+  for size in 0..=hand.size {
+    expect_sequence(combinations(hand, size, before), brute_force.combinations(hand, size))
+  }
+
+  lists = [hand, hand.reversed()]
+  expect_sequence(product(lists, before), brute_force.product(lists))
+  expect_sequence(power_set(hand, before), brute_force.power_set(hand))
+  expect_partitions(partitions(hand, before), brute_force.partitions(hand))
+}
+
+test "up to five items match brute force, whatever order they come in" {
+  for hand in hands_in_every_order(5) { expect_brute_force(hand, by_rank) }
+}
+
+type Rank = Int where 0 <= it <= 4
+
+test "seven items in a random order match brute force" (ranks: [Rank; 7]) {
+  expect_brute_force(cards(ranks.map(rank => Int(rank))), by_rank)
+}
 
 fn ignoring_case(a: Text, b: Text) -> Bool { a.lower_ascii() < b.lower_ascii() }
 

@@ -1,6 +1,6 @@
 import combinatorics { OutOfRange, Overflow, partitions }
 import ./brute_force { by_rank, hands }
-import ./checks { Position, last_position, ascending, numbers }
+import ./checks { Position, ascending, expect_partitions, last_position, numbers }
 
 test "partitions go from one block to a block for each item" {
   expect partitions([3, 1, 2], ascending).list()
@@ -14,16 +14,7 @@ test "the rarest items are dealt first" {
 
 test "partitions match brute force" {
   for hand in hands(7) {
-    expected = brute_force.partitions(hand)
-    var stepped = partitions(hand, by_rank), jumped = copy stepped
-    expect stepped.total() == expected.size
-    for position in 0..=expected.size {
-      jumped.jump_to(position)
-      expect jumped == stepped
-      expect stepped.next() == expected.get(position)
-    }
-
-    expect stepped.next() is none and stepped.total() == expected.size
+    expect_partitions(partitions(hand, by_rank), brute_force.partitions(hand))
   }
 }
 
