@@ -1,4 +1,6 @@
 import combinatorics { Overflow, combinations }
+import sim
+import tasks
 import ./brute_force { by_rank, hands }
 import ./checks {
   Position, ascending, expect_sequence, expect_step_matches_jump, last_position, numbers,
@@ -18,6 +20,15 @@ test "combinations match brute force" {
 
 test "asking for far too many items gives no combinations" {
   expect_sequence(combinations([1, 2], 1 << 50, ascending), [])
+}
+
+test "a negative size panics" {
+  sim.allow_panics(1)
+  size = each(-1, Int.min_value())
+  expect tasks.isolated(() => combinations([1, 2], size, ascending)) fails tasks.StopReport {
+    reason: :panic,
+    ..,
+  }
 }
 
 test "the total is exact up to the last one that fits" {

@@ -1,4 +1,5 @@
 import combinatorics { combinations, partitions, permutations, power_set, product }
+import random
 import ./brute_force { Card, by_rank, cards, hands_in_every_order }
 import ./checks { expect_partitions, expect_sequence, numbers }
 
@@ -25,6 +26,19 @@ test "seven items in a random order match brute force" (ranks: [Rank; 7]) {
   expect_brute_force(cards(ranks.map(rank => Int(rank))), by_rank)
 }
 
+test "a comparison written with <= gives every sequence just as < does" {
+  for hand in hands_in_every_order(4) { expect_brute_force(hand, (a, b) => a.rank <= b.rank) }
+}
+
+// Long lists are sorted by another algorithm than short ones.
+test "equal items keep their order in a long hand, with < or <=" (seed: u64) {
+  var rng = random.new(seed)
+  hand = cards(List.filled_by(300, _ => rng.below(7)))
+  sorted = numbers(7).flat_map(rank => hand.filter(card => card.rank == rank))
+  expect permutations(hand, by_rank).first() == sorted
+  expect permutations(hand, (a, b) => a.rank <= b.rank) == permutations(hand, by_rank)
+}
+
 fn ignoring_case(a: Text, b: Text) -> Bool { a.lower_ascii() < b.lower_ascii() }
 
 test "equal items are used in the order that they were given" {
@@ -42,12 +56,30 @@ test "the comparison sets the order" {
 fn is_before(answers: u32, a: Int, b: Int) -> Bool { ((answers >> (5 * a + b)) & 1) == 1 }
 
 test "a comparison that contradicts itself loses no items, and jumps still work" (answers: u32) {
-  cursor = permutations(numbers(5), (a, b) => is_before(answers, a, b))
-  all = (copy cursor).list()
-  expect all.all(list => list.sorted() == numbers(5))
-  expect_sequence(cursor, all)
+  items = numbers(5)
 
-  splits = partitions(numbers(5), (a, b) => is_before(answers, a, b))
-  expect (copy splits).all(blocks => blocks.flat_map(block => copy block).sorted() == numbers(5))
-  expect (copy splits).count() == splits.total()
+  orderings = permutations(items, (a, b) => is_before(answers, a, b))
+  expect (copy orderings).all(list => list.sorted() == items)
+  expect (copy orderings).count() > 0
+  expect_sequence(orderings, (copy orderings).list())
+
+  for size in 0..=5 {
+    choices = combinations(items, size, (a, b) => is_before(answers, a, b))
+    expect (copy choices).all(list => list.size == size and Set.of(list).size == size)
+    expect (copy choices).count() > 0
+    expect_sequence(choices, (copy choices).list())
+  }
+
+  pairs = product([items, items.reversed()], (a, b) => is_before(answers, a, b))
+  expect (copy pairs).count() > 0
+  expect_sequence(pairs, (copy pairs).list())
+
+  subsets = power_set(items, (a, b) => is_before(answers, a, b))
+  expect (copy subsets).any(list => list.sorted() == items)
+  expect_sequence(subsets, (copy subsets).list())
+
+  splits = partitions(items, (a, b) => is_before(answers, a, b))
+  expect (copy splits).all(blocks => blocks.flat_map(block => copy block).sorted() == items)
+  expect (copy splits).count() > 0
+  expect_partitions(splits, (copy splits).list())
 }
