@@ -70,10 +70,27 @@ pub fn power_set(hand: [Card]) -> List<List<Card>> { distinct_in_order(all_subse
 
 pub fn partitions(hand: [Card]) -> List<List<List<Card>>> {
   var all: List<List<List<Card>>> = [[]]
-  for card in hand.sorted_by(card => (hand.count(other => other.rank == card.rank), card.rank)) {
-    all = all.flat_map(blocks => List.filled_by(blocks.size + 1, i => with_card(blocks, i, card)))
-  }
+  for card in rarest_first(hand) { all = in_every_block(all, card) }
+  distinct_partitions(all)
+}
 
+// Gives the same list, but removes duplicates after each card, so it can take a much larger hand.
+// Whatever a duplicate could grow into, the original grows into first.
+pub fn pruned_partitions(hand: [Card]) -> List<List<List<Card>>> {
+  var all: List<List<List<Card>>> = [[]]
+  for card in rarest_first(hand) { all = distinct_partitions(in_every_block(all, card)) }
+  all
+}
+
+fn rarest_first(hand: [Card]) -> List<Card> {
+  hand.sorted_by(card => (hand.count(other => other.rank == card.rank), card.rank))
+}
+
+fn in_every_block(all: [List<List<Card>>], card: Card) -> List<List<List<Card>>> {
+  all.flat_map(blocks => List.filled_by(blocks.size + 1, i => with_card(blocks, i, card)))
+}
+
+fn distinct_partitions(all: [List<List<Card>>]) -> List<List<List<Card>>> {
   var seen = Set<List<List<Int>>>()
   all.filter(blocks => seen.add(blocks.map(block => ranks_of(block).sorted()).sorted()))
 }

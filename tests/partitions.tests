@@ -1,5 +1,5 @@
 import combinatorics { OutOfRange, Overflow, partitions }
-import ./brute_force { by_rank, hands }
+import ./brute_force { by_rank, cards, hands }
 import ./checks { Position, ascending, expect_partitions, last_position, numbers }
 
 test "partitions go from one block to a block for each item" {
@@ -35,6 +35,43 @@ test "a copy of a partition cursor moves by itself" {
 // Returns `copies[0]` zeros, `copies[1]` ones, and so on.
 fn repeated(copies: [Int]) -> List<Int> {
   numbers(copies.size).flat_map(item => List.filled(copies[item], item))
+}
+
+test "removing duplicates early doesn't change what brute force gives" {
+  for hand in hands(7) {
+    expect brute_force.pruned_partitions(hand) == brute_force.partitions(hand)
+  }
+}
+
+test "hands of 9 to 30 items match brute force" {
+  shapes: List<List<Int>> = [
+    [30],
+    [20, 1],
+    [8, 8],
+    [12, 4],
+    [4, 4, 4],
+    [6, 2, 4],
+    [3, 3, 3, 3],
+    [4, 1, 3, 2],
+    [2, 2, 2, 2, 2],
+    [1, 7, 1, 1, 1],
+    [2, 1, 1, 3, 1, 1],
+  ]
+  hand = cards(repeated(shapes[each(0..shapes.size)]))
+  expected = brute_force.pruned_partitions(hand)
+
+  var stepped = partitions(hand, by_rank), jumped = copy stepped
+  expect stepped.total() == expected.size
+  for position in 0..=expected.size {
+    // A jump costs far more than a step, so only some are tried.
+    if position % 37 == 0 or position >= expected.size - 1 {
+      jumped.jump_to(position)
+      expect jumped.jump_to(expected.size + 1) fails OutOfRange { .. }
+      expect jumped == stepped
+    }
+
+    expect stepped.next() == expected.get(position)
+  }
 }
 
 test "the total is exact up to the last one that fits" {
