@@ -3,21 +3,97 @@
 
 // For each item, `ends` has the index just past the last item that's equal to it. So two items
 // compare as their ends do, and an item's end is also the first item that's greater.
-pub data Runs { ends: List<Int> } where every i, end in ends { i < end <= ends.size }
+pub type Runs { pub readonly ends: List<Int> } where every i, end in ends { i < end <= ends.size }
+  // Runs never overlap, so the ends can't be 3, 2, 3.
+  claim every i, end in @ends {
+    every j in i..end { @ends[j] == end }
+  }
+
+Runs is Equal
 
 // Equal items stay in the order that they were given.
 pub fn sort_into_runs<T: Copy>(items: [T], before: fn(T, T) -> Bool) -> (List<T>, Runs) {
+  claim is_sorted_into(items, before, result.0, result.1)
+
   var sorted = copy items
   sorted.sort_with((a, b) => is_strictly_before(a, b, before))
 
   var ends = List<Int>()
-  for end in 1..=sorted.size {
+  for end in 1..sorted.size + 1 {
+    invariant ends.size < end and (end <= sorted.size or ends.size == sorted.size)
+    invariant every i, run_end in ends {
+      i < run_end <= ends.size and every j in i..run_end { ends[j] == run_end }
+    }
+
+    invariant every i in 1..min(end, sorted.size) {
+      precedes(sorted[i - 1], sorted[i], before) == (i <= ends.size and ends[i - 1] == i)
+    }
+
     if end == sorted.size or is_strictly_before(sorted[end - 1], sorted[end], before) {
       ends.grow_to(end, end)
     }
   }
 
-  (sorted, Runs { ends })
+  runs = Runs { ends }
+  proof if is_consistent(items, before) {
+    prove is_consistent(sorted, before)
+    prove every i in 0..sorted.size {
+      every j in 0..sorted.size {
+        precedes(sorted[i], sorted[j], before) == (runs.ends[i] <= j)
+      }
+    } by {
+      neighbors_decide(sorted, before, runs, i, j)
+    }
+  }
+
+  (sorted, runs)
+}
+
+// No item is lost, whatever the comparison does. If it's consistent, an item sorts before exactly
+// those in later runs, and equal items keep their order.
+pub spec fn is_sorted_into<T: Exact>(
+  items: [T],
+  before: fn(T, T) -> Bool,
+  sorted: [T],
+  runs: Runs,
+) -> Bool {
+  is_permutation(sorted, items)
+    and runs.ends.size == sorted.size
+    and if is_consistent(items, before) {
+      keeps_ties(sorted, items, (a, b) => precedes(a, b, before)) and every i in 0..sorted.size {
+        every j in 0..sorted.size {
+          precedes(sorted[i], sorted[j], before) == (runs.ends[i] <= j)
+        }
+      }
+    }
+}
+
+pub spec fn is_consistent<T: Exact>(items: [T], before: fn(T, T) -> Bool) -> Bool {
+  is_strict_weak_order(items, (a, b) => precedes(a, b, before))
+}
+
+pub spec fn precedes<T: Exact>(a: T, b: T, before: fn(T, T) -> Bool) -> Bool {
+  before(a, b) and not before(b, a)
+}
+
+// In a sorted list, comparing each item with the next is enough to find every tie.
+proof fn neighbors_decide<T: Exact>(
+  sorted: [T],
+  before: fn(T, T) -> Bool,
+  runs: Runs,
+  i: Int,
+  j: Int,
+) {
+  require runs.ends.size == sorted.size, 0 <= i < sorted.size, 0 <= j < sorted.size
+  require is_consistent(sorted, before), sorted.sorted((a, b) => precedes(a, b, before))
+  require every k in 1..sorted.size {
+    precedes(sorted[k - 1], sorted[k], before) == (runs.ends[k - 1] == k)
+  }
+
+  decreases j
+  claim precedes(sorted[i], sorted[j], before) == (runs.ends[i] <= j)
+
+  if j > i { neighbors_decide(sorted, before, runs, i, j - 1) }
 }
 
 // Reorders sorted items so that shorter runs come first, and runs of one length stay in order.
@@ -44,13 +120,37 @@ pub fn Span.size(self) -> Int { @end - @start }
 
 // Returns the runs of the items from `first` on, the first of which may be only part of one.
 pub fn Runs.list(self, first: Int = 0) -> List<Span> {
+  claim if 0 <= first <= @ends.size { @is_listed_by(result, first) }
+
   var found = List<Span>(), start = first
   while start < @ends.size {
+    invariant start == if found.last() is some(run) { run.end } else { first }
+    invariant if first <= @ends.size { start <= @ends.size }
+    invariant every i, run in found {
+      run.start == (if i == 0 { first } else { found[i - 1].end })
+        and run.start < @ends.size
+        and run.end == @ends[run.start]
+    }
+
     found.push(Span { start, end: @ends[start] })
     start = @ends[start]
   }
 
   found
+}
+
+// Whether the spans are the runs from `first` to the last item, in order.
+pub spec fn Runs.is_listed_by(self, spans: [Span], first: Int) -> Bool {
+  boundary(spans, first, spans.size) == @ends.size and every i, run in spans {
+    run.start == boundary(spans, first, i)
+      and run.start < @ends.size
+      and run.end == @ends[run.start]
+  }
+}
+
+// Where the first `count` spans end, in a list of them that starts at `first`.
+pub spec fn boundary(spans: [Span], first: Int, count: Int) -> Int {
+  if 0 < count <= spans.size { spans[count - 1].end } else { first }
 }
 
 // Whether the picks are in range and ascending, so that no item is used twice.
