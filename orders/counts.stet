@@ -1,6 +1,11 @@
 // A count is an `Int?`, where none means that it overflows. Such a count is greater than any
 // position, which is all that a jump has to know about it.
 
+// Whether the count is exact, or is none because the exact number doesn't fit.
+pub spec fn stands_for(count: Int?, exact: Int) -> Bool {
+  if count is some(known) { known == exact } else { exact > Int.max_value() }
+}
+
 pub fn is_within(position: Int, count: Int?) -> Bool {
   if count is some(known) { position < known } else { true }
 }

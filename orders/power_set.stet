@@ -1,11 +1,18 @@
 // Subsets in dictionary order, so each comes just before the ones that extend it. `picks` is
 // ascending, and takes equal items from the start of their run.
 
-import ./counts { is_within, lands_in }
-import ./runs { Runs, has_lower_indexes }
+part proofs/power_set
+
+import ./counts { is_within, lands_in, stands_for }
+import ./runs { Runs, has_lower_indexes, lowest_pick, shared_length, subsets_are_distinct }
 
 // Changes `picks` to the next subset, or returns false if it's the last.
 pub fn advance(runs: Runs, edit picks: List<Int>) -> Bool {
+  spec was_subset = runs.is_subset(old picks)
+  spec next = position_of(runs, old picks) + 1
+
+  claim if was_subset { result == (next < exact_total(runs)) }
+  claim if was_subset and result { runs.is_subset(picks) and position_of(runs, picks) == next }
   claim if runs.is_selection(old picks) { runs.is_selection(picks) }
   claim if result { runs.is_later(old picks, picks) }
 
@@ -18,28 +25,56 @@ pub fn advance(runs: Runs, edit picks: List<Int>) -> Bool {
 
   var candidate = if picks.last() is some(last) { last + 1 } else { 0 }
   while candidate >= runs.ends.size {
+    invariant picks.is_prefix_of(old picks)
+    invariant candidate
+      == if picks.size == (old picks).size {
+        lowest_pick(picks, picks.size)
+      } else {
+        runs.ends[(old picks)[picks.size]]
+      }
+
+    invariant if was_subset { next == position_with(runs, picks, candidate) }
+
     dropped = picks.pop() else return false
     candidate = runs.ends[dropped]
   }
 
   picks.push(candidate)
+  proof if was_subset { stays_in_group(runs, picks, 0) }
   true
 }
 
 // Returns the number of subsets, or none if it overflows.
-pub fn total(runs: Runs) -> Int? { subsets_from_each(runs)[0] }
+pub fn total(runs: Runs) -> Int? {
+  claim stands_for(result, exact_total(runs))
+
+  subsets_from_each(runs)[0]
+}
 
 // Returns the subset at `position`, or none if there are too few.
 pub fn at(runs: Runs, position: Int) -> List<Int>? {
   require position >= 0
+  claim if result is some(picks) {
+    runs.is_subset(picks) and position_of(runs, picks) == position
+  } else {
+    position >= exact_total(runs)
+  }
 
   subsets_from = subsets_from_each(runs)
   if not is_within(position, subsets_from[0]) { return none }
 
   var picks = List<Int>(), to_skip = position, candidate = 0
   while to_skip > 0 {
+    invariant runs.is_subset(picks) and candidate == lowest_pick(picks, picks.size)
+    invariant position_of(runs, picks) + to_skip == position
+    invariant 0 <= to_skip < count_from(runs, candidate)
+
     to_skip -= 1  // This skips `picks` itself.
     while not lands_in(edit to_skip, subsets_from[candidate + 1]) {
+      invariant runs.is_subset(picks + [candidate])
+      invariant position_with(runs, picks, candidate) + to_skip == position
+      invariant 0 <= to_skip < count_from(runs, candidate) - 1
+
       candidate = runs.ends[candidate]
     }
 
@@ -52,11 +87,53 @@ pub fn at(runs: Runs, position: Int) -> List<Int>? {
 
 // Counts the subsets of the items from each index on, including the index after the last item.
 fn subsets_from_each(runs: Runs) -> List<Int?> {
+  claim result.size == runs.ends.size + 1
+  claim every start, count in result { stands_for(count, count_from(runs, start)) }
+
   var counts = List<Int?>.filled(runs.ends.size + 1, 1)
   for start, end in reverse runs.ends {
+    invariant counts.size == runs.ends.size + 1
+    invariant every i in start..counts.size { stands_for(counts[i], count_from(runs, i)) }
+
+    proof count_by_run(runs, start)
+
     // A subset takes from none to all of the run, and any subset of the later items.
     counts[start] = counts[end]?.checked_mul(end - start + 1)
   }
 
   counts
+}
+
+pub spec fn exact_total(runs: Runs) -> Int { count_from(runs, 0) }
+
+// How many subsets the items from `first` on have. Each takes that item, or none of its run.
+spec fn count_from(runs: Runs, first: Int) -> Int {
+  decreases runs.ends.size - first
+  claim result >= 1
+
+  if not (0 <= first < runs.ends.size) { return 1 }
+  count_from(runs, first + 1) + count_from(runs, runs.ends[first])
+}
+
+// How many subsets come before this one in dictionary order.
+pub spec fn position_of(runs: Runs, picks: [Int]) -> Int {
+  last = picks.last() else return 0
+  earlier = picks[..picks.size - 1]
+  position_of(runs, earlier)
+    + 1
+    + count_from(runs, lowest_pick(earlier, earlier.size))
+    - count_from(runs, last)
+}
+
+// Positions number the subsets in dictionary order, and no two share one.
+pub proof fn positions_follow_the_order(runs: Runs, a: [Int], b: [Int]) {
+  require runs.is_subset(a), runs.is_subset(b)
+  claim 0 <= position_of(runs, a) < exact_total(runs)
+  claim (position_of(runs, a) < position_of(runs, b)) == runs.is_later(a, b)
+  claim if position_of(runs, a) == position_of(runs, b) { a == b }
+
+  stays_in_group(runs, a, 0)
+  subsets_are_distinct(runs, a, b)
+  later_has_higher_position(runs, a, b)
+  later_has_higher_position(runs, b, a)
 }

@@ -159,6 +159,37 @@ pub spec fn Runs.is_selection(self, picks: [Int]) -> Bool {
     and every slot in 1..picks.size { picks[slot - 1] < picks[slot] }
 }
 
+// Whether the picks are a selection that takes equal items from the start of their run. It stands
+// for all the selections that differ from it only by equal items.
+pub spec fn Runs.is_subset(self, picks: [Int]) -> Bool {
+  every slot, pick in picks {
+    0 <= lowest_pick(picks, slot) <= pick < @ends.size
+      and (pick == lowest_pick(picks, slot) or @ends[pick - 1] == pick)
+  }
+}
+
+// The first item that a selection could have at `slot`, given its earlier picks.
+pub spec fn lowest_pick(picks: [Int], slot: Int) -> Int {
+  if 0 < slot <= picks.size { picks[slot - 1] + 1 } else { 0 }
+}
+
+// Two different subsets differ by more than equal items.
+pub proof fn subsets_are_distinct(runs: Runs, a: [Int], b: [Int]) {
+  require runs.is_subset(a), runs.is_subset(b)
+  claim a == b or runs.is_later(a, b) or runs.is_later(b, a)
+
+  slot = shared_length(a, b)
+  prove a == b or runs.is_later_at(a, b, slot) or runs.is_later_at(b, a, slot)
+}
+
+// How many picks two lists share before they differ.
+pub spec fn shared_length(a: [Int], b: [Int]) -> Int {
+  claim 0 <= result <= min(a.size, b.size) and a[..result] == b[..result]
+  claim result == a.size or result == b.size or a[result] != b[result]
+
+  if a.size == 0 or b.size == 0 or a[0] != b[0] { 0 } else { 1 + shared_length(a[1..], b[1..]) }
+}
+
 // Whether `b` is later than `a` in dictionary order, and not just by a swap of equal items.
 pub spec fn Runs.is_later(self, a: [Int], b: [Int]) -> Bool {
   any slot in 0..b.size { @is_later_at(a, b, slot) }

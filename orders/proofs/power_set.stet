@@ -1,0 +1,58 @@
+part of power_set
+
+// The position of `picks` with one more pick. If that's past the last item, this is the position
+// that follows all the subsets that extend `picks`.
+spec fn position_with(runs: Runs, picks: [Int], pick: Int) -> Int {
+  position_of(runs, picks)
+    + 1
+    + count_from(runs, lowest_pick(picks, picks.size))
+    - count_from(runs, pick)
+}
+
+proof fn count_by_run(runs: Runs, first: Int) {
+  require 0 <= first < runs.ends.size
+  decreases runs.ends.size - first
+  claim count_from(runs, first)
+    == count_from(runs, runs.ends[first]) * (runs.ends[first] - first + 1)
+
+  if first + 1 < runs.ends[first] { count_by_run(runs, first + 1) }
+}
+
+proof fn fewer_items_have_fewer(runs: Runs, first: Int, later: Int) {
+  require 0 <= first <= later
+  decreases later - first
+  claim count_from(runs, later) <= count_from(runs, first)
+
+  if first < later { fewer_items_have_fewer(runs, first + 1, later) }
+}
+
+// The subsets that start with the same picks form a group of positions, and these groups nest.
+proof fn stays_in_group(runs: Runs, picks: [Int], shared: Int) {
+  require runs.is_subset(picks), 0 <= shared <= picks.size
+  decreases picks.size - shared
+  claim position_of(runs, picks[..shared]) <= position_of(runs, picks)
+  claim position_of(runs, picks)
+    < position_of(runs, picks[..shared]) + count_from(runs, lowest_pick(picks, shared))
+
+  if shared < picks.size {
+    stays_in_group(runs, picks, shared + 1)
+    fewer_items_have_fewer(runs, lowest_pick(picks, shared), picks[shared])
+  }
+}
+
+proof fn later_has_higher_position(runs: Runs, a: [Int], b: [Int]) {
+  require runs.is_subset(a), runs.is_subset(b)
+  claim if runs.is_later(a, b) { position_of(runs, a) < position_of(runs, b) }
+
+  if runs.is_later(a, b) {
+    slot = shared_length(a, b)
+    prove runs.is_later_at(a, b, slot)
+    stays_in_group(runs, b, slot + 1)
+    if slot < a.size {
+      stays_in_group(runs, a, slot + 1)
+      fewer_items_have_fewer(runs, runs.ends[a[slot]], b[slot])
+    } else {
+      fewer_items_have_fewer(runs, lowest_pick(b, slot), b[slot])
+    }
+  }
+}
