@@ -1,15 +1,35 @@
 // Combinations in dictionary order. `picks` is ascending, and takes equal items from the start of
 // their run.
 
-import ./counts { is_within, lands_in }
-import ./runs { Runs, has_lower_indexes }
+part proofs/combinations
+
+import ./counts { is_within, lands_in, stands_for }
+import ./runs {
+  Runs, Span, boundary, has_lower_indexes, lowest_pick, shared_length, subsets_are_distinct,
+}
 
 pub fn first(runs: Runs, size: Size) -> List<Int>? {
+  claim if result is some(picks) {
+    is_combination(runs, size, picks) and position_of(runs, size, picks) == 0
+  } else {
+    exact_total(runs, size) == 0
+  }
+
+  proof lowest_picks_add_nothing(runs, size, range_list(0, size), 0)
   if size > runs.ends.size { none } else { List.filled_by(size, i => i) }
 }
 
 // Changes `picks` to the next combination, or returns false if it's the last.
 pub fn advance(runs: Runs, edit picks: [Int]) -> Bool {
+  spec size = (old picks).size
+  spec was_combination = is_combination(runs, size, old picks)
+  spec next = position_of(runs, size, old picks) + 1
+
+  claim if was_combination { result == (next < exact_total(runs, size)) }
+  claim if was_combination and result {
+    is_combination(runs, size, picks) and position_of(runs, size, picks) == next
+  }
+
   claim if runs.is_selection(old picks) { runs.is_selection(picks) }
   claim if result { runs.is_later(old picks, picks) }
 
@@ -21,9 +41,19 @@ pub fn advance(runs: Runs, edit picks: [Int]) -> Bool {
   }
 
   for slot in reverse 0..picks.size {
+    invariant picks == old picks
+    invariant if was_combination { next == group_end(runs, size, picks, slot) }
+
     greater = runs.ends[picks[slot]]
     if picks.size - slot <= runs.ends.size - greater {
       for later in slot..picks.size { picks[later] = greater + (later - slot) }
+      proof if was_combination {
+        prove picks[..slot] == (old picks)[..slot]
+        prove is_combination(runs, size, picks)
+        lowest_picks_add_nothing(runs, size, picks, slot + 1)
+        stays_in_group(runs, size, picks, 0)
+      }
+
       return true
     }
   }
@@ -33,17 +63,31 @@ pub fn advance(runs: Runs, edit picks: [Int]) -> Bool {
 
 // Returns the number of combinations, or none if it overflows.
 pub fn total(runs: Runs, size: Size) -> Int? {
+  claim stands_for(result, exact_total(runs, size))
+
   if size > runs.ends.size { return 0 }
 
   needed = min(size, runs.ends.size - size)
+  all_runs = runs.list()
   var choices = Choices.of_nothing()
-  for run in runs.list() { choices = choices.with_run(run.size(), needed) }
+  for i, run in reverse all_runs {
+    invariant choices.describes(runs, boundary(all_runs, 0, i), needed)
+
+    choices = choices.with_run(runs, run.start, needed)
+  }
+
+  proof counts_are_right(choices, runs, 0, needed, size)
   choices.count(size)
 }
 
 // Returns the combination at `position`, or none if there are too few.
 pub fn at(runs: Runs, size: Size, position: Int) -> List<Int>? {
   require position >= 0
+  claim if result is some(picks) {
+    is_combination(runs, size, picks) and position_of(runs, size, picks) == position
+  } else {
+    position >= exact_total(runs, size)
+  }
 
   if size > runs.ends.size { return none }
 
@@ -51,19 +95,55 @@ pub fn at(runs: Runs, size: Size, position: Int) -> List<Int>? {
   needed = min(size, runs.ends.size - size)
   all_runs = runs.list()
   var stack = List<Choices>(), choices = Choices.of_nothing()
-  for run in reverse all_runs {
-    stack.push(replace(edit choices, choices.with_run(run.size(), needed)))
+  for i, run in reverse all_runs {
+    invariant choices.describes(runs, boundary(all_runs, 0, i), needed)
+    invariant stack.size == all_runs.size - i and is_stack_of(stack, runs, all_runs, needed)
+
+    stack.push(replace(edit choices, choices.with_run(runs, run.start, needed)))
   }
 
+  proof counts_are_right(choices, runs, 0, needed, size)
   if not is_within(position, choices.count(size)) { return none }
 
   var picks = List<Int>(), to_skip = position
-  for run in all_runs {
+  for i, run in all_runs {
+    spec start = boundary(all_runs, 0, i)
+
+    invariant stack.size == all_runs.size - i and is_stack_of(stack, runs, all_runs, needed)
+    invariant runs.is_subset(picks) and picks.size <= lowest_pick(picks, picks.size) <= start
+    invariant position_with(runs, size, picks, start) + to_skip == position
+    invariant 0 <= to_skip < count_from(runs, start, size - picks.size)
+
     later_runs = stack.pop() else panic("each run has its choices")
     wanted = size - picks.size
     var copies = min(run.size(), wanted)
-    while not lands_in(edit to_skip, later_runs.count(wanted - copies)) { copies -= 1 }
-    for pick in run.start..run.start + copies { picks.push(pick) }
+    proof split_by_copies(runs, run.start, wanted, copies)
+    proof counts_are_right(later_runs, runs, run.end, needed, wanted - copies)
+    while not lands_in(edit to_skip, later_runs.count(wanted - copies)) {
+      invariant 0 <= copies <= min(run.end - run.start, wanted)
+      invariant stands_for(
+        later_runs.count(wanted - copies),
+        count_from(runs, run.end, wanted - copies),
+      )
+      invariant position_with(runs, size, picks, run.end - copies) + to_skip == position
+      invariant 0 <= to_skip < count_from(runs, run.end - copies, wanted)
+
+      proof split_by_whole_run(runs, run.end - copies, wanted)
+      copies -= 1
+      proof counts_are_right(later_runs, runs, run.end, needed, wanted - copies)
+    }
+
+    spec earlier = picks
+    for pick in run.start..run.start + copies {
+      invariant picks == earlier + range_list(run.start, pick)
+
+      picks.push(pick)
+    }
+
+    proof split_by_copies(runs, run.start, wanted, copies)
+    proof if copies > 0 {
+      lowest_picks_add_nothing(runs, size, picks, earlier.size + 1)
+    }
   }
 
   picks
@@ -80,14 +160,29 @@ fn Choices.count(self, size: Int) -> Int? {
   if 0 <= size <= @items { @rising.get(min(size, @items - size)) } else { 0 }
 }
 
-// Adds a run of equal items. The result only knows the combinations that take at most `needed`
+// Adds the run that's at `start`. The result only knows the combinations that take at most `needed`
 // items, or that leave at most that many.
-fn Choices.with_run(self, run_size: Int, needed: Int) -> Choices {
+fn Choices.with_run(self, runs: Runs, start: Int, needed: Int) -> Choices {
+  proved require 0 <= start < runs.ends.size,
+    needed >= 0,
+    @describes(runs, runs.ends[start], needed)
+  claim result.describes(runs, start, needed)
+
+  run_size = runs.ends[start] - start
   items = @items + run_size
 
   // A combination takes from none to all of the run, so its count is a sum over a sliding window.
   var rising = List<Int>(), window = 0
   for size in 0..=min(needed, items / 2) {
+    invariant rising.size == size and window == count_from(runs, start, size - 1)
+    invariant every i, count in rising { count == count_from(runs, start, i) }
+
+    proof {
+      window_slides(runs, start, size)
+      counts_are_right(self, runs, runs.ends[start], needed, size - run_size - 1)
+      counts_are_right(self, runs, runs.ends[start], needed, size)
+    }
+
     leaving = @count(size - run_size - 1) else panic("it was added to the window earlier")
     entering = @count(size) else break
     window = (window - leaving).checked_add(entering) else break
@@ -95,4 +190,53 @@ fn Choices.with_run(self, run_size: Int, needed: Int) -> Choices {
   }
 
   Choices { items, rising }
+}
+
+// Whether these are the choices from the items from `first` on.
+spec fn Choices.describes(self, runs: Runs, first: Int, needed: Int) -> Bool {
+  0 <= first <= runs.ends.size
+    and @items == runs.ends.size - first
+    and (every size, count in @rising { count == count_from(runs, first, size) })
+    and (@rising.size > min(needed, @items / 2)
+      or count_from(runs, first, @rising.size) > Int.max_value())
+}
+
+pub spec fn is_combination(runs: Runs, size: Int, picks: [Int]) -> Bool {
+  picks.size == size and runs.is_subset(picks)
+}
+
+pub spec fn exact_total(runs: Runs, size: Int) -> Int { count_from(runs, 0, size) }
+
+// How many combinations the items from `first` on have. Each takes that item, or none of its run.
+spec fn count_from(runs: Runs, first: Int, size: Int) -> Int {
+  decreases runs.ends.size - first
+  claim result >= 0
+  claim if size == 0 { result == 1 }
+  claim if 0 <= first <= runs.ends.size { (result > 0) == (0 <= size <= runs.ends.size - first) }
+
+  if not (0 <= first < runs.ends.size) { return Int(size == 0) }
+  count_from(runs, first + 1, size - 1) + count_from(runs, runs.ends[first], size)
+}
+
+// How many combinations come before the first one that starts with these picks.
+pub spec fn position_of(runs: Runs, size: Int, picks: [Int]) -> Int {
+  last = picks.last() else return 0
+  earlier = picks[..picks.size - 1]
+  wanted = size - earlier.size
+  position_of(runs, size, earlier)
+    + count_from(runs, lowest_pick(earlier, earlier.size), wanted)
+    - count_from(runs, last, wanted)
+}
+
+// Positions number the combinations in dictionary order, and no two share one.
+pub proof fn positions_follow_the_order(runs: Runs, size: Int, a: [Int], b: [Int]) {
+  require is_combination(runs, size, a), is_combination(runs, size, b)
+  claim 0 <= position_of(runs, size, a) < exact_total(runs, size)
+  claim (position_of(runs, size, a) < position_of(runs, size, b)) == runs.is_later(a, b)
+  claim if position_of(runs, size, a) == position_of(runs, size, b) { a == b }
+
+  stays_in_group(runs, size, a, 0)
+  subsets_are_distinct(runs, a, b)
+  later_has_higher_position(runs, size, a, b)
+  later_has_higher_position(runs, size, b, a)
 }
