@@ -1,12 +1,29 @@
 // Permutations in dictionary order. `picks` has each item's index once, and equal items always
 // stand in the order of their indexes.
 
-import ./runs { Runs }
+part proofs/permutations, proofs/permutation_counts
 
-pub fn first(runs: Runs) -> List<Int> { List.filled_by(runs.ends.size, i => i) }
+import ./counts { stands_for }
+import ./runs { Runs, Span, boundary, shared_length }
+
+pub fn first(runs: Runs) -> List<Int> {
+  claim is_ordering(runs, result) and position_of(runs, result) == 0
+
+  proof sorted_items_come_first(runs, runs.ends.size)
+  proof orderings_are_whole_prefixes(runs, range_list(0, runs.ends.size))
+  List.filled_by(runs.ends.size, i => i)
+}
 
 // Changes `picks` to the next permutation, or returns false if it's the last.
 pub fn advance(runs: Runs, edit picks: [Int]) -> Bool {
+  spec was_ordering = is_ordering(runs, old picks)
+  spec next = position_of(runs, old picks) + 1
+
+  claim if was_ordering { result == (next < exact_total(runs)) }
+  claim if was_ordering and result {
+    is_ordering(runs, picks) and position_of(runs, picks) == next
+  }
+
   claim is_permutation(picks, old picks)
   claim if result { runs.is_later(old picks, picks) }
 
@@ -16,20 +33,26 @@ pub fn advance(runs: Runs, edit picks: [Int]) -> Bool {
   }
 
   for slot in reverse 1..picks.size {
+    invariant picks == old picks
+    invariant every later in max(slot, 1)..picks.size { picks[later] < runs.ends[picks[later - 1]] }
+
     greater = runs.ends[picks[slot - 1]]
     if picks[slot] >= greater {
       restart_from(edit picks[slot - 1..], greater)
+      proof if was_ordering { step_adds_one(runs, old picks, picks, slot - 1) }
       return true
     }
   }
 
+  proof if was_ordering { descending_is_last(runs, picks, 0) }
   false
 }
 
 // Rearranges `picks` into their first permutation that starts with an item at or after `lowest`.
 fn restart_from(edit picks: [Int], lowest: Int) {
   claim is_permutation(picks, old picks)
-  claim picks[0] >= lowest
+  claim picks[0] >= lowest and every pick in picks { pick < lowest or pick >= picks[0] }
+  claim ascends_from(picks, 1)
 
   picks.sort()
   leader = picks.partition_point(pick => pick < lowest)
@@ -37,11 +60,20 @@ fn restart_from(edit picks: [Int], lowest: Int) {
 }
 
 // Returns the number of permutations, or none if it overflows.
-pub fn total(runs: Runs) -> Int? { Int.of(shortest_tail(runs, Int.max_value()).count) }
+pub fn total(runs: Runs) -> Int? {
+  claim stands_for(result, exact_total(runs))
+
+  Int.of(shortest_tail(runs, Int.max_value()).count)
+}
 
 // Returns the permutation at `position`, or none if there are too few.
 pub fn at(runs: Runs, position: Int) -> List<Int>? {
   require position >= 0
+  claim if result is some(picks) {
+    is_ordering(runs, picks) and position_of(runs, picks) == position
+  } else {
+    position >= exact_total(runs)
+  }
 
   tail = shortest_tail(runs, position)
   if tail.count <= position { return none }
@@ -49,9 +81,26 @@ pub fn at(runs: Runs, position: Int) -> List<Int>? {
   // The items before the tail don't move until every permutation of the tail has been seen.
   var picks = List.filled_by(tail.start, i => i)
   var unused = runs.list(tail.start), count = tail.count, to_skip = i128(position)
-  for slots_left in reverse 1..=runs.ends.size - tail.start {
-    for edit run in unused {
+  proof sorted_items_come_first(runs, tail.start)
+  prove picks == range_list(0, tail.start)
+  for slot in tail.start..runs.ends.size {
+    invariant picks.size == slot
+    invariant is_prefix(runs, picks) and lists_unused(runs, picks, unused)
+    invariant count == count_after(runs, picks) and 0 <= to_skip < count
+    invariant position_of(runs, picks) + to_skip == position
+
+    slots_left = runs.ends.size - slot
+    spec used = picks
+    spec spans = unused
+    for i, edit run in unused {
+      spec passed = count_below(runs, used, boundary(spans, 0, i))
+
+      invariant picks == used and unused == spans and count == count_after(runs, used)
+      invariant 0 <= to_skip < count - passed
+      invariant position_of(runs, used) + passed + to_skip == position
+
       // Each of the unused items goes first in an equal share of the permutations.
+      proof share_of_a_run(runs, used, spans, i)
       share = count * run.size() / slots_left
       if to_skip < share {
         picks.push(run.start)
@@ -64,6 +113,7 @@ pub fn at(runs: Runs, position: Int) -> List<Int>? {
     }
   }
 
+  proof orderings_are_whole_prefixes(runs, picks)
   picks
 }
 
@@ -73,11 +123,87 @@ data Tail { start: Int, count: i128 }
 // Returns the shortest tail that has more than `limit` permutations, or else all the items. One
 // more item multiplies the count by at most the tail's length, so the count stays within an i128.
 fn shortest_tail(runs: Runs, limit: Int) -> Tail {
+  claim 0 <= result.start <= runs.ends.size and (result.start == 0 or result.count > limit)
+  claim result.count == count_after(runs, range_list(0, result.start))
+  claim result.count <= exact_total(runs)
+
   var start = runs.ends.size, count: i128 = 1
   while start > 0 and count <= limit {
+    invariant 0 <= start <= runs.ends.size and count == count_after(runs, range_list(0, start))
+
+    proof sorted_items_come_first(runs, start - 1)
     start -= 1
+    proof share_of_a_pick(runs, range_list(0, start), start)
     count = count * (runs.ends.size - start) / (runs.ends[start] - start)
   }
 
+  proof sorted_items_come_first(runs, start)
+  proof stays_in_group(runs, range_list(0, start), 0)
   Tail { start, count }
+}
+
+// Whether the picks have each item once, with equal items in the order of their indexes.
+pub spec fn is_ordering(runs: Runs, picks: [Int]) -> Bool {
+  picks.size == runs.ends.size
+    and (every item in 0..runs.ends.size { picks.has(item) })
+    and every slot, pick in picks {
+      0 <= pick < runs.ends.size
+        and every earlier in 0..slot { picks[earlier] < pick or picks[earlier] >= runs.ends[pick] }
+    }
+}
+
+// Whether `pick` is the first item of its run that hasn't been used.
+spec fn may_follow(runs: Runs, used: [Int], pick: Int) -> Bool {
+  0 <= pick < runs.ends.size
+    and not used.has(pick)
+    and (pick == 0 or runs.ends[pick - 1] == pick or used.has(pick - 1))
+}
+
+pub spec fn exact_total(runs: Runs) -> Int { count_after(runs, []) }
+
+// How many permutations start with `used`. This counts them one by one, and uses no formula.
+spec fn count_after(runs: Runs, used: [Int]) -> Int {
+  decreases (max(runs.ends.size - used.size, 0), 1, 0)
+  claim result >= 0
+
+  if used.size >= runs.ends.size { 1 } else { count_below(runs, used, runs.ends.size) }
+}
+
+// How many of those go on with an item whose index is below `limit`.
+spec fn count_below(runs: Runs, used: [Int], limit: Int) -> Int {
+  decreases (max(runs.ends.size - used.size, 0), 0, max(limit, 0))
+  claim result >= 0
+
+  if limit <= 0 or used.size >= runs.ends.size { return 0 }
+  pick = limit - 1
+  count_below(runs, used, pick)
+    + if may_follow(runs, used, pick) { count_after(runs, used + [pick]) } else { 0 }
+}
+
+// How many permutations come before the first one that starts with these picks.
+pub spec fn position_of(runs: Runs, picks: [Int]) -> Int {
+  last = picks.last() else return 0
+  earlier = picks[..picks.size - 1]
+  position_of(runs, earlier) + count_below(runs, earlier, last)
+}
+
+// Positions number the permutations in dictionary order, and no two share one.
+pub proof fn positions_follow_the_order(runs: Runs, a: [Int], b: [Int]) {
+  require is_ordering(runs, a), is_ordering(runs, b)
+  claim 0 <= position_of(runs, a) < exact_total(runs)
+  claim (position_of(runs, a) < position_of(runs, b)) == runs.is_later(a, b)
+  claim if position_of(runs, a) == position_of(runs, b) { a == b }
+
+  orderings_are_whole_prefixes(runs, a)
+  orderings_are_whole_prefixes(runs, b)
+  stays_in_group(runs, a, 0)
+  slot = shared_length(a, b)
+  prove if runs.is_later(a, b) { runs.is_later_at(a, b, slot) }
+  if slot < a.size {
+    if a[slot] < b[slot] {
+      later_has_higher_position(runs, a, b, slot)
+    } else {
+      later_has_higher_position(runs, b, a, slot)
+    }
+  }
 }

@@ -1,0 +1,153 @@
+// Why the code's formula counts permutations, and why its divisions leave no remainder. The count
+// is the factorial of the unused items, divided by the factorial of each run's part of them.
+
+part of permutations
+
+spec fn factorial(n: Int) -> Int {
+  claim result >= 1
+
+  if n <= 0 { 1 } else { n * factorial(n - 1) }
+}
+
+spec fn unused_below(used: [Int], limit: Int) -> Int {
+  claim result >= 0
+  claim (result == 0) == every item in 0..limit { used.has(item) }
+  claim if used.size == 0 { result == max(limit, 0) }
+
+  if limit <= 0 { 0 } else { unused_below(used, limit - 1) + Int(not used.has(limit - 1)) }
+}
+
+// Over all the items, this is how many ways the unused ones can swap places with their equals.
+spec fn swaps_below(runs: Runs, used: [Int], limit: Int) -> Int {
+  claim result >= 1
+
+  if not (0 < limit <= runs.ends.size) { return 1 }
+  item = limit - 1
+  if used.has(item) {
+    swaps_below(runs, used, item)
+  } else {
+    swaps_below(runs, used, item) * (runs.ends[item] - item)
+  }
+}
+
+// Whether the spans are the unused part of each run, in order. Some may be empty.
+spec fn lists_unused(runs: Runs, used: [Int], spans: [Span]) -> Bool {
+  (spans.size == 0 and used.size == runs.ends.size
+      or boundary(spans, 0, spans.size) == runs.ends.size)
+    and every i, run in spans {
+      run.end <= runs.ends.size
+        and (every earlier in 0..i { spans[earlier].end <= run.start })
+        and (every item in boundary(spans, 0, i)..run.start { used.has(item) })
+        and (run.start == run.end
+          or (may_follow(runs, used, run.start) and runs.ends[run.start] == run.end))
+    }
+}
+
+proof fn using_an_item(runs: Runs, used: [Int], pick: Int, limit: Int) {
+  require 0 <= pick < runs.ends.size, not used.has(pick), 0 <= limit <= runs.ends.size
+  decreases limit
+  claim unused_below(used + [pick], limit) == unused_below(used, limit) - Int(pick < limit)
+  claim swaps_below(runs, used, limit)
+    == if pick < limit {
+      swaps_below(runs, used + [pick], limit) * (runs.ends[pick] - pick)
+    } else {
+      swaps_below(runs, used + [pick], limit)
+    }
+
+  if limit > 0 { using_an_item(runs, used, pick, limit - 1) }
+}
+
+proof fn unused_items_are_counted(runs: Runs, used: [Int]) {
+  require is_prefix(runs, used)
+  decreases used.size
+  claim unused_below(used, runs.ends.size) == runs.ends.size - used.size
+
+  if used.last() is some(last) {
+    earlier = used[..used.size - 1]
+    prove used == earlier + [last]
+    unused_items_are_counted(runs, earlier)
+    using_an_item(runs, earlier, last, runs.ends.size)
+  }
+}
+
+proof fn count_after_formula(runs: Runs, used: [Int]) {
+  require is_prefix(runs, used), used.size <= runs.ends.size
+  decreases (runs.ends.size - used.size, 1, 0)
+  claim count_after(runs, used) * swaps_below(runs, used, runs.ends.size)
+    == factorial(runs.ends.size - used.size)
+
+  unused_items_are_counted(runs, used)
+  if used.size < runs.ends.size {
+    count_below_formula(runs, used, runs.ends.size)
+  } else {
+    prove every limit in 0..=runs.ends.size { swaps_below(runs, used, limit) == 1 }
+  }
+}
+
+proof fn count_below_formula(runs: Runs, used: [Int], limit: Int) {
+  require is_prefix(runs, used), used.size < runs.ends.size, 0 <= limit <= runs.ends.size
+
+  // A run's first unused item stands for the rest of them, even those beyond the limit.
+  spec beyond = if limit == 0 or used.has(limit - 1) { 0 } else { runs.ends[limit - 1] - limit }
+
+  decreases (runs.ends.size - used.size, 0, limit)
+
+  claim count_below(runs, used, limit) * swaps_below(runs, used, runs.ends.size)
+    == factorial(runs.ends.size - used.size - 1) * (unused_below(used, limit) + beyond)
+
+  if limit > 0 {
+    pick = limit - 1
+    count_below_formula(runs, used, pick)
+    if may_follow(runs, used, pick) {
+      count_after_formula(runs, used + [pick])
+      using_an_item(runs, used, pick, runs.ends.size)
+      prove count_after(runs, used + [pick]) * swaps_below(runs, used, runs.ends.size)
+        == factorial(runs.ends.size - used.size - 1) * (runs.ends[pick] - pick)
+    } else if pick > 0 {
+      equal_items_are_used_in_order(runs, used, pick - 1, pick)
+    }
+  }
+}
+
+proof fn share_of_a_pick(runs: Runs, used: [Int], pick: Int) {
+  require is_prefix(runs, used), may_follow(runs, used, pick), used.size < runs.ends.size
+
+  spec whole = count_after(runs, used)
+  spec share = count_after(runs, used + [pick])
+  spec copies = runs.ends[pick] - pick
+  spec slots = runs.ends.size - used.size
+  claim share == whole * copies / slots and whole == share * slots / copies
+
+  count_after_formula(runs, used)
+  count_after_formula(runs, used + [pick])
+  using_an_item(runs, used, pick, runs.ends.size)
+  swaps = swaps_below(runs, used + [pick], runs.ends.size)
+  prove whole * copies * swaps == share * slots * swaps
+  prove whole * copies == share * slots
+}
+
+proof fn share_of_a_run(runs: Runs, used: [Int], spans: [Span], i: Int) {
+  require is_prefix(runs, used),
+    used.size < runs.ends.size,
+    lists_unused(runs, used, spans),
+    0 <= i < spans.size
+
+  spec run = spans[i]
+  spec share = count_after(runs, used) * (run.end - run.start) / (runs.ends.size - used.size)
+  claim count_below(runs, used, run.start) == count_below(runs, used, boundary(spans, 0, i))
+  claim count_below(runs, used, run.end) == count_below(runs, used, run.start) + share
+  claim if run.start < run.end {
+    share == count_after(runs, used + [run.start])
+  } else {
+    share == 0
+  }
+
+  claim if run.start + 1 < run.end { not used.has(run.start + 1) }
+
+  counts_between(runs, used, boundary(spans, 0, i), run.start)
+  if run.start < run.end {
+    share_of_a_pick(runs, used, run.start)
+    counts_past_a_run(runs, used, run.start)
+    equal_items_are_used_in_order(runs, used, run.start, run.start + 1)
+  }
+}
