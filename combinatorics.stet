@@ -6,7 +6,7 @@
 
 pub module
 
-import ./orders/family { Family }
+import ./orders/family { Family, positions_follow_the_order }
 import ./orders/partition_counts
 import ./orders/partitions { Deal }
 import ./orders/runs { Runs, Span, rarest_first, sort_into_runs }
@@ -32,6 +32,7 @@ pub type Cursor<T: Copy> {
   // The indexes in `items` of the arrangement that comes next, or none at the end.
   upcoming: List<Int>?,
 }
+  claim if @upcoming is some(picks) { @family.has(picks) }
 
 Cursor is Equal
 
@@ -70,6 +71,8 @@ pub fn power_set<T: Copy>(items: [T], before: fn(T, T) -> Bool) -> Cursor<T> {
 }
 
 fn cursor_at_start<T: Copy>(take items: List<T>, take family: Family) -> Cursor<T> {
+  claim identical(result.items, items) and result.family == family and result.position() == 0
+
   upcoming = family.first()
   Cursor { items, family, upcoming }
 }
@@ -77,7 +80,17 @@ fn cursor_at_start<T: Copy>(take items: List<T>, take family: Family) -> Cursor<
 pub Cursor<T: Copy> is Iterator {
   // Returns the arrangement at the cursor and moves past it, or returns none at the end.
   fn next(edit self) -> List<T>? {
+    spec from = (old self).position()
+
+    claim @has_sequence_of(old self)
+    claim if result is some(list) {
+      from < @exact_total() and @has_at(from, list) and @position() == from + 1
+    } else {
+      from == @exact_total() and identical(self, old self)
+    }
+
     edit picks = try @upcoming
+    proof positions_follow_the_order(@family, picks, picks)
     arrangement = picks.map(i => @items[i])
     if not @family.advance(edit picks) { @upcoming = none }
     arrangement
@@ -85,17 +98,62 @@ pub Cursor<T: Copy> is Iterator {
 }
 
 // Returns how many arrangements the whole sequence has, wherever the cursor is.
-pub fn Cursor.total(self) -> Int fails Overflow { @family.total() else fail Overflow {} }
+pub fn Cursor.total(self) -> Int fails Overflow {
+  claim fails == (@exact_total() > Int.max_value())
+  claim if succeeds { result == @exact_total() }
+
+  @family.total() else fail Overflow {}
+}
 
 // Moves the cursor to where a new one would be after `position` steps, so a jump to the total
 // finishes it. This works even if the total overflows.
 pub fn Cursor.jump_to(edit self, position: Int) fails OutOfRange {
+  claim succeeds == (0 <= position <= @exact_total())
+  claim if succeeds { @has_sequence_of(old self) and @position() == position }
   claim if fails { identical(self, old self) }
 
   if position < 0 { fail OutOfRange { position } }
   target = @family.at(position)
+  proof if target is some(picks) { positions_follow_the_order(@family, picks, picks) }
   if target is none and @family.total() != position { fail OutOfRange { position } }
   @upcoming = target
+}
+
+// How many steps a new cursor would take to get here.
+pub spec fn Cursor.position(self) -> Int {
+  if @upcoming is some(picks) { @family.position_of(picks) } else { @exact_total() }
+}
+
+// The length of the whole sequence, however large it is.
+pub spec fn Cursor.exact_total(self) -> Int { @family.exact_total() }
+
+// Whether the sequence has this list at this position.
+pub spec fn Cursor.has_at(self, position: Int, list: [T]) -> Bool {
+  any picks: List<Int> {
+    @family.has_at(position, picks) and is_picked(@items, picks, list)
+  }
+}
+
+pub spec fn Cursor.has_sequence_of(self, other: Cursor<T>) -> Bool {
+  identical(@items, other.items) and @family == other.family
+}
+
+spec fn is_picked<T: Exact>(items: [T], picks: [Int], list: [T]) -> Bool {
+  list.size == picks.size and every slot, pick in picks {
+    0 <= pick < items.size and identical(list[slot], items[pick])
+  }
+}
+
+// However two cursors got to a position, nothing can tell them apart.
+pub proof fn position_decides_the_cursor<T: Copy>(a: Cursor<T>, b: Cursor<T>) {
+  require a.has_sequence_of(b), a.position() == b.position()
+  claim identical(a, b)
+
+  if a.upcoming is some(picks) {
+    positions_follow_the_order(a.family, picks, b.upcoming else picks)
+  }
+
+  if b.upcoming is some(picks) { positions_follow_the_order(a.family, picks, picks) }
 }
 
 // A place in a sequence of set partitions. It works as a Cursor does, but each arrangement is a

@@ -2,10 +2,11 @@
 // are indexes of the sorted items.
 
 import ./combinations
+import ./counts { stands_for }
 import ./permutations
 import ./power_set
 import ./product
-import ./runs { Runs, Span }
+import ./runs { Runs, Span, has_lower_indexes }
 
 pub type Family =
   | permutations(Runs)
@@ -15,6 +16,8 @@ pub type Family =
 
 // Returns the first arrangement, or none if there aren't any.
 pub fn Family.first(self) -> List<Int>? {
+  claim if result is some(picks) { @has_at(0, picks) } else { @exact_total() == 0 }
+
   match self {
     :permutations(runs) => permutations.first(runs)
     :combinations(runs, size) => combinations.first(runs, size)
@@ -25,6 +28,12 @@ pub fn Family.first(self) -> List<Int>? {
 
 // Changes `picks` to the next arrangement, or returns false if it's the last.
 pub fn Family.advance(self, edit picks: List<Int>) -> Bool {
+  spec next = @position_of(old picks) + 1
+
+  proved require @has(picks)
+  claim result == (next < @exact_total())
+  claim if result { @has_at(next, picks) }
+
   match self {
     :permutations(runs) => permutations.advance(runs, edit picks)
     :combinations(runs, _) => combinations.advance(runs, edit picks)
@@ -35,6 +44,8 @@ pub fn Family.advance(self, edit picks: List<Int>) -> Bool {
 
 // Returns the number of arrangements, or none if it overflows.
 pub fn Family.total(self) -> Int? {
+  claim stands_for(result, @exact_total())
+
   match self {
     :permutations(runs) => permutations.total(runs)
     :combinations(runs, size) => combinations.total(runs, size)
@@ -46,11 +57,75 @@ pub fn Family.total(self) -> Int? {
 // Returns the arrangement at `position`, or none if there are too few.
 pub fn Family.at(self, position: Int) -> List<Int>? {
   require position >= 0
+  claim if result is some(picks) { @has_at(position, picks) } else { position >= @exact_total() }
 
   match self {
     :permutations(runs) => permutations.at(runs, position)
     :combinations(runs, size) => combinations.at(runs, size, position)
     :product(slots) => product.at(slots, position)
     :power_set(runs) => power_set.at(runs, position)
+  }
+}
+
+// Whether the picks are one of the arrangements.
+pub spec fn Family.has(self, picks: [Int]) -> Bool {
+  match self {
+    :permutations(runs) => permutations.is_ordering(runs, picks)
+    :combinations(runs, size) => combinations.is_combination(runs, size, picks)
+    :product(slots) => product.is_tuple(slots, picks)
+    :power_set(runs) => runs.is_subset(picks)
+  }
+}
+
+pub spec fn Family.has_at(self, position: Int, picks: [Int]) -> Bool {
+  @has(picks) and @position_of(picks) == position
+}
+
+pub spec fn Family.position_of(self, picks: [Int]) -> Int {
+  match self {
+    :permutations(runs) => permutations.position_of(runs, picks)
+    :combinations(runs, size) => combinations.position_of(runs, size, picks)
+    :product(slots) => product.position_of(slots, picks)
+    :power_set(runs) => power_set.position_of(runs, picks)
+  }
+}
+
+pub spec fn Family.exact_total(self) -> Int {
+  claim result >= 0
+
+  match self {
+    :permutations(runs) => permutations.exact_total(runs)
+    :combinations(runs, size) => combinations.exact_total(runs, size)
+    :product(slots) => product.exact_total(slots)
+    :power_set(runs) => power_set.exact_total(runs)
+  }
+}
+
+// Whether `b` is later than `a` in dictionary order.
+pub spec fn Family.is_later(self, a: [Int], b: [Int]) -> Bool {
+  match self {
+    :permutations(runs) | :combinations(runs, _) | :power_set(runs) => runs.is_later(a, b)
+    :product(_) => has_lower_indexes(a, b)
+  }
+}
+
+// Every arrangement has a position of its own below the total, and they're in dictionary order.
+pub proof fn positions_follow_the_order(family: Family, a: [Int], b: [Int]) {
+  require family.has(a), family.has(b)
+  claim 0 <= family.position_of(a) < family.exact_total()
+  claim (family.position_of(a) < family.position_of(b)) == family.is_later(a, b)
+  claim if family.position_of(a) == family.position_of(b) { a == b }
+
+  if family is :permutations(runs) { permutations.positions_follow_the_order(runs, a, b) }
+  if family is :combinations(runs, size) {
+    combinations.positions_follow_the_order(runs, size, a, b)
+  }
+
+  if family is :power_set(runs) { power_set.positions_follow_the_order(runs, a, b) }
+  if family is :product(slots) {
+    product.positions_follow_the_order(slots, a, b)
+    if family.position_of(a) == family.position_of(b) {
+      product.each_position_has_one_tuple(slots, a, b)
+    }
   }
 }

@@ -1,7 +1,7 @@
 // A Cartesian product in dictionary order. Each slot has a span of items to choose from, no two of
 // which are equal, so `picks` counts up as an odometer does.
 
-import ./runs { Span }
+import ./runs { Span, has_lower_indexes, shared_length }
 
 pub fn first(slots: [Span]) -> List<Int>? {
   claim if result is some(picks) {
@@ -88,11 +88,11 @@ pub fn at(slots: [Span], position: Int) -> List<Int>? {
 
 fn has_empty(slots: [Span]) -> Bool { slots.any(slot => slot.size() == 0) }
 
-spec fn is_tuple(slots: [Span], picks: [Int]) -> Bool {
+pub spec fn is_tuple(slots: [Span], picks: [Int]) -> Bool {
   picks.size == slots.size and every i, slot in slots { slot.start <= picks[i] < slot.end }
 }
 
-spec fn exact_total(slots: [Span]) -> Int {
+pub spec fn exact_total(slots: [Span]) -> Int {
   claim result >= 0
   claim (result == 0) == any slot in slots { slot.start == slot.end }
 
@@ -101,7 +101,7 @@ spec fn exact_total(slots: [Span]) -> Int {
 }
 
 // How many tuples come before this one in dictionary order.
-spec fn position_of(slots: [Span], picks: [Int]) -> Int {
+pub spec fn position_of(slots: [Span], picks: [Int]) -> Int {
   claim if is_tuple(slots, picks) { 0 <= result < exact_total(slots) }
 
   if slots.size == 0 or picks.size == 0 { return 0 }
@@ -125,4 +125,17 @@ pub proof fn each_position_has_one_tuple(slots: [Span], a: [Int], b: [Int]) {
   claim a == b
 
   if slots.size > 0 { each_position_has_one_tuple(slots[1..], a[1..], b[1..]) }
+}
+
+// Positions number the tuples in dictionary order.
+pub proof fn positions_follow_the_order(slots: [Span], a: [Int], b: [Int]) {
+  require is_tuple(slots, a), is_tuple(slots, b)
+  claim (position_of(slots, a) < position_of(slots, b)) == has_lower_indexes(a, b)
+
+  slot = shared_length(a, b)
+  only_the_tails_differ(slots, a, b, slot)
+  prove has_lower_indexes(a, b) == (slot < a.size and a[slot] < b[slot])
+  if slot < a.size {
+    prove is_tuple(slots[slot + 1..], a[slot + 1..]) and is_tuple(slots[slot + 1..], b[slot + 1..])
+  }
 }
