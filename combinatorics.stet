@@ -9,7 +9,10 @@ pub module
 import ./orders/family { Family, positions_follow_the_order }
 import ./orders/partition_counts
 import ./orders/partitions { Deal }
-import ./orders/runs { Runs, Span, rarest_first, sort_into_runs }
+import ./orders/runs {
+  Runs, Span, is_ascending, is_consistent, is_distinct_of, is_sorted_into, precedes, rarest_first,
+  shared_length, sort_distinct, sort_into_runs,
+}
 
 // A sequence has more arrangements than an Int can hold.
 pub data Overflow {}
@@ -38,6 +41,10 @@ Cursor is Equal
 
 // Returns a cursor over the distinct orderings of all the items, in dictionary order.
 pub fn permutations<T: Copy>(items: [T], before: fn(T, T) -> Bool) -> Cursor<T> {
+  claim result.position() == 0
+  claim result.family is :permutations(runs) and is_sorted_into(items, before, result.items, runs)
+  claim if is_consistent(items, before) { result.follows(before) }
+
   (sorted, runs) = sort_into_runs(items, before)
   cursor_at_start(sorted, :permutations(runs))
 }
@@ -45,6 +52,12 @@ pub fn permutations<T: Copy>(items: [T], before: fn(T, T) -> Bool) -> Cursor<T> 
 // Returns a cursor over the distinct ways to choose `size` of the items. Each is sorted, and they
 // come in dictionary order. There are none if `size` is more than the number of items.
 pub fn combinations<T: Copy>(items: [T], size: Size, before: fn(T, T) -> Bool) -> Cursor<T> {
+  claim result.position() == 0
+  claim result.family is :combinations(runs, chosen)
+    and chosen == size
+    and is_sorted_into(items, before, result.items, runs)
+  claim if is_consistent(items, before) { result.follows(before) }
+
   (sorted, runs) = sort_into_runs(items, before)
   cursor_at_start(sorted, :combinations(runs, size))
 }
@@ -52,11 +65,16 @@ pub fn combinations<T: Copy>(items: [T], size: Size, before: fn(T, T) -> Bool) -
 // Returns a cursor over the distinct ways to choose one item from each list, in dictionary order.
 // So the last list's item changes fastest.
 pub fn product<T: Copy>(lists: [List<T>], before: fn(T, T) -> Bool) -> Cursor<T> {
+  claim result.position() == 0
+  claim result.family is :product(slots) and has_choices_of(lists, before, result.items, slots)
+  claim if every list in lists { is_consistent(list, before) } { result.follows(before) }
+
   var items = List<T>(), slots = List<Span>()
-  for list in lists {
-    (sorted, runs) = sort_into_runs(list, before)
+  for done, list in lists {
+    invariant has_choices_of(lists[..done], before, items, slots)
+
     start = items.size
-    for run in runs.list() { items.push(sorted[run.start]) }
+    items.append(sort_distinct(list, before))
     slots.push(Span { start, end: items.size })
   }
 
@@ -66,8 +84,24 @@ pub fn product<T: Copy>(lists: [List<T>], before: fn(T, T) -> Bool) -> Cursor<T>
 // Returns a cursor over the distinct subsets of the items. Each is sorted, and they come in
 // dictionary order, starting with the empty one.
 pub fn power_set<T: Copy>(items: [T], before: fn(T, T) -> Bool) -> Cursor<T> {
+  claim result.position() == 0
+  claim result.family is :power_set(runs) and is_sorted_into(items, before, result.items, runs)
+  claim if is_consistent(items, before) { result.follows(before) }
+
   (sorted, runs) = sort_into_runs(items, before)
   cursor_at_start(sorted, :power_set(runs))
+}
+
+// Whether each slot chooses among the distinct items of its list.
+spec fn has_choices_of<T: Exact>(
+  lists: [List<T>],
+  before: fn(T, T) -> Bool,
+  items: [T],
+  slots: [Span],
+) -> Bool {
+  slots.size == lists.size and every i, slot in slots {
+    slot.end <= items.size and is_distinct_of(lists[i], before, items[slot.start..slot.end])
+  }
 }
 
 fn cursor_at_start<T: Copy>(take items: List<T>, take family: Family) -> Cursor<T> {
@@ -141,6 +175,53 @@ pub spec fn Cursor.has_sequence_of(self, other: Cursor<T>) -> Bool {
 spec fn is_picked<T: Exact>(items: [T], picks: [Int], list: [T]) -> Bool {
   list.size == picks.size and every slot, pick in picks {
     0 <= pick < items.size and identical(list[slot], items[pick])
+  }
+}
+
+// Whether the order of the indexes is the order that `before` gives the items.
+pub spec fn Cursor.follows(self, before: fn(T, T) -> Bool) -> Bool {
+  match @family {
+    :permutations(runs) | :combinations(runs, _) | :power_set(runs) => runs.ranks(@items, before)
+    :product(slots) => every slot in slots {
+      slot.end <= @items.size and is_ascending(@items[slot.start..slot.end], before)
+    }
+  }
+}
+
+// Nothing comes twice, or out of order. Judged by the user's own comparison, a list is strictly
+// before every later one in dictionary order.
+pub proof fn later_lists_are_greater<T: Copy>(
+  cursor: Cursor<T>,
+  before: fn(T, T) -> Bool,
+  a_position: Int,
+  a: [T],
+  b_position: Int,
+  b: [T],
+) {
+  require cursor.follows(before), a_position < b_position
+  require cursor.has_at(a_position, a), cursor.has_at(b_position, b)
+  claim is_dictionary_order(a, b, before)
+
+  prove every a_picks: List<Int> {
+    every b_picks: List<Int> {
+      if cursor.family.has_at(a_position, a_picks)
+          and is_picked(cursor.items, a_picks, a)
+          and cursor.family.has_at(b_position, b_picks)
+          and is_picked(cursor.items, b_picks, b) {
+        is_dictionary_order(a, b, before)
+      }
+    }
+  } by {
+    positions_follow_the_order(cursor.family, a_picks, b_picks)
+    slot = shared_length(a_picks, b_picks)
+    prove slot < b.size and identical(a[..slot], b[..slot])
+    prove slot == a.size or precedes(a[slot], b[slot], before) by { cases cursor.family }
+  }
+}
+
+spec fn is_dictionary_order<T: Exact>(a: [T], b: [T], before: fn(T, T) -> Bool) -> Bool {
+  any slot in 0..min(a.size + 1, b.size) {
+    identical(a[..slot], b[..slot]) and (slot == a.size or precedes(a[slot], b[slot], before))
   }
 }
 

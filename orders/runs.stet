@@ -1,6 +1,8 @@
 // Sorts the user's items and finds the runs of equal ones. This is the only code that calls the
 // user's comparison. After it, an item is just its index in the sorted list.
 
+part proofs/runs
+
 // For each item, `ends` has the index just past the last item that's equal to it. So two items
 // compare as their ends do, and an item's end is also the first item that's greater.
 pub type Runs { pub readonly ends: List<Int> } where every i, end in ends { i < end <= ends.size }
@@ -60,12 +62,60 @@ pub spec fn is_sorted_into<T: Exact>(
   is_permutation(sorted, items)
     and runs.ends.size == sorted.size
     and if is_consistent(items, before) {
-      keeps_ties(sorted, items, (a, b) => precedes(a, b, before)) and every i in 0..sorted.size {
-        every j in 0..sorted.size {
-          precedes(sorted[i], sorted[j], before) == (runs.ends[i] <= j)
+      keeps_ties(sorted, items, (a, b) => precedes(a, b, before)) and runs.ranks(sorted, before)
+    }
+}
+
+// Whether each item sorts before exactly those in later runs.
+pub spec fn Runs.ranks<T: Exact>(self, items: [T], before: fn(T, T) -> Bool) -> Bool {
+  @ends.size == items.size and every i in 0..items.size {
+    every j in 0..items.size { precedes(items[i], items[j], before) == (@ends[i] <= j) }
+  }
+}
+
+// Sorts the items, and keeps only the first of those that are equal.
+pub fn sort_distinct<T: Copy>(items: [T], before: fn(T, T) -> Bool) -> List<T> {
+  claim is_distinct_of(items, before, result)
+
+  (sorted, runs) = sort_into_runs(items, before)
+  spans = runs.list()
+  distinct = spans.map(run => sorted[run.start])
+  proof {
+    spans_cover_in_order(runs, spans, spans.size)
+    prove every item in distinct { sorted.any(other => identical(other, item)) }
+    if is_consistent(items, before) {
+      prove every i in 0..sorted.size { has_equal(distinct, sorted[i], before) } by {
+        if spans.find_where(run => run.start <= i < run.end) is some(k) {
+          prove not precedes(distinct[k], sorted[i], before)
+            and not precedes(sorted[i], distinct[k], before)
         }
       }
     }
+  }
+
+  distinct
+}
+
+// No item is made up. If the comparison is consistent, none is missing or repeated either.
+pub spec fn is_distinct_of<T: Exact>(items: [T], before: fn(T, T) -> Bool, distinct: [T]) -> Bool {
+  (every kept in distinct {
+    any item in items { identical(item, kept) }
+  })
+    and if is_consistent(items, before) {
+      is_ascending(distinct, before) and every item in items { has_equal(distinct, item, before) }
+    }
+}
+
+pub spec fn is_ascending<T: Exact>(items: [T], before: fn(T, T) -> Bool) -> Bool {
+  every j in 0..items.size {
+    every i in 0..j { precedes(items[i], items[j], before) }
+  }
+}
+
+spec fn has_equal<T: Exact>(items: [T], item: T, before: fn(T, T) -> Bool) -> Bool {
+  any other in items {
+    not precedes(other, item, before) and not precedes(item, other, before)
+  }
 }
 
 pub spec fn is_consistent<T: Exact>(items: [T], before: fn(T, T) -> Bool) -> Bool {
@@ -74,26 +124,6 @@ pub spec fn is_consistent<T: Exact>(items: [T], before: fn(T, T) -> Bool) -> Boo
 
 pub spec fn precedes<T: Exact>(a: T, b: T, before: fn(T, T) -> Bool) -> Bool {
   before(a, b) and not before(b, a)
-}
-
-// In a sorted list, comparing each item with the next is enough to find every tie.
-proof fn neighbors_decide<T: Exact>(
-  sorted: [T],
-  before: fn(T, T) -> Bool,
-  runs: Runs,
-  i: Int,
-  j: Int,
-) {
-  require runs.ends.size == sorted.size, 0 <= i < sorted.size, 0 <= j < sorted.size
-  require is_consistent(sorted, before), sorted.sorted((a, b) => precedes(a, b, before))
-  require every k in 1..sorted.size {
-    precedes(sorted[k - 1], sorted[k], before) == (runs.ends[k - 1] == k)
-  }
-
-  decreases j
-  claim precedes(sorted[i], sorted[j], before) == (runs.ends[i] <= j)
-
-  if j > i { neighbors_decide(sorted, before, runs, i, j - 1) }
 }
 
 // Reorders sorted items so that shorter runs come first, and runs of one length stay in order.

@@ -1,0 +1,35 @@
+part of runs
+
+// In a sorted list, comparing each item with the next is enough to find every tie.
+proof fn neighbors_decide<T: Exact>(
+  sorted: [T],
+  before: fn(T, T) -> Bool,
+  runs: Runs,
+  i: Int,
+  j: Int,
+) {
+  require runs.ends.size == sorted.size, 0 <= i < sorted.size, 0 <= j < sorted.size
+  require is_consistent(sorted, before), sorted.sorted((a, b) => precedes(a, b, before))
+  require every k in 1..sorted.size {
+    precedes(sorted[k - 1], sorted[k], before) == (runs.ends[k - 1] == k)
+  }
+
+  decreases j
+  claim precedes(sorted[i], sorted[j], before) == (runs.ends[i] <= j)
+
+  if j > i { neighbors_decide(sorted, before, runs, i, j - 1) }
+}
+
+proof fn spans_cover_in_order(runs: Runs, spans: [Span], count: Int) {
+  require runs.is_listed_by(spans, 0), 0 <= count <= spans.size
+  decreases count
+  claim every j in 0..count {
+    every i in 0..j { spans[i].end <= spans[j].start }
+  }
+
+  claim every item in 0..boundary(spans, 0, count) {
+    any run in spans { run.start <= item < run.end }
+  }
+
+  if count > 0 { spans_cover_in_order(runs, spans, count - 1) }
+}
