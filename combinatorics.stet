@@ -8,7 +8,7 @@ pub module
 
 import ./orders/family { Family, positions_follow_the_order }
 import ./orders/partition_counts
-import ./orders/partitions { Deal }
+import ./orders/partitions { Deal, is_dealt_into, is_first, is_last, is_next }
 import ./orders/runs {
   Runs, Span, is_ascending, is_consistent, is_distinct_of, is_sorted_into, precedes, rarest_first,
   shared_length, sort_distinct, sort_into_runs,
@@ -245,6 +245,7 @@ pub type PartitionCursor<T: Copy> {
   // The partition that comes next, or none at the end.
   upcoming: Deal?,
 }
+  claim if @upcoming is some(deal) { deal.is_complete(@runs) }
 
 PartitionCursor is Equal
 
@@ -255,6 +256,8 @@ PartitionCursor is Equal
 // each at the first place where it appears. So the first has one block, and the last has a block
 // for each item.
 pub fn partitions<T: Copy>(items: [T], before: fn(T, T) -> Bool) -> PartitionCursor<T> {
+  claim result.upcoming is some(deal) and is_first(result.runs, deal.block_of)
+
   (sorted, sorted_runs) = sort_into_runs(items, before)
   (lined_up, runs) = rarest_first(sorted, sorted_runs)
   upcoming = Deal.first(runs)
@@ -264,6 +267,19 @@ pub fn partitions<T: Copy>(items: [T], before: fn(T, T) -> Bool) -> PartitionCur
 pub PartitionCursor<T: Copy> is Iterator {
   // Returns the partition at the cursor and moves past it, or returns none at the end.
   fn next(edit self) -> List<List<T>>? {
+    claim identical(@items, old @items) and @runs == old @runs
+    claim if old @upcoming is some(from) {
+      result is some(given)
+        and is_dealt_into(@items, from.block_of, given)
+        and if @upcoming is some(to) {
+          is_next(@runs, from.block_of, to.block_of)
+        } else {
+          is_last(@runs, from.block_of)
+        }
+    } else {
+      result is none and @upcoming is none
+    }
+
     edit deal = try @upcoming
     blocks = deal.arrange(@items)
     if not deal.advance(@runs) { @upcoming = none }

@@ -2,7 +2,9 @@
 // block or opens the next one, and partitions come in the dictionary order of those block numbers.
 // Where equal items let several deals make one partition, only the first of them is used.
 
-import ./runs { Runs }
+part proofs/partitions
+
+import ./runs { Runs, has_lower_indexes, shared_length }
 
 // The items that have been dealt so far.
 pub type Deal {
@@ -14,56 +16,201 @@ pub type Deal {
 Deal is Equal
 
 pub fn Deal.first(runs: Runs) -> Deal {
+  claim result.is_complete(runs) and is_first(runs, result.block_of)
+
   var deal = Deal {}
   deal.finish(runs)
+  prove every other: List<Int> {
+    if is_whole_deal(runs, other) { not has_lower_indexes(other, deal.block_of) }
+  } by {
+    lowest_blocks_come_first(runs, deal.block_of, other, 0)
+  }
+
   deal
 }
 
-// Replays a deal, given each item's block number.
+// Replays a deal, given each item's block number. A jump's arithmetic isn't proved, so this panics
+// if the deal isn't one that stepping would make.
 pub fn Deal.of(runs: Runs, block_of: [Int]) -> Deal {
+  require block_of.size == runs.ends.size
+  claim result.is_complete(runs) and result.block_of == block_of
+
   var deal = Deal {}
-  for block in block_of { deal.add_item(runs, block) }
+  for i, block in block_of {
+    invariant deal.is_valid(runs) and deal.block_of == block_of[..i]
+
+    deal.add_item(runs, max(block, deal.lowest_block(runs)))
+    if deal.block_of[i] != block { panic("a jump found a deal that stepping leaves out") }
+  }
+
   deal
 }
 
 // Changes this to the next partition, or returns false if it's the last.
 pub fn Deal.advance(edit self, runs: Runs) -> Bool {
+  proved require @is_complete(runs)
+  claim if result {
+    @is_complete(runs) and is_next(runs, old @block_of, @block_of)
+  } else {
+    is_last(runs, old @block_of)
+  }
+
+  spec from = @block_of
   while @block_of.pop() is some(block) {
+    invariant @is_valid(runs) and @block_of.is_prefix_of(from)
+    invariant opens_blocks_from(runs, from, @block_of.size)
+
+    spec slot = @block_of.size
+    proof dealing_an_item(runs.ends, @block_of, block)
+    proof only_the_last_block_can_empty(runs, @block_of, block)
     @blocks[block].pop()
     if @blocks[block].is_empty() {
       @blocks.pop()  // The item had opened this block, so it has tried every place.
     } else {
       @add_item(runs, block + 1)
       @finish(runs)
+      proof step_skips_nothing(runs, from, @block_of, slot)
       return true
     }
+  }
+
+  prove every other: List<Int> {
+    if is_whole_deal(runs, other) { not has_lower_indexes(from, other) }
+  } by {
+    new_blocks_come_last(runs, from, other, 0)
   }
 
   false
 }
 
 pub fn Deal.arrange<T: Copy>(self, items: [T]) -> List<List<T>> {
+  require items.size == @block_of.size
+  claim result.size == @blocks.size
+  claim every block, dealt in result { identical(dealt, dealt_to(items, @block_of, block)) }
+
   var blocks = List.filled(@blocks.size, List<T>())
-  for i, block in @block_of { blocks[block].push(items[i]) }
+  for i, block in @block_of {
+    invariant blocks.size == @blocks.size
+    invariant every number, dealt in blocks {
+      identical(dealt, dealt_to(items, @block_of[..i], number))
+    }
+
+    blocks[block].push(items[i])
+  }
+
   blocks
 }
 
 // Deals each remaining item into the first block that it may join.
 fn Deal.finish(edit self, runs: Runs) {
-  for i in @block_of.size..runs.ends.size {
-    // If an item went before one that's equal to it, swapping them would give an earlier deal.
-    follows_equal = i > 0 and runs.ends[i - 1] == runs.ends[i]
-    @add_item(runs, if follows_equal { @block_of[i - 1] } else { 0 })
+  proved require @is_valid(runs)
+  claim @is_complete(runs) and (old @block_of).is_prefix_of(@block_of)
+  claim takes_lowest_from(runs, @block_of, old @block_of.size)
+
+  while @block_of.size < runs.ends.size {
+    invariant @is_valid(runs) and (old @block_of).is_prefix_of(@block_of)
+    invariant takes_lowest_from(runs, @block_of, old @block_of.size)
+
+    @add_item(runs, @lowest_block(runs))
   }
+}
+
+// If an item went before one that's equal to it, swapping them would give an earlier deal.
+fn Deal.lowest_block(self, runs: Runs) -> Int {
+  i = @block_of.size
+  if i > 0 and runs.ends[i - 1] == runs.ends[i] { @block_of[i - 1] } else { 0 }
 }
 
 // Deals the next item into the first block from `lowest` on that it may join.
 fn Deal.add_item(edit self, runs: Runs, lowest: Int) {
+  spec earlier = old @block_of
+
+  proved require @is_valid(runs), @block_of.size < runs.ends.size, lowest >= @lowest_block(runs)
+  claim @is_valid(runs)
+  claim @block_of.last() is some(chosen)
+    and @block_of == earlier + [chosen]
+    and chosen >= lowest
+    and every passed in lowest..chosen { not may_join(runs, earlier, passed) }
+
   // Equal blocks are always neighbors, and joining any but the first would repeat a partition.
   var block = lowest
-  while 0 < block < @blocks.size and @blocks[block] == @blocks[block - 1] { block += 1 }
+  while 0 < block < @blocks.size and @blocks[block] == @blocks[block - 1] {
+    invariant block >= lowest
+      and every passed in lowest..block { not may_join(runs, earlier, passed) }
 
+    block += 1
+  }
+
+  proof dealing_an_item(runs.ends, earlier, block)
   if block == @blocks.size { @blocks.push([]) }
   @blocks[block].push(runs.ends[@block_of.size])
   @block_of.push(block)
+}
+
+pub spec fn Deal.is_complete(self, runs: Runs) -> Bool {
+  @is_valid(runs) and @block_of.size == runs.ends.size
+}
+
+spec fn Deal.is_valid(self, runs: Runs) -> Bool {
+  is_deal(runs, @block_of) and is_dealt_into(runs.ends, @block_of, @blocks)
+}
+
+// Whether each item that's been dealt is in its own block and no other, and no block is empty.
+pub spec fn is_dealt_into<T: Exact>(items: [T], block_of: [Int], blocks: [List<T>]) -> Bool {
+  (every block in block_of { 0 <= block < blocks.size }) and every block, dealt in blocks {
+    dealt.size > 0 and identical(dealt, dealt_to(items, block_of, block))
+  }
+}
+
+spec fn dealt_to<T: Exact>(items: [T], block_of: [Int], block: Int) -> List<T> {
+  claim if block_of.size <= items.size { (result.size > 0) == block_of.has(block) }
+
+  if not (0 < block_of.size <= items.size) { return [] }
+  last = block_of.size - 1
+  earlier = dealt_to(items, block_of[..last], block)
+  if block_of[last] == block { earlier + [items[last]] } else { earlier }
+}
+
+// The next item may not go before an equal item, or join a block that equals the one before it.
+spec fn may_join(runs: Runs, block_of: [Int], block: Int) -> Bool {
+  item = block_of.size
+  item < runs.ends.size
+    and block >= 0
+    and (item == 0 or runs.ends[item - 1] != runs.ends[item] or block >= block_of[item - 1])
+    and (block == 0
+      or dealt_to(runs.ends, block_of, block) != dealt_to(runs.ends, block_of, block - 1))
+}
+
+spec fn is_deal(runs: Runs, block_of: [Int]) -> Bool {
+  claim if result { block_of.size <= runs.ends.size }
+
+  last = block_of.last() else return true
+  earlier = block_of[..block_of.size - 1]
+  is_deal(runs, earlier) and may_join(runs, earlier, last)
+}
+
+// Whether this is one of the deals that a cursor makes.
+pub spec fn is_whole_deal(runs: Runs, block_of: [Int]) -> Bool {
+  block_of.size == runs.ends.size and is_deal(runs, block_of)
+}
+
+pub spec fn is_first(runs: Runs, block_of: [Int]) -> Bool {
+  every other: List<Int> {
+    if is_whole_deal(runs, other) { not has_lower_indexes(other, block_of) }
+  }
+}
+
+// Whether `to` is later than `from`, and no deal is between them.
+pub spec fn is_next(runs: Runs, from: [Int], to: [Int]) -> Bool {
+  has_lower_indexes(from, to) and every other: List<Int> {
+    if is_whole_deal(runs, other) {
+      not (has_lower_indexes(from, other) and has_lower_indexes(other, to))
+    }
+  }
+}
+
+pub spec fn is_last(runs: Runs, block_of: [Int]) -> Bool {
+  every other: List<Int> {
+    if is_whole_deal(runs, other) { not has_lower_indexes(block_of, other) }
+  }
 }
