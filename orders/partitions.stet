@@ -2,7 +2,7 @@
 // block or opens the next one, and partitions come in the dictionary order of those block numbers.
 // Where equal items let several deals make one partition, only the first of them is used.
 
-part proofs/partitions
+part proofs/partitions, proofs/partition_duplicates
 
 import ./runs { Runs, has_lower_indexes, shared_length }
 
@@ -212,5 +212,43 @@ pub spec fn is_next(runs: Runs, from: [Int], to: [Int]) -> Bool {
 pub spec fn is_last(runs: Runs, block_of: [Int]) -> Bool {
   every other: List<Int> {
     if is_whole_deal(runs, other) { not has_lower_indexes(block_of, other) }
+  }
+}
+
+// Whether each item has a block number. Every partition can be written so, in many ways.
+spec fn is_assignment(runs: Runs, block_of: [Int]) -> Bool {
+  block_of.size == runs.ends.size and every block in block_of { 0 <= block < runs.ends.size }
+}
+
+spec fn blocks_of(runs: Runs, block_of: [Int]) -> List<List<Int>> {
+  range_list(0, runs.ends.size).map(block => dealt_to(runs.ends, block_of, block))
+}
+
+// Whether `earlier` comes first and makes the same blocks, apart from their order and from swaps of
+// equal items.
+spec fn repeats(runs: Runs, block_of: [Int], earlier: [Int]) -> Bool {
+  is_assignment(runs, earlier)
+    and has_lower_indexes(earlier, block_of)
+    and is_permutation(blocks_of(runs, earlier), blocks_of(runs, block_of))
+}
+
+// A cursor's deals are what brute force gives: every way to put the items in blocks, without those
+// that repeat an earlier partition.
+pub proof fn deals_match_brute_force(runs: Runs, block_of: [Int]) {
+  claim is_whole_deal(runs, block_of)
+    == (is_assignment(runs, block_of)
+      and not any earlier: List<Int> { repeats(runs, block_of, earlier) })
+
+  if is_whole_deal(runs, block_of) {
+    prove every item, block in block_of { 0 <= block < runs.ends.size } by {
+      prefix_of_a_deal(runs, block_of, item)
+      blocks_open_in_order(runs, block_of, 0, block)
+    }
+
+    prove every earlier: List<Int> { not repeats(runs, block_of, earlier) } by {
+      a_deal_repeats_nothing(runs, block_of, earlier)
+    }
+  } else if is_assignment(runs, block_of) {
+    others_are_repeats(runs, block_of, 0)
   }
 }
