@@ -11,7 +11,7 @@ import ./orders/partition_counts
 import ./orders/partitions { Deal, is_dealt_into, is_first, is_last, is_next }
 import ./orders/runs {
   Runs, Span, is_ascending, is_consistent, is_distinct_of, is_sorted_into, precedes, rarest_first,
-  shared_length, sort_distinct, sort_into_runs,
+  reordering_keeps_every_item, shared_length, sort_distinct, sort_into_runs,
 }
 
 // A sequence has more arrangements than an Int can hold.
@@ -245,6 +245,7 @@ pub type PartitionCursor<T: Copy> {
   // The partition that comes next, or none at the end.
   upcoming: Deal?,
 }
+  claim @items.size == @runs.ends.size
   claim if @upcoming is some(deal) { deal.is_complete(@runs) }
 
 PartitionCursor is Equal
@@ -257,9 +258,13 @@ PartitionCursor is Equal
 // for each item.
 pub fn partitions<T: Copy>(items: [T], before: fn(T, T) -> Bool) -> PartitionCursor<T> {
   claim result.upcoming is some(deal) and is_first(result.runs, deal.block_of)
+  claim is_permutation(result.items, items)
+  claim if is_consistent(items, before) { result.runs.groups(result.items, before) }
 
   (sorted, sorted_runs) = sort_into_runs(items, before)
-  (lined_up, runs) = rarest_first(sorted, sorted_runs)
+  (sources, runs) = rarest_first(sorted_runs)
+  lined_up = sources.map(source => sorted[source])
+  proof reordering_keeps_every_item(sorted, sources, lined_up)
   upcoming = Deal.first(runs)
   PartitionCursor { items: lined_up, runs, upcoming }
 }

@@ -84,7 +84,7 @@ pub fn Deal.advance(edit self, runs: Runs) -> Bool {
 }
 
 pub fn Deal.arrange<T: Copy>(self, items: [T]) -> List<List<T>> {
-  require items.size == @block_of.size
+  proved require items.size == @block_of.size
   claim result.size == @blocks.size
   claim every block, dealt in result { identical(dealt, dealt_to(items, @block_of, block)) }
 

@@ -73,6 +73,15 @@ pub spec fn Runs.ranks<T: Exact>(self, items: [T], before: fn(T, T) -> Bool) -> 
   }
 }
 
+// Whether two items share a run exactly when neither sorts before the other.
+pub spec fn Runs.groups<T: Exact>(self, items: [T], before: fn(T, T) -> Bool) -> Bool {
+  @ends.size == items.size and every i, a in items {
+    every j, b in items {
+      (@ends[i] == @ends[j]) == (not precedes(a, b, before) and not precedes(b, a, before))
+    }
+  }
+}
+
 // Sorts the items, and keeps only the first of those that are equal.
 pub fn sort_distinct<T: Copy>(items: [T], before: fn(T, T) -> Bool) -> List<T> {
   claim is_distinct_of(items, before, result)
@@ -126,15 +135,92 @@ pub spec fn precedes<T: Exact>(a: T, b: T, before: fn(T, T) -> Bool) -> Bool {
   before(a, b) and not before(b, a)
 }
 
-// Reorders sorted items so that shorter runs come first, and runs of one length stay in order.
-pub fn rarest_first<T: Copy>(sorted: [T], runs: Runs) -> (List<T>, Runs) {
-  var items = List<T>(), ends = List<Int>()
-  for run in runs.list().sorted_by(run => run.size()) {
-    items.extend(sorted[run.start..run.end])
-    ends.grow_to(items.size, items.size)
+// Lines up the items so that shorter runs come first, and runs of one length stay in order. Returns
+// their old indexes in the new order, and the new runs.
+pub fn rarest_first(runs: Runs) -> (List<Int>, Runs) {
+  claim is_rarest_first(runs, result.0, result.1)
+
+  var by_size = runs.list()
+  spec spans = by_size
+  by_size.sort_by(run => run.size())
+  proof {
+    spans_cover_in_order(runs, spans, spans.size)
+    prove every i, run in spans { runs.has_run(run) } by { listed_runs_are_whole(runs, spans, i) }
+    prove every run in by_size { runs.has_run(run) }
+    prove every j, run in by_size {
+      every i in 0..j { is_rarer(by_size[i], run) }
+    }
   }
 
-  (items, Runs { ends })
+  var sources = List<Int>(), ends = List<Int>()
+  for done, run in by_size {
+    invariant sources == indexes_in(by_size[..done])
+    invariant every i, end in ends {
+      i < end <= ends.size and every j in i..end { ends[j] == end }
+    }
+
+    invariant is_lined_up(runs, sources, ends)
+    invariant every source in sources {
+      every later in done..by_size.size { goes_before(runs, source, by_size[later]) }
+    }
+
+    spec earlier = sources
+    for source in run.start..run.end {
+      invariant sources == earlier + range_list(run.start, source)
+
+      sources.push(source)
+    }
+
+    spec earlier_ends = ends
+    ends.grow_to(sources.size, sources.size)
+    proof lining_up_a_run(runs, earlier, earlier_ends, run, ends)
+  }
+
+  proof every_index_is_kept(runs, spans, by_size)
+  (sources, Runs { ends })
+}
+
+// Whether `sources` has every item once, in the order that partitions deal them.
+pub spec fn is_rarest_first(runs: Runs, sources: [Int], new_runs: Runs) -> Bool {
+  is_permutation(sources, range_list(0, runs.ends.size))
+    and is_lined_up(runs, sources, new_runs.ends)
+}
+
+// Items share a run just when they did before, and go by their number of copies and then by index.
+spec fn is_lined_up(runs: Runs, sources: [Int], ends: [Int]) -> Bool {
+  ends.size == sources.size
+    and (every source in sources { 0 <= source < runs.ends.size })
+    and every j, later in sources {
+      every i in 0..j {
+        (ends[i] == ends[j]) == (runs.ends[sources[i]] == runs.ends[later])
+          and runs.copies_of(sources[i]) <= runs.copies_of(later)
+          and if runs.copies_of(sources[i]) == runs.copies_of(later) { sources[i] < later }
+      }
+    }
+}
+
+spec fn Runs.copies_of(self, item: Int) -> Int {
+  opaque
+
+  if @ends.get(item) is some(end) { @ends.count_of(end) } else { 0 }
+}
+
+pub proof fn reordering_keeps_every_item<T: Exact>(items: [T], sources: [Int], reordered: [T]) {
+  require is_permutation(sources, range_list(0, items.size)), reordered.size == sources.size
+  require every i, source in sources {
+    0 <= source < items.size and identical(reordered[i], items[source])
+  }
+
+  claim is_permutation(reordered, items)
+
+  if items.size > 0 {
+    permutation_map(sources, range_list(0, items.size), i => items[max(0, min(i, items.size - 1))])
+    prove identical(reordered, sources.map(i => items[max(0, min(i, items.size - 1))]))
+    prove identical(
+      items,
+      range_list(0, items.size).map(i => items[max(0, min(i, items.size - 1))]),
+    )
+  }
 }
 
 // Asking both ways makes `<=` mean the same as `<`. Otherwise it would hide every tie, and the
