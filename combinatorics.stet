@@ -300,6 +300,12 @@ pub fn PartitionCursor.total(self) -> Int fails Overflow {
 // Moves the cursor to where a new one would be after `position` steps, so a jump to the total
 // finishes it. This works even if the total overflows, and costs about as much as counting.
 pub fn PartitionCursor.jump_to(edit self, position: Int) fails OutOfRange {
+  claim succeeds == (0 <= position <= ((old self).total() catch _ { Int.max_value() }))
+  claim if succeeds {
+    (@upcoming is none) == ((old self).total() returns total and total == position)
+  }
+
+  claim identical(@items, old @items) and @runs == old @runs
   claim if fails { identical(self, old self) }
 
   if position < 0 { fail OutOfRange { position } }

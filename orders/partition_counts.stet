@@ -14,6 +14,8 @@ const overflowing_runs = 26
 
 // Returns the number of partitions, or none if it overflows.
 pub fn total(runs: Runs) -> Int? {
+  claim terminates
+
   var counter = Counter.new(runs)
   counter.ways_to_finish(counter.start_run(0, []))
 }
@@ -21,14 +23,24 @@ pub fn total(runs: Runs) -> Int? {
 // Returns each item's block number in the partition at `position`, or none if there are too few.
 pub fn at(runs: Runs, position: Int) -> List<Int>? {
   require position >= 0
+  claim (result is not none) == is_within(position, total(runs))
+  claim terminates
 
   var counter = Counter.new(runs), stage = counter.start_run(0, [])
   if not is_within(position, counter.ways_to_finish(stage)) { return none }
 
   var block_of = List<Int>(), to_skip = position
   while not counter.is_done(stage) {
+    invariant counter.is_valid(stage)
+    decreases (counter.run_sizes.size - stage.run, stage.waiting.size, stage.share)
+
+    spec run_sizes = counter.run_sizes
     var blocks = stage.most_blocks()
     while not lands_in(edit to_skip, counter.ways_to_finish(counter.after(stage, blocks))) {
+      invariant counter.run_sizes == run_sizes and stage.allows(blocks)
+      decreases blocks
+
+      if blocks == stage.fewest_blocks() { panic("a stage's count is the sum of its choices") }
       blocks -= 1
     }
 
@@ -64,10 +76,16 @@ fn Stage.fewest_blocks(self) -> Int {
   if @waiting.is_empty() and @share == 1 { @left } else { 0 }
 }
 
+spec fn Stage.allows(self, blocks: Int) -> Bool {
+  @fewest_blocks() <= blocks
+    and @share * blocks <= @left
+    and (@waiting.size == 0 or blocks <= @waiting[0])
+}
+
 type Counter {
   run_sizes: List<Int>,
   // For each run, how many items come after it.
-  items_after: List<Int>,
+  items_after: List<Size>,
   known: Map<Stage, Int?>,
 }
 
@@ -75,12 +93,21 @@ fn Counter.new(runs: Runs) -> Counter {
   spans = runs.list()
   Counter {
     run_sizes: spans.map(run => run.size()),
-    items_after: spans.map(run => runs.ends.size - run.end),
+    items_after: spans.map(run => Size(runs.ends.size - run.end)),
     known: Map(),
   }
 }
 
 fn Counter.is_done(self, stage: Stage) -> Bool { stage.run == @run_sizes.size }
+
+spec fn Counter.is_valid(self, stage: Stage) -> Bool {
+  (every size in @run_sizes { size >= 1 })
+    and (every group in stage.served { group >= 0 })
+    and (every group in stage.waiting { group >= 0 })
+    and 0 <= stage.run <= @run_sizes.size
+    and 0 <= stage.share <= stage.left
+    and (stage.share > 0 or stage.run == @run_sizes.size)
+}
 
 fn Counter.start_run(self, run: Int, take groups: List<Int>) -> Stage {
   size = if run == @run_sizes.size { 0 } else { @run_sizes[run] }
@@ -89,6 +116,14 @@ fn Counter.start_run(self, run: Int, take groups: List<Int>) -> Stage {
 
 // Gives a share to each of the next `blocks` blocks, and returns the stage of the next choice.
 fn Counter.after(self, take stage: Stage, blocks: Int) -> Stage {
+  proved require @is_valid(stage), not @is_done(stage), stage.allows(blocks)
+  claim @is_valid(result)
+
+  // Each choice ends a run or a group, or else lowers the share. That's why counting ends.
+  claim result.run > stage.run
+    or (result.run == stage.run
+      and (result.waiting.size, result.share) < (stage.waiting.size, stage.share))
+
   stage.left -= stage.share * blocks
   stage.share = min(stage.share - 1, stage.left)
   if blocks > 0 { stage.served.push(blocks) }
@@ -107,6 +142,11 @@ fn Counter.after(self, take stage: Stage, blocks: Int) -> Stage {
 
 // Returns the number of partitions that continue from this stage, or none if it overflows.
 fn Counter.ways_to_finish(edit self, take stage: Stage) -> Int? {
+  proved require @is_valid(stage)
+  decreases (@run_sizes.size - stage.run, stage.waiting.size, stage.share, 1)
+  claim terminates
+  claim @run_sizes == old @run_sizes
+
   if @is_done(stage) { return 1 }
   if @run_sizes.size - stage.run > overflowing_runs { return none }
 
@@ -116,8 +156,7 @@ fn Counter.ways_to_finish(edit self, take stage: Stage) -> Int? {
   ways = if @items_after[simple.run] == 0 and simple.share == simple.left {
     ways_to_deal_last_run(simple.left, simple.waiting)
   } else {
-    // allow(may-not-terminate): each choice lowers the share, or ends a group or a run. It can't go
-    // deep either, since the count overflows once a choice leaves 26 runs, or 406 items.
+    // allow(deep-input): the count overflows once a choice leaves 26 runs, or 406 items.
     @sum_over_choices(simple)
   }
 
@@ -126,6 +165,10 @@ fn Counter.ways_to_finish(edit self, take stage: Stage) -> Int? {
 }
 
 fn Counter.sum_over_choices(edit self, stage: Stage) -> Int? {
+  proved require @is_valid(stage), not @is_done(stage)
+  decreases (@run_sizes.size - stage.run, stage.waiting.size, stage.share, 0)
+  claim @run_sizes == old @run_sizes
+
   // Choices that leave few items come first, so an overflow is found before any long search.
   var sum = 0
   for blocks in reverse stage.fewest_blocks()..=stage.most_blocks() {
