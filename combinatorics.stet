@@ -35,6 +35,7 @@ pub type Cursor<T: Copy> {
   // The indexes in `items` of the arrangement that comes next, or none at the end.
   upcoming: List<Int>?,
 }
+  claim @family.picks_among(@items.size)
   claim if @upcoming is some(picks) { @family.has(picks) }
 
 Cursor is Equal
@@ -105,6 +106,7 @@ spec fn has_choices_of<T: Exact>(
 }
 
 fn cursor_at_start<T: Copy>(take items: List<T>, take family: Family) -> Cursor<T> {
+  proved require family.picks_among(items.size)
   claim identical(result.items, items) and result.family == family and result.position() == 0
 
   upcoming = family.first()
@@ -116,6 +118,8 @@ pub Cursor<T: Copy> is Iterator {
   fn next(edit self) -> List<T>? {
     spec from = (old self).position()
 
+    claim never panics
+    claim terminates
     claim @has_sequence_of(old self)
     claim if result is some(list) {
       from < @exact_total() and @has_at(from, list) and @position() == from + 1
@@ -133,6 +137,8 @@ pub Cursor<T: Copy> is Iterator {
 
 // Returns how many arrangements the whole sequence has, wherever the cursor is.
 pub fn Cursor.total(self) -> Int fails Overflow {
+  claim never panics
+  claim terminates
   claim fails == (@exact_total() > Int.max_value())
   claim if succeeds { result == @exact_total() }
 
@@ -142,6 +148,8 @@ pub fn Cursor.total(self) -> Int fails Overflow {
 // Moves the cursor to where a new one would be after `position` steps, so a jump to the total
 // finishes it. This works even if the total overflows.
 pub fn Cursor.jump_to(edit self, position: Int) fails OutOfRange {
+  claim never panics
+  claim terminates
   claim succeeds == (0 <= position <= @exact_total())
   claim if succeeds { @has_sequence_of(old self) and @position() == position }
   claim if fails { identical(self, old self) }
@@ -272,6 +280,8 @@ pub fn partitions<T: Copy>(items: [T], before: fn(T, T) -> Bool) -> PartitionCur
 pub PartitionCursor<T: Copy> is Iterator {
   // Returns the partition at the cursor and moves past it, or returns none at the end.
   fn next(edit self) -> List<List<T>>? {
+    claim never panics
+    claim terminates
     claim identical(@items, old @items) and @runs == old @runs
     claim if old @upcoming is some(from) {
       result is some(given)

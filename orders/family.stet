@@ -67,6 +67,14 @@ pub fn Family.at(self, position: Int) -> List<Int>? {
   }
 }
 
+// Whether every pick is an index of a list of this many items.
+pub spec fn Family.picks_among(self, items: Int) -> Bool {
+  match self {
+    :permutations(runs) | :combinations(runs, _) | :power_set(runs) => runs.ends.size == items
+    :product(slots) => every slot in slots { slot.end <= items }
+  }
+}
+
 // Whether the picks are one of the arrangements.
 pub spec fn Family.has(self, picks: [Int]) -> Bool {
   match self {

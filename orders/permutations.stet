@@ -83,6 +83,7 @@ pub fn at(runs: Runs, position: Int) -> List<Int>? {
   var unused = runs.list(tail.start), count = tail.count, to_skip = i128(position)
   proof sorted_items_come_first(runs, tail.start)
   prove picks == range_list(0, tail.start)
+  proof a_tail_is_unused(runs, tail.start, unused)
   for slot in tail.start..runs.ends.size {
     invariant picks.size == slot
     invariant is_prefix(runs, picks) and lists_unused(runs, picks, unused)
@@ -101,11 +102,12 @@ pub fn at(runs: Runs, position: Int) -> List<Int>? {
 
       // Each of the unused items goes first in an equal share of the permutations.
       proof share_of_a_run(runs, used, spans, i)
-      share = count * run.size() / slots_left
+      share = share_of(count, run.size(), slots_left)
       if to_skip < share {
         picks.push(run.start)
         run.start += 1
         count = share
+        proof taking_from_a_run(runs, used, spans, i, unused)
         break
       }
 
@@ -117,8 +119,17 @@ pub fn at(runs: Runs, position: Int) -> List<Int>? {
   picks
 }
 
+// Divides first, since the product alone could overflow with trillions of items.
+fn share_of(count: i128, part: Size, whole: Size) -> i128 {
+  proved require count >= 0, whole > 0, count * part / whole <= count
+  claim result == count * part / whole
+  claim never panics
+
+  count / whole * part + count % whole * part / whole
+}
+
 // The items from `start` on, and how many permutations they have.
-data Tail { start: Int, count: i128 }
+data Tail { start: Size, count: i128 }
 
 // Returns the shortest tail that has more than `limit` permutations, or else all the items. One
 // more item multiplies the count by at most the tail's length, so the count stays within an i128.

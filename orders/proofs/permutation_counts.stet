@@ -32,15 +32,46 @@ spec fn swaps_below(runs: Runs, used: [Int], limit: Int) -> Int {
 
 // Whether the spans are the unused part of each run, in order. Some may be empty.
 spec fn lists_unused(runs: Runs, used: [Int], spans: [Span]) -> Bool {
-  (spans.size == 0 and used.size == runs.ends.size
-      or boundary(spans, 0, spans.size) == runs.ends.size)
+  opaque
+
+  claim if result and used.size < runs.ends.size {
+    boundary(spans, 0, spans.size) == runs.ends.size
+  }
+
+  (used.size >= runs.ends.size or boundary(spans, 0, spans.size) == runs.ends.size)
     and every i, run in spans {
-      run.end <= runs.ends.size
-        and (every earlier in 0..i { spans[earlier].end <= run.start })
+      boundary(spans, 0, i) <= run.start
+        and run.end <= runs.ends.size
+        and (every earlier in 0..i { spans[earlier].end < run.end })
         and (every item in boundary(spans, 0, i)..run.start { used.has(item) })
         and (run.start == run.end
           or (may_follow(runs, used, run.start) and runs.ends[run.start] == run.end))
     }
+}
+
+proof fn a_tail_is_unused(runs: Runs, start: Int, spans: [Span]) {
+  require 0 <= start <= runs.ends.size, runs.is_listed_by(spans, start)
+  claim lists_unused(runs, range_list(0, start), spans)
+
+  used = range_list(0, start)
+  unfold lists_unused(runs, used, spans)
+  prove every item in 0..start { used[item] == item and used.has(item) }
+  prove every i in 0..spans.size { spans[i].start >= start }
+  prove every i in 0..spans.size {
+    every earlier in 0..i { spans[earlier].end < spans[i].end }
+  }
+}
+
+proof fn taking_from_a_run(runs: Runs, used: [Int], spans: [Span], i: Int, rest: [Span]) {
+  require is_prefix(runs, used), lists_unused(runs, used, spans), 0 <= i < spans.size
+  require rest.size == spans.size, every j, run in rest { j == i or run == spans[j] }
+  require rest[i].start == spans[i].start + 1, rest[i].end == spans[i].end
+  claim lists_unused(runs, used + [spans[i].start], rest)
+
+  pick = spans[i].start
+  unfold lists_unused(runs, used, spans)
+  unfold lists_unused(runs, used + [pick], rest)
+  equal_items_are_used_in_order(runs, used, pick, pick + 1)
 }
 
 proof fn using_an_item(runs: Runs, used: [Int], pick: Int, limit: Int) {
@@ -142,12 +173,13 @@ proof fn share_of_a_run(runs: Runs, used: [Int], spans: [Span], i: Int) {
     share == 0
   }
 
-  claim if run.start + 1 < run.end { not used.has(run.start + 1) }
+  claim share <= count_after(runs, used)
 
+  unfold lists_unused(runs, used, spans)
+  counts_between(runs, used, run.end, runs.ends.size)
   counts_between(runs, used, boundary(spans, 0, i), run.start)
   if run.start < run.end {
     share_of_a_pick(runs, used, run.start)
     counts_past_a_run(runs, used, run.start)
-    equal_items_are_used_in_order(runs, used, run.start, run.start + 1)
   }
 }
