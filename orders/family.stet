@@ -30,9 +30,8 @@ pub fn Family.first(self) -> List<Int>? {
 pub fn Family.advance(self, edit picks: List<Int>) -> Bool {
   spec next = @position_of(old picks) + 1
 
-  proved require @has(picks)
-  claim result == (next < @exact_total())
-  claim if result { @has_at(next, picks) }
+  claim if @has(old picks) { result == (next < @exact_total()) }
+  claim if @has(old picks) and result { @has_at(next, picks) }
 
   match self {
     :permutations(runs) => permutations.advance(runs, edit picks)

@@ -48,34 +48,38 @@ pub fn Deal.of(runs: Runs, block_of: [Int]) -> Deal {
 
 // Changes this to the next partition, or returns false if it's the last.
 pub fn Deal.advance(edit self, runs: Runs) -> Bool {
-  proved require @is_complete(runs)
-  claim if result {
-    @is_complete(runs) and is_next(runs, old @block_of, @block_of)
-  } else {
-    is_last(runs, old @block_of)
-  }
+  spec was_complete = (old self).is_complete(runs)
+  spec from = old @block_of
 
-  spec from = @block_of
+  claim if was_complete and result { @is_complete(runs) and is_next(runs, from, @block_of) }
+  claim if was_complete and not result { is_last(runs, from) }
+
   while @block_of.pop() is some(block) {
-    invariant @is_valid(runs) and @block_of.is_prefix_of(from)
-    invariant opens_blocks_from(runs, from, @block_of.size)
+    invariant if was_complete {
+      @is_valid(runs)
+        and @block_of.is_prefix_of(from)
+        and opens_blocks_from(runs, from, @block_of.size)
+    }
 
     spec slot = @block_of.size
-    proof dealing_an_item(runs.ends, @block_of, block)
-    proof only_the_last_block_can_empty(runs, @block_of, block)
+    proof if was_complete {
+      dealing_an_item(runs.ends, @block_of, block)
+      only_the_last_block_can_empty(runs, @block_of, block)
+    }
+
     @blocks[block].pop()
     if @blocks[block].is_empty() {
       @blocks.pop()  // The item had opened this block, so it has tried every place.
     } else {
       @add_item(runs, block + 1)
       @finish(runs)
-      proof step_skips_nothing(runs, from, @block_of, slot)
+      proof if was_complete { step_skips_nothing(runs, from, @block_of, slot) }
       return true
     }
   }
 
   prove every other: List<Int> {
-    if is_whole_deal(runs, other) { not has_lower_indexes(from, other) }
+    if was_complete and is_whole_deal(runs, other) { not has_lower_indexes(from, other) }
   } by {
     new_blocks_come_last(runs, from, other, 0)
   }
@@ -84,7 +88,7 @@ pub fn Deal.advance(edit self, runs: Runs) -> Bool {
 }
 
 pub fn Deal.arrange<T: Copy>(self, items: [T]) -> List<List<T>> {
-  proved require items.size == @block_of.size
+  require items.size == @block_of.size
   claim result.size == @blocks.size
   claim every block, dealt in result { identical(dealt, dealt_to(items, @block_of, block)) }
 
@@ -103,13 +107,21 @@ pub fn Deal.arrange<T: Copy>(self, items: [T]) -> List<List<T>> {
 
 // Deals each remaining item into the first block that it may join.
 fn Deal.finish(edit self, runs: Runs) {
-  proved require @is_valid(runs)
-  claim @is_complete(runs) and (old @block_of).is_prefix_of(@block_of)
-  claim takes_lowest_from(runs, @block_of, old @block_of.size)
+  spec was_valid = (old self).is_valid(runs)
+  spec earlier = old @block_of
+
+  claim if was_valid {
+    @is_complete(runs)
+      and earlier.is_prefix_of(@block_of)
+      and takes_lowest_from(runs, @block_of, earlier.size)
+  }
 
   while @block_of.size < runs.ends.size {
-    invariant @is_valid(runs) and (old @block_of).is_prefix_of(@block_of)
-    invariant takes_lowest_from(runs, @block_of, old @block_of.size)
+    invariant if was_valid {
+      @is_valid(runs)
+        and earlier.is_prefix_of(@block_of)
+        and takes_lowest_from(runs, @block_of, earlier.size)
+    }
 
     @add_item(runs, @lowest_block(runs))
   }
@@ -124,24 +136,31 @@ fn Deal.lowest_block(self, runs: Runs) -> Int {
 // Deals the next item into the first block from `lowest` on that it may join.
 fn Deal.add_item(edit self, runs: Runs, lowest: Int) {
   spec earlier = old @block_of
+  spec is_allowed = (old self).is_valid(runs)
+    and earlier.size < runs.ends.size
+    and lowest >= (old self).lowest_block(runs)
 
-  proved require @is_valid(runs), @block_of.size < runs.ends.size, lowest >= @lowest_block(runs)
-  claim @is_valid(runs)
-  claim @block_of.last() is some(chosen)
-    and @block_of == earlier + [chosen]
-    and chosen >= lowest
-    and every passed in lowest..chosen { not may_join(runs, earlier, passed) }
+  claim @block_of.size == earlier.size + 1
+  claim if is_allowed {
+    @is_valid(runs)
+      and @block_of.last() is some(chosen)
+      and @block_of == earlier + [chosen]
+      and chosen >= lowest
+      and every passed in lowest..chosen { not may_join(runs, earlier, passed) }
+  }
 
   // Equal blocks are always neighbors, and joining any but the first would repeat a partition.
   var block = lowest
   while 0 < block < @blocks.size and @blocks[block] == @blocks[block - 1] {
     invariant block >= lowest
-      and every passed in lowest..block { not may_join(runs, earlier, passed) }
+    invariant if is_allowed {
+      every passed in lowest..block { not may_join(runs, earlier, passed) }
+    }
 
     block += 1
   }
 
-  proof dealing_an_item(runs.ends, earlier, block)
+  proof if is_allowed { dealing_an_item(runs.ends, earlier, block) }
   if block == @blocks.size { @blocks.push([]) }
   @blocks[block].push(runs.ends[@block_of.size])
   @block_of.push(block)

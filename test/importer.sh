@@ -1,0 +1,40 @@
+#!/bin/sh
+# Releases a program that adds the package as README.md says, with a comparison that no proof covers.
+# It mustn't have to prove the package's claims again, as a `proved require` on a pub function would
+# make it.
+set -eu
+
+package=$(pwd)
+scratch=$(mktemp -d)
+trap 'rm -rf "$scratch"' EXIT
+
+cd "$scratch"
+stet new user tool empty
+cd user
+rm -f src/*.tests
+stet add "$package" local/combinatorics
+
+cat > src/main.stet <<'END'
+import local/combinatorics
+
+fn main() {
+  var calls = 0
+  var anagrams = combinatorics.permutations(["n", "o", "o", "n"], (a, b) => {
+    calls += 1
+    a < b
+  })
+  calls_to_make = calls
+  Console.print("{anagrams.total()}")
+
+  anagrams.jump_to(4)
+  for letters in take anagrams { Console.print(letters.join("")) }
+  Console.print("{calls - calls_to_make}")
+  Console.print("{combinatorics.partitions([0.5, 0.5, 2.0], (a, b) => a < b).count()}")
+}
+END
+
+stet prove > verdict.txt 2>&1
+if grep claims verdict.txt; then exit 1; fi
+
+stet release
+test "$(out/main | tr '\n' ' ')" = "6 onon oonn 0 4 "
