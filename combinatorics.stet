@@ -6,7 +6,7 @@
 
 pub module
 
-import ./orders/family { Family, positions_follow_the_order }
+import ./orders/family { Family, picks_are_in_range, positions_follow_the_order }
 import ./orders/partition_counts
 import ./orders/partitions { Deal, is_dealt_into, is_first, is_last, is_next }
 import ./orders/runs {
@@ -129,6 +129,7 @@ pub Cursor<T: Copy> is Iterator {
 
     edit picks = try @upcoming
     proof positions_follow_the_order(@family, picks, picks)
+    proof picks_are_in_range(@family, picks, @items.size)
     arrangement = picks.map(i => @items[i])
     if not @family.advance(edit picks) { @upcoming = none }
     arrangement

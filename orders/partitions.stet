@@ -138,7 +138,7 @@ fn Deal.add_item(edit self, runs: Runs, lowest: Int) {
   spec earlier = old @block_of
   spec is_allowed = (old self).is_valid(runs)
     and earlier.size < runs.ends.size
-    and lowest >= (old self).lowest_block(runs)
+    and lowest >= block_of_equal(runs, earlier)
 
   claim @block_of.size == earlier.size + 1
   claim if is_allowed {
@@ -192,12 +192,17 @@ spec fn dealt_to<T: Exact>(items: [T], block_of: [Int], block: Int) -> List<T> {
 
 // The next item may not go before an equal item, or join a block that equals the one before it.
 spec fn may_join(runs: Runs, block_of: [Int], block: Int) -> Bool {
-  item = block_of.size
-  item < runs.ends.size
+  block_of.size < runs.ends.size
     and block >= 0
-    and (item == 0 or runs.ends[item - 1] != runs.ends[item] or block >= block_of[item - 1])
+    and block >= block_of_equal(runs, block_of)
     and (block == 0
       or dealt_to(runs.ends, block_of, block) != dealt_to(runs.ends, block_of, block - 1))
+}
+
+// The block of the last item that was dealt, if the next one is equal to it, and otherwise 0.
+spec fn block_of_equal(runs: Runs, block_of: [Int]) -> Int {
+  item = block_of.size
+  if 0 < item < runs.ends.size and runs.ends[item - 1] > item { block_of[item - 1] } else { 0 }
 }
 
 spec fn is_deal(runs: Runs, block_of: [Int]) -> Bool {

@@ -119,12 +119,14 @@ pub fn at(runs: Runs, position: Int) -> List<Int>? {
   picks
 }
 
-// Divides first, since the product alone could overflow with trillions of items.
 fn share_of(count: i128, part: Size, whole: Size) -> i128 {
   proved require count >= 0, whole > 0, count * part / whole <= count
   claim result == count * part / whole
   claim never panics
 
+  if count <= Int.max_value() { return count * part / whole }
+
+  // This divides first, since the product alone could overflow with trillions of items.
   count / whole * part + count % whole * part / whole
 }
 

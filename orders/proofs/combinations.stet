@@ -104,6 +104,7 @@ proof fn counts_rise_to_the_peak(runs: Runs, first: Int, low: Int, high: Int) {
 
 proof fn counts_are_right(choices: Choices, runs: Runs, first: Int, needed: Int, size: Int) {
   require choices.describes(runs, first, needed), min(size, choices.items - size) <= needed
+  require Int.min_value() <= size <= Int.max_value()
   claim stands_for(choices.count(size), count_from(runs, first, size))
 
   counts_are_symmetric(runs, first, size)
