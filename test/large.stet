@@ -79,4 +79,6 @@ fn main() {
   check_partitions(3 * 23, 3, 2_561_406_294_365_372_446)
   check_partitions(3 * 24, 3, none)
   check_partitions(4 * 13, 4, 872_107_985_264_188_311)
+  check_partitions(4 * 14 - 1, 4, 6_949_517_787_430_165_442)
+  check_partitions(4 * 14, 4, none)
 }

@@ -92,9 +92,9 @@ test "an overflow is found without a long search" {
 }
 
 // Counts partitions another way, as change is counted: each possible block is a coin, and an amount
-// is a number whose digits are the copies of each of four items.
-fn count_by_blocks(copies: [Int; 4]) -> Int {
-  radix = 16  // The sum of two amounts never carries.
+// is a number whose digits are the copies of each item.
+fn count_by_blocks(copies: [Int]) -> Int {
+  radix = 2 * (copies.max() else 0) + 1  // The sum of two amounts never carries.
   var amounts: List<Int> = [0]
   for most in copies {
     amounts = amounts.flat_map(high => numbers(most + 1).map(low => high * radix + low))
@@ -119,6 +119,18 @@ test "totals too large for brute force match a count by blocks" (
   d: Copies,
 ) {
   expect partitions(repeated([a, b, c, d]), ascending).total() == count_by_blocks([a, b, c, d])
+}
+
+test "totals of five to eight kinds of item match a count by blocks" {
+  shapes: List<List<Int>> = [
+    [3, 3, 3, 3, 3],
+    [1, 2, 3, 4, 5],
+    [2, 2, 2, 2, 2, 3],
+    [1, 1, 1, 1, 1, 20],
+    [1, 1, 1, 1, 1, 2, 2, 3],
+  ]
+  copies = shapes[each(0..shapes.size)]
+  expect partitions(repeated(copies), ascending).total() == count_by_blocks(copies)
 }
 
 test "the last partition has a block for each item" {
