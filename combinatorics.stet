@@ -6,7 +6,7 @@
 
 pub module
 
-import ./orders/family { Family, picks_are_in_range, positions_follow_the_order }
+import ./orders/family { Family, positions_follow_the_order }
 import ./orders/partition_counts
 import ./orders/partitions { Deal, is_dealt_into, is_first, is_last, is_next }
 import ./orders/runs {
@@ -71,9 +71,7 @@ pub fn product<T: Copy>(lists: [List<T>], before: fn(T, T) -> Bool) -> Cursor<T>
   claim if every list in lists { is_consistent(list, before) } { result.follows(before) }
 
   var items = List<T>(), slots = List<Span>()
-  for done, list in lists {
-    invariant has_choices_of(lists[..done], before, items, slots)
-
+  for list in lists {
     start = items.size
     items.append(sort_distinct(list, before))
     slots.push(Span { start, end: items.size })
@@ -129,7 +127,6 @@ pub Cursor<T: Copy> is Iterator {
 
     edit picks = try @upcoming
     proof positions_follow_the_order(@family, picks, picks)
-    proof picks_are_in_range(@family, picks, @items.size)
     arrangement = picks.map(i => @items[i])
     if not @family.advance(edit picks) { @upcoming = none }
     arrangement
@@ -223,8 +220,7 @@ pub proof fn later_lists_are_greater<T: Copy>(
   } by {
     positions_follow_the_order(cursor.family, a_picks, b_picks)
     slot = shared_length(a_picks, b_picks)
-    prove slot < b.size and identical(a[..slot], b[..slot])
-    prove slot == a.size or precedes(a[slot], b[slot], before) by { cases cursor.family }
+    prove slot == a.size or precedes(a[slot], b[slot], before)
   }
 }
 

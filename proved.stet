@@ -10,7 +10,6 @@ pub fn jump_matches_steps<T: Copy>(start: Cursor<T>, steps: Int) -> ProofOnly<Bo
 
   var stepped = copy start, jumped = copy start, has_run_out = false
   for step in 0..steps {
-    invariant stepped.has_sequence_of(start)
     invariant stepped.position() == min(step, start.exact_total())
     invariant has_run_out == (step > start.exact_total())
 

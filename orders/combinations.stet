@@ -15,7 +15,6 @@ pub fn first(runs: Runs, size: Size) -> List<Int>? {
     exact_total(runs, size) == 0
   }
 
-  proof lowest_picks_add_nothing(runs, size, range_list(0, size), 0)
   if size > runs.ends.size { none } else { List.filled_by(size, i => i) }
 }
 
@@ -41,7 +40,6 @@ pub fn advance(runs: Runs, edit picks: [Int]) -> Bool {
   }
 
   for slot in reverse 0..picks.size {
-    invariant picks == old picks
     invariant if was_combination { next == group_end(runs, size, picks, slot) }
 
     greater = runs.ends[picks[slot]]
@@ -49,7 +47,6 @@ pub fn advance(runs: Runs, edit picks: [Int]) -> Bool {
       for later in slot..picks.size { picks[later] = greater + (later - slot) }
       proof if was_combination {
         prove picks[..slot] == (old picks)[..slot]
-        prove is_combination(runs, size, picks)
         lowest_picks_add_nothing(runs, size, picks, slot + 1)
         stays_in_group(runs, size, picks, 0)
       }
@@ -238,5 +235,4 @@ pub proof fn positions_follow_the_order(runs: Runs, size: Int, a: [Int], b: [Int
   stays_in_group(runs, size, a, 0)
   subsets_are_distinct(runs, a, b)
   later_has_higher_position(runs, size, a, b)
-  later_has_higher_position(runs, size, b, a)
 }

@@ -136,10 +136,3 @@ pub proof fn positions_follow_the_order(family: Family, a: [Int], b: [Int]) {
     }
   }
 }
-
-pub proof fn picks_are_in_range(family: Family, picks: [Int], items: Int) {
-  require family.has(picks), family.picks_among(items)
-  claim every pick in picks { 0 <= pick < items }
-
-  cases family
-}

@@ -34,10 +34,8 @@ pub fn at(runs: Runs, position: Int) -> List<Int>? {
     invariant counter.is_valid(stage)
     decreases (counter.run_sizes.size - stage.run, stage.waiting.size, stage.share)
 
-    spec run_sizes = counter.run_sizes
     var blocks = stage.most_blocks()
     while not lands_in(edit to_skip, counter.ways_to_finish(counter.after(stage, blocks))) {
-      invariant counter.run_sizes == run_sizes and stage.allows(blocks)
       decreases blocks
 
       if blocks == stage.fewest_blocks() { panic("a stage's count is the sum of its choices") }

@@ -20,12 +20,6 @@ pub fn Deal.first(runs: Runs) -> Deal {
 
   var deal = Deal {}
   deal.finish(runs)
-  prove every other: List<Int> {
-    if is_whole_deal(runs, other) { not has_lower_indexes(other, deal.block_of) }
-  } by {
-    lowest_blocks_come_first(runs, deal.block_of, other, 0)
-  }
-
   deal
 }
 
@@ -264,8 +258,7 @@ pub proof fn deals_match_brute_force(runs: Runs, block_of: [Int]) {
       and not any earlier: List<Int> { repeats(runs, block_of, earlier) })
 
   if is_whole_deal(runs, block_of) {
-    prove every item, block in block_of { 0 <= block < runs.ends.size } by {
-      prefix_of_a_deal(runs, block_of, item)
+    prove every block in block_of { 0 <= block < runs.ends.size } by {
       blocks_open_in_order(runs, block_of, 0, block)
     }
 

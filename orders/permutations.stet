@@ -10,7 +10,6 @@ pub fn first(runs: Runs) -> List<Int> {
   claim is_ordering(runs, result) and position_of(runs, result) == 0
 
   proof sorted_items_come_first(runs, runs.ends.size)
-  proof orderings_are_whole_prefixes(runs, range_list(0, runs.ends.size))
   List.filled_by(runs.ends.size, i => i)
 }
 
@@ -82,10 +81,11 @@ pub fn at(runs: Runs, position: Int) -> List<Int>? {
   var picks = List.filled_by(tail.start, i => i)
   var unused = runs.list(tail.start), count = tail.count, to_skip = i128(position)
   proof sorted_items_come_first(runs, tail.start)
-  prove picks == range_list(0, tail.start)
   proof a_tail_is_unused(runs, tail.start, unused)
   for slot in tail.start..runs.ends.size {
     invariant picks.size == slot
+
+    // The picks start some permutation, and `unused` has all the other items.
     invariant is_prefix(runs, picks) and lists_unused(runs, picks, unused)
     invariant count == count_after(runs, picks) and 0 <= to_skip < count
     invariant position_of(runs, picks) + to_skip == position
@@ -150,7 +150,6 @@ fn shortest_tail(runs: Runs, limit: Int) -> Tail {
     count = count * (runs.ends.size - start) / (runs.ends[start] - start)
   }
 
-  proof sorted_items_come_first(runs, start)
   proof stays_in_group(runs, range_list(0, start), 0)
   Tail { start, count }
 }
@@ -211,8 +210,8 @@ pub proof fn positions_follow_the_order(runs: Runs, a: [Int], b: [Int]) {
   orderings_are_whole_prefixes(runs, b)
   stays_in_group(runs, a, 0)
   slot = shared_length(a, b)
-  prove if runs.is_later(a, b) { runs.is_later_at(a, b, slot) }
   if slot < a.size {
+    // The first slot where they differ decides both orders.
     if a[slot] < b[slot] {
       later_has_higher_position(runs, a, b, slot)
     } else {

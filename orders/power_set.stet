@@ -92,9 +92,6 @@ fn subsets_from_each(runs: Runs) -> List<Int?> {
 
   var counts = List<Int?>.filled(runs.ends.size + 1, 1)
   for start, end in reverse runs.ends {
-    invariant counts.size == runs.ends.size + 1
-    invariant every i in start..counts.size { stands_for(counts[i], count_from(runs, i)) }
-
     proof count_by_run(runs, start)
 
     // A subset takes from none to all of the run, and any subset of the later items.
@@ -135,5 +132,4 @@ pub proof fn positions_follow_the_order(runs: Runs, a: [Int], b: [Int]) {
   stays_in_group(runs, a, 0)
   subsets_are_distinct(runs, a, b)
   later_has_higher_position(runs, a, b)
-  later_has_higher_position(runs, b, a)
 }

@@ -1,7 +1,7 @@
 // A Cartesian product in dictionary order. Each slot has a span of items to choose from, no two of
 // which are equal, so `picks` counts up as an odometer does.
 
-import ./runs { Span, has_lower_indexes, shared_length }
+import ./runs { Span, has_lower_indexes }
 
 pub fn first(slots: [Span]) -> List<Int>? {
   claim if result is some(picks) {
@@ -131,11 +131,4 @@ pub proof fn each_position_has_one_tuple(slots: [Span], a: [Int], b: [Int]) {
 pub proof fn positions_follow_the_order(slots: [Span], a: [Int], b: [Int]) {
   require is_tuple(slots, a), is_tuple(slots, b)
   claim (position_of(slots, a) < position_of(slots, b)) == has_lower_indexes(a, b)
-
-  slot = shared_length(a, b)
-  only_the_tails_differ(slots, a, b, slot)
-  prove has_lower_indexes(a, b) == (slot < a.size and a[slot] < b[slot])
-  if slot < a.size {
-    prove is_tuple(slots[slot + 1..], a[slot + 1..]) and is_tuple(slots[slot + 1..], b[slot + 1..])
-  }
 }

@@ -91,7 +91,6 @@ pub fn sort_distinct<T: Copy>(items: [T], before: fn(T, T) -> Bool) -> List<T> {
   distinct = spans.map(run => sorted[run.start])
   proof {
     spans_cover_in_order(runs, spans, spans.size)
-    prove every item in distinct { sorted.any(other => identical(other, item)) }
     if is_consistent(items, before) {
       prove every i in 0..sorted.size { has_equal(distinct, sorted[i], before) } by {
         if spans.find_where(run => run.start <= i < run.end) is some(k) {
@@ -146,7 +145,6 @@ pub fn rarest_first(runs: Runs) -> (List<Int>, Runs) {
   proof {
     spans_cover_in_order(runs, spans, spans.size)
     prove every i, run in spans { runs.has_run(run) } by { listed_runs_are_whole(runs, spans, i) }
-    prove every run in by_size { runs.has_run(run) }
     prove every j, run in by_size {
       every i in 0..j { is_rarer(by_size[i], run) }
     }
@@ -155,12 +153,9 @@ pub fn rarest_first(runs: Runs) -> (List<Int>, Runs) {
   var sources = List<Int>(), ends = List<Int>()
   for done, run in by_size {
     invariant sources == indexes_in(by_size[..done])
-    invariant every i, end in ends {
-      i < end <= ends.size and every j in i..end { ends[j] == end }
-    }
 
-    invariant is_lined_up(runs, sources, ends)
-    invariant every source in sources {
+    // The items so far are in order, and go before every run that's left.
+    invariant is_lined_up(runs, sources, ends) and every source in sources {
       every later in done..by_size.size { goes_before(runs, source, by_size[later]) }
     }
 
@@ -214,7 +209,6 @@ pub proof fn reordering_keeps_every_item<T: Exact>(items: [T], sources: [Int], r
   claim is_permutation(reordered, items)
 
   if items.size > 0 {
-    permutation_map(sources, range_list(0, items.size), i => items[max(0, min(i, items.size - 1))])
     prove identical(reordered, sources.map(i => items[max(0, min(i, items.size - 1))]))
     prove identical(
       items,

@@ -50,10 +50,7 @@ proof fn split_by_copies(runs: Runs, first: Int, size: Int, copies: Int) {
       + count_from(runs, first + copies, size - copies)
       - count_from(runs, end, size - copies)
 
-  if copies > 0 {
-    split_by_copies(runs, first, size, copies - 1)
-    split_by_whole_run(runs, end - copies, size)
-  }
+  if copies > 0 { split_by_copies(runs, first, size, copies - 1) }
 }
 
 proof fn window_slides(runs: Runs, first: Int, size: Int) {
@@ -64,8 +61,6 @@ proof fn window_slides(runs: Runs, first: Int, size: Int) {
     == count_from(runs, first, size - 1)
       - count_from(runs, end, size - (end - first) - 1)
       + count_from(runs, end, size)
-
-  split_by_whole_run(runs, first, size - 1)
 }
 
 // Choosing the items to take is the same as choosing the ones to leave.
@@ -154,7 +149,6 @@ proof fn later_has_higher_position(runs: Runs, size: Int, a: [Int], b: [Int]) {
 
   if runs.is_later(a, b) {
     slot = shared_length(a, b)
-    prove runs.is_later_at(a, b, slot)
     stays_in_group(runs, size, a, slot + 1)
     stays_in_group(runs, size, b, slot + 1)
     fewer_items_have_fewer(runs, runs.ends[a[slot]], b[slot], size - slot)

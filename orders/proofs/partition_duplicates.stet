@@ -88,10 +88,7 @@ proof fn next_block_is_no_greater(runs: Runs, deal: [Int], block: Int) {
     b = dealt_to(runs.ends, earlier, block + 1)
     next_block_is_no_greater(runs, earlier, block)
     stays_at_least(runs.ends, deal, earlier.size, block, b)
-    if joined == block + 1 {
-      blocks_hold_earlier_items(runs, earlier, block)
-      one_item_never_overtakes(a, b, runs.ends[earlier.size])
-    }
+    if joined == block + 1 { one_item_never_overtakes(a, b, runs.ends[earlier.size]) }
   }
 }
 
@@ -122,10 +119,7 @@ proof fn a_run_never_goes_back(runs: Runs, deal: [Int], item: Int) {
   decreases deal.size - item
   claim every later in item..runs.ends[item] { deal[later] >= deal[item] }
 
-  if item + 1 < runs.ends[item] {
-    prefix_of_a_deal(runs, deal, item + 1)
-    a_run_never_goes_back(runs, deal, item + 1)
-  }
+  if item + 1 < runs.ends[item] { a_run_never_goes_back(runs, deal, item + 1) }
 }
 
 // Once an item has passed a block by, that block never becomes what the item would have made it.
@@ -156,10 +150,10 @@ proof fn no_block_reaches_the_bar(runs: Runs, deal: [Int], item: Int, passed: In
     blocks_descend(runs, deal, passed, block)
     at_least_is_transitive(dealt_to(runs.ends, deal, passed), dealt_to(runs.ends, deal, block), bar)
   } else if a == b {
+    // An equal block was passed by too.
     passed_block_stays_below(runs, deal, item, block)
   } else {
     prefix_of_a_deal(runs, deal, item)
-    blocks_descend(runs, deal[..item], block, passed)
     blocks_hold_earlier_items(runs, deal[..item], block)
     one_item_never_overtakes(a, b, runs.ends[item])
   }
@@ -172,7 +166,6 @@ proof fn a_deal_repeats_nothing(runs: Runs, deal: [Int], earlier: [Int]) {
   claim not repeats(runs, deal, earlier)
 
   if repeats(runs, deal, earlier) {
-    first_difference_decides(earlier, deal)
     item = shared_length(earlier, deal)
     passed = earlier[item]
     bar = dealt_to(runs.ends, deal[..item], passed) + [runs.ends[item]]
@@ -203,8 +196,6 @@ proof fn more_reach_the_bar(ours: [List<Int>], theirs: [List<Int>], bar: [Int], 
   claim not is_permutation(theirs, ours)
 
   as_many_reach_the_bar(ours.with_item_at(extra, theirs[extra]), theirs, bar)
-  prove ours.count(block => is_at_least(block, bar))
-    < theirs.count(block => is_at_least(block, bar))
 }
 
 proof fn as_many_reach_the_bar(ours: [List<Int>], theirs: [List<Int>], bar: [Int]) {
@@ -244,17 +235,13 @@ proof fn swapping_equal_items(runs: Runs, block_of: [Int], item: Int) {
   claim any earlier: List<Int> { repeats(runs, block_of, earlier) }
 
   swapped = block_of.with_item_at(item - 1, block_of[item]).with_item_at(item, block_of[item - 1])
-  prove swapped[..item - 1] == block_of[..item - 1]
   prove every block in 0..runs.ends.size {
     dealt_to(runs.ends, swapped, block) == dealt_to(runs.ends, block_of, block)
   } by {
-    unfold dealt_to(runs.ends, swapped[..item + 1], block) 2
-    unfold dealt_to(runs.ends, block_of[..item + 1], block) 2
     same_items_follow(runs.ends, swapped, block, block_of, block, item + 1)
   }
 
   prove blocks_of(runs, swapped) == blocks_of(runs, block_of)
-  prove repeats(runs, block_of, swapped)
 }
 
 // If an item joins the second of two equal blocks, they could swap all that they get from then on.
@@ -269,7 +256,6 @@ proof fn swapping_equal_blocks(runs: Runs, block_of: [Int], item: Int) {
   claim any earlier: List<Int> { repeats(runs, block_of, earlier) }
 
   swapped = block_of[..item] + block_of[item..].map(block => partner(block, second))
-  prove swapped[..item] == block_of[..item]
   prove every block in 0..runs.ends.size {
     dealt_to(runs.ends, swapped, block) == dealt_to(runs.ends, block_of, partner(block, second))
   } by {
@@ -279,8 +265,6 @@ proof fn swapping_equal_blocks(runs: Runs, block_of: [Int], item: Int) {
   blocks = blocks_of(runs, block_of)
   prove blocks_of(runs, swapped)
     == blocks.with_item_at(second - 1, blocks[second]).with_item_at(second, blocks[second - 1])
-  prove is_permutation(blocks_of(runs, swapped), blocks)
-  prove repeats(runs, block_of, swapped)
 }
 
 spec fn partner(block: Int, second: Int) -> Int {
@@ -293,8 +277,6 @@ proof fn others_are_repeats(runs: Runs, block_of: [Int], item: Int) {
   require 0 <= item <= block_of.size, is_deal(runs, block_of[..item])
   decreases block_of.size - item
   claim any earlier: List<Int> { repeats(runs, block_of, earlier) }
-
-  prove item < block_of.size
 
   if may_join(runs, block_of[..item], block_of[item]) {
     others_are_repeats(runs, block_of, item + 1)

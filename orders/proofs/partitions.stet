@@ -47,21 +47,11 @@ proof fn blocks_open_in_order(runs: Runs, block_of: [Int], block: Int, later: In
 proof fn only_the_last_block_can_empty(runs: Runs, block_of: [Int], block: Int) {
   require is_deal(runs, block_of), block >= 0
   claim block_of.has(block) or every used in block_of { used < block }
-
-  if not block_of.has(block) {
-    prove every used in block_of { used < block } by {
-      blocks_open_in_order(runs, block_of, block, used)
-    }
-  }
 }
 
 proof fn lowest_blocks_come_first(runs: Runs, deal: [Int], other: [Int], shared: Int) {
   require is_whole_deal(runs, other), deal.size == other.size, takes_lowest_from(runs, deal, shared)
   claim if shared_length(other, deal) >= shared { not has_lower_indexes(other, deal) }
-
-  item = shared_length(other, deal)
-  first_difference_decides(other, deal)
-  if item < other.size { prefix_of_a_deal(runs, other, item) }
 }
 
 proof fn new_blocks_come_last(runs: Runs, deal: [Int], other: [Int], shared: Int) {
@@ -71,20 +61,11 @@ proof fn new_blocks_come_last(runs: Runs, deal: [Int], other: [Int], shared: Int
   claim if shared_length(deal, other) >= shared { not has_lower_indexes(deal, other) }
 
   item = shared_length(deal, other)
-  first_difference_decides(deal, other)
   if shared <= item < other.size {
     prefix_of_a_deal(runs, deal, item)
     prefix_of_a_deal(runs, other, item)
-    blocks_open_in_order(runs, other[..item], deal[item], other[item])
     blocks_open_in_order(runs, other[..item], deal[item], other[item] - 1)
   }
-}
-
-proof fn first_difference_decides(a: [Int], b: [Int]) {
-  require a.size == b.size
-
-  spec item = shared_length(a, b)
-  claim has_lower_indexes(a, b) == (item < a.size and a[item] < b[item])
 }
 
 // `from` is the last deal that has this item in its block, and `to` is the first that has it in the
@@ -103,8 +84,6 @@ proof fn step_skips_nothing(runs: Runs, from: [Int], to: [Int], item: Int) {
   } by {
     new_blocks_come_last(runs, from, other, item + 1)
     lowest_blocks_come_first(runs, to, other, item + 1)
-    first_difference_decides(from, other)
-    first_difference_decides(other, to)
     prefix_of_a_deal(runs, other, item)
   }
 }

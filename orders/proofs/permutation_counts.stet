@@ -53,10 +53,6 @@ proof fn a_tail_is_unused(runs: Runs, start: Int, spans: [Span]) {
   require 0 <= start <= runs.ends.size, runs.is_listed_by(spans, start)
   claim lists_unused(runs, range_list(0, start), spans)
 
-  used = range_list(0, start)
-  unfold lists_unused(runs, used, spans)
-  prove every item in 0..start { used[item] == item and used.has(item) }
-  prove every i in 0..spans.size { spans[i].start >= start }
   prove every i in 0..spans.size {
     every earlier in 0..i { spans[earlier].end < spans[i].end }
   }
@@ -69,8 +65,6 @@ proof fn taking_from_a_run(runs: Runs, used: [Int], spans: [Span], i: Int, rest:
   claim lists_unused(runs, used + [spans[i].start], rest)
 
   pick = spans[i].start
-  unfold lists_unused(runs, used, spans)
-  unfold lists_unused(runs, used + [pick], rest)
   equal_items_are_used_in_order(runs, used, pick, pick + 1)
 }
 
@@ -95,7 +89,6 @@ proof fn unused_items_are_counted(runs: Runs, used: [Int]) {
 
   if used.last() is some(last) {
     earlier = used[..used.size - 1]
-    prove used == earlier + [last]
     unused_items_are_counted(runs, earlier)
     using_an_item(runs, earlier, last, runs.ends.size)
   }
@@ -108,11 +101,7 @@ proof fn count_after_formula(runs: Runs, used: [Int]) {
     == factorial(runs.ends.size - used.size)
 
   unused_items_are_counted(runs, used)
-  if used.size < runs.ends.size {
-    count_below_formula(runs, used, runs.ends.size)
-  } else {
-    prove every limit in 0..=runs.ends.size { swaps_below(runs, used, limit) == 1 }
-  }
+  if used.size < runs.ends.size { count_below_formula(runs, used, runs.ends.size) }
 }
 
 proof fn count_below_formula(runs: Runs, used: [Int], limit: Int) {
@@ -132,8 +121,6 @@ proof fn count_below_formula(runs: Runs, used: [Int], limit: Int) {
     if may_follow(runs, used, pick) {
       count_after_formula(runs, used + [pick])
       using_an_item(runs, used, pick, runs.ends.size)
-      prove count_after(runs, used + [pick]) * swaps_below(runs, used, runs.ends.size)
-        == factorial(runs.ends.size - used.size - 1) * (runs.ends[pick] - pick)
     } else if pick > 0 {
       equal_items_are_used_in_order(runs, used, pick - 1, pick)
     }
@@ -175,7 +162,6 @@ proof fn share_of_a_run(runs: Runs, used: [Int], spans: [Span], i: Int) {
 
   claim share <= count_after(runs, used)
 
-  unfold lists_unused(runs, used, spans)
   counts_between(runs, used, run.end, runs.ends.size)
   counts_between(runs, used, boundary(spans, 0, i), run.start)
   if run.start < run.end {

@@ -46,7 +46,6 @@ proof fn prefix_of_an_ordering(runs: Runs, picks: [Int], size: Int) {
     prefix_of_an_ordering(runs, picks, size - 1)
     pick = picks[size - 1]
     prove pick == 0 or picks.has(pick - 1)
-    prove may_follow(runs, picks[..size - 1], pick)
   }
 }
 
@@ -77,7 +76,6 @@ proof fn sorted_items_come_first(runs: Runs, size: Int) {
   if size > 0 {
     sorted_items_come_first(runs, size - 1)
     earlier = range_list(0, size - 1)
-    prove every item in 0..size - 1 { earlier[item] == item and earlier.has(item) }
     counts_between(runs, earlier, 0, size - 1)
   }
 }
@@ -103,8 +101,6 @@ proof fn counts_past_a_run(runs: Runs, used: [Int], pick: Int) {
   prove every item in pick + 1..runs.ends[pick] { not may_follow(runs, used, item) } by {
     equal_items_are_used_in_order(runs, used, pick, item - 1)
   }
-
-  counts_between(runs, used, pick + 1, runs.ends[pick])
 }
 
 // The permutations that start with the same picks form a group of positions, and these groups nest.
@@ -117,7 +113,6 @@ proof fn stays_in_group(runs: Runs, picks: [Int], shared: Int) {
   if shared < picks.size {
     stays_in_group(runs, picks, shared + 1)
     prefix_of_a_prefix(runs, picks, shared)
-    prove picks[..shared + 1] == picks[..shared] + [picks[shared]]
     counts_between(runs, picks[..shared], picks[shared] + 1, runs.ends.size)
   }
 }
@@ -127,11 +122,8 @@ proof fn later_has_higher_position(runs: Runs, a: [Int], b: [Int], slot: Int) {
   require 0 <= slot < a.size, a[..slot] == b[..slot], a[slot] < b[slot]
   claim position_of(runs, a) < position_of(runs, b) and runs.is_later_at(a, b, slot)
 
-  prefix_of_a_prefix(runs, a, slot)
   prefix_of_a_prefix(runs, b, slot)
   stays_in_group(runs, a, slot + 1)
-  stays_in_group(runs, b, slot + 1)
-  prove a[..slot + 1] == a[..slot] + [a[slot]]
   counts_past_a_run(runs, a[..slot], a[slot])
   counts_between(runs, a[..slot], runs.ends[a[slot]], b[slot])
 }
@@ -156,9 +148,7 @@ proof fn descending_is_last(runs: Runs, picks: [Int], shared: Int) {
 
   if shared < picks.size {
     descending_is_last(runs, picks, shared + 1)
-    prove shared + 1 == picks.size or runs.ends[picks[shared + 1]] <= runs.ends[picks[shared]]
     prefix_of_an_ordering(runs, picks, shared + 1)
-    prove picks[..shared + 1] == picks[..shared] + [picks[shared]]
     counts_past_a_run(runs, picks[..shared], picks[shared])
     used_items_add_nothing(runs, picks, shared, runs.ends[picks[shared]], runs.ends.size)
   }
@@ -169,10 +159,6 @@ proof fn used_items_add_nothing(runs: Runs, picks: [Int], slot: Int, low: Int, h
   require is_ordering(runs, picks), 0 <= slot <= picks.size, 0 <= low <= high <= runs.ends.size
   require every later in slot..picks.size { not (low <= picks[later] < high) }
   claim count_below(runs, picks[..slot], low) == count_below(runs, picks[..slot], high)
-
-  prove every item in low..high { picks.has(item) and picks[..slot].has(item) }
-
-  counts_between(runs, picks[..slot], low, high)
 }
 
 // `a` is the last permutation that has its item at `slot`. `b` has the next greater item there,
@@ -204,18 +190,4 @@ proof fn step_keeps_equal_items_in_order(runs: Runs, a: [Int], b: [Int], slot: I
   require b[slot] >= runs.ends[a[slot]], ascends_from(b, slot + 1)
   require every later in slot..b.size { not (runs.ends[a[slot]] <= b[later] < b[slot]) }
   claim is_ordering(runs, b)
-
-  permutation_distinct(b, a, pick => pick)
-  prove every j in 0..b.size {
-    every i in 0..j { b[i] != b[j] }
-  }
-
-  prove every item in 0..runs.ends.size { a.has(item) and b.has(item) }
-  prove every pick in b { a.has(pick) and 0 <= pick < runs.ends.size }
-  prove every j in slot..b.size { a[slot..].has(b[j]) }
-  prove every j, pick in b {
-    every i in 0..j { b[i] < pick or b[i] >= runs.ends[pick] }
-  } by {
-    cases j < slot, i < slot, i == slot
-  }
 }

@@ -34,10 +34,7 @@ proof fn stays_in_group(runs: Runs, picks: [Int], shared: Int) {
   claim position_of(runs, picks)
     < position_of(runs, picks[..shared]) + count_from(runs, lowest_pick(picks, shared))
 
-  if shared < picks.size {
-    stays_in_group(runs, picks, shared + 1)
-    fewer_items_have_fewer(runs, lowest_pick(picks, shared), picks[shared])
-  }
+  if shared < picks.size { stays_in_group(runs, picks, shared + 1) }
 }
 
 proof fn later_has_higher_position(runs: Runs, a: [Int], b: [Int]) {
@@ -46,7 +43,6 @@ proof fn later_has_higher_position(runs: Runs, a: [Int], b: [Int]) {
 
   if runs.is_later(a, b) {
     slot = shared_length(a, b)
-    prove runs.is_later_at(a, b, slot)
     stays_in_group(runs, b, slot + 1)
     if slot < a.size {
       stays_in_group(runs, a, slot + 1)

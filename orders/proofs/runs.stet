@@ -58,7 +58,6 @@ proof fn listed_runs_are_whole(runs: Runs, spans: [Span], i: Int) {
   claim runs.has_run(spans[i])
 
   run = spans[i]
-  prove i == 0 or runs.ends[run.start - 1] == run.start
   prove every item, end in runs.ends { (end == run.end) == (run.start <= item < run.end) }
   prove every count in 0..=runs.ends.size {
     runs.ends[..count].count_of(run.end) == min(count, run.end) - min(count, run.start)
@@ -85,7 +84,6 @@ proof fn every_index_is_kept(runs: Runs, spans: [Span], reordered: [Span]) {
     indexes_in(reordered).count_of(item) == indexes_in(spans).count_of(item)
   } by {
     once_for_each_span(reordered, item)
-    once_for_each_span(spans, item)
   }
 }
 
