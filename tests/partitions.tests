@@ -133,6 +133,13 @@ test "totals of five to eight kinds of item match a count by blocks" {
   expect partitions(repeated(copies), ascending).total() == count_by_blocks(copies)
 }
 
+// Only many copies of several items make wide groups of equal blocks that later items can split.
+test "totals of items with many copies each match a count by blocks" {
+  shapes: List<List<Int>> = [[10, 10], [24, 25], [2, 15, 16], [10, 10, 11]]
+  copies = shapes[each(0..shapes.size)]
+  expect partitions(repeated(copies), ascending).total() == count_by_blocks(copies)
+}
+
 test "the last partition has a block for each item" {
   items = repeated(each(List.filled(25, 1), List.filled(14, 2), [3, 4, 4, 30]))
   var cursor = partitions(items, ascending)
