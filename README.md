@@ -48,18 +48,34 @@ Stepping and jumping both work when the total overflows. Prefer `total()` and `j
 ## Speed
 A step takes about as long as copying its arrangement: 20 to 35 ns for a list of ten or so numbers, and 120 ns for a partition of 13. Totals and jumps take a fraction of a second for a million items.
 
-The exception is partitions of a few dozen items in which several repeat many times. The hardest that we found, such as four items with 13 copies each, take about a second and up to 200 MB for each total or jump. The letters of "mississippi" take under a millisecond.
+The exception is partitions of a few dozen items in which several repeat many times. The hardest that we found, in a search of about 350 hands, is four items with 14 copies each. Each total or jump there takes one to two seconds, and memory peaks at about 235 MB. Those are measurements, and nothing enforces them as limits. The letters of "mississippi" take under a millisecond.
 
 ## What's proved
-These hold for every call that returns. They're about the items' indexes, once the items have been sorted and the equal ones found, which is only tested.
-- **Products:** a step moves on by exactly one position, or finishes after the last. A jump finds the one tuple at its position, if there is one. The total is exact if it fits, and is an overflow otherwise.
-- **Combinations and power sets:** a step goes forward in dictionary order, skips no arrangement and uses no item twice. It finishes only if there is no later arrangement.
-- **Permutations:** a step goes forward in dictionary order and keeps every item. It finishes only once the items are in descending order.
-- **Every cursor:** a refused jump changes nothing.
+**Permutations, combinations, products and power sets,** on the calls that you make:
+- `next` gives every distinct arrangement exactly once, in dictionary order by your comparison, and then stays finished. Of the arrangements that differ only by equal items, the proofs count the one that uses those items in order.
+- `total` is the exact number of them if that fits, and is an `Overflow` otherwise.
+- `jump_to` accepts every position from 0 to the total, even a total that overflows, and leaves the cursor just as that many steps would. It refuses any other position, and then changes nothing.
+- These three calls always end, and never panic unless memory runs out.
+
+**Partitions:**
+- `next` gives every distinct partition exactly once, in the dictionary order of the block numbers, just as brute force does once its duplicates are removed. Each item is in one block, and no block is empty. It always ends, and never panics unless memory runs out.
+- `jump_to` accepts the positions from 0 to whatever `total` reports, or all from 0 on if that overflows, and finishes the cursor only at the total. A refused jump changes nothing.
+- The counting and searching behind `total` and `jump_to` always end. **That they give the right total and land on the right partition is only tested,** and so is that they don't panic.
+
+**Making a cursor:** sorting loses no item, whatever the comparison answers. If it's a consistent order, written with `<` or `<=`, two items count as equal exactly when neither sorts before the other. What's said above about your comparison and about distinct arrangements needs such an order.
+
+The algorithms work on indexes, so their proofs don't depend on your items. The generic code around them is proved for Int items, with a comparison that has no effects. A claim on your own function that calls the package has it proved again for your types.
+
+## What's checked at run time
+- Every partition jump checks that it found a partition that stepping also gives, and panics otherwise.
+- A negative combination size panics.
+- So would a bad index or an overflow while a cursor is made, or while partitions are counted.
 
 ## What's only tested
-- That no permutation is skipped, the steps of partitions, and all totals and jumps apart from a product's.
-- The code that joins the proved parts to a cursor, which starts it, turns indexes into items, and accepts a jump to the very end.
-- That calls end, and don't panic. Indexes and arithmetic that aren't proved are checked at run time.
+- The totals of partitions, and where their jumps land.
+- That `partitions` hands the proved rarest-first order to its cursor unchanged, and that a product keeps the first of a list's equal items.
+- That making a cursor ends, and doesn't panic.
 
-The tests compare each step, total and jump with brute force, for every way that up to 6 to 8 items can tie, and for products of short lists. They check totals on both sides of the overflow, and that steps and jumps agree at random positions up to 2^63 - 1. test/large.stet runs each sequence on a million items.
+The tests compare each step, total and jump with brute force, for every way that up to 6 to 8 items can tie, for up to five items in every order, for random hands of seven, and for products of short lists. Eleven hands of 9 to 30 items have all their partitions and a sample of jumps compared too, and larger totals are compared with a count by another method.
+
+They also check totals on both sides of the overflow, that steps and jumps agree at random positions up to 2^63 - 1, and every sequence under `<=` and under comparisons that contradict themselves. test/large.stet runs each sequence on a million items, and test/importer.sh releases a program that imports the package.
