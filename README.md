@@ -48,7 +48,7 @@ Stepping and jumping both work when the total overflows. Prefer `total()` and `j
 ## Speed
 A step takes about as long as copying its arrangement: 20 to 35 ns for a list of ten or so numbers, and 120 ns for a partition of 13. Totals and jumps take a fraction of a second for a million items.
 
-The exception is partitions of a few dozen items in which several repeat many times. The hardest that we found, in a search of about 350 hands, is four items with 14 copies each. Each total or jump there takes one to two seconds, and memory peaks at about 235 MB. Those are measurements, and nothing enforces them as limits. The letters of "mississippi" take under a millisecond.
+The exception is partitions of a few dozen items in which several repeat many times. The hardest that we found, in a search of about 350 hands, is four items with 14 copies each. Each total or jump there takes one to two seconds, and memory peaks at about 240 MB. Those are measurements, and nothing enforces them as limits. The letters of "mississippi" take under a millisecond.
 
 ## What's proved
 **Permutations, combinations, products and power sets,** on the calls that you make:
