@@ -119,14 +119,14 @@ pub fn at(runs: Runs, position: Int) -> List<Int>? {
   picks
 }
 
-fn share_of(count: i128, part: Size, whole: Size) -> i128 {
+inline fn share_of(count: i128, part: Size, whole: Size) -> i128 {
   proved require count >= 0, whole > 0, count * part / whole <= count
   claim result == count * part / whole
   claim never panics
 
-  if count <= Int.max_value() { return count * part / whole }
+  if count.checked_mul(part) is some(product) { return product / whole }
 
-  // This divides first, since the product alone could overflow with trillions of items.
+  // The product only overflows with trillions of items. Dividing first avoids that, but is slower.
   count / whole * part + count % whole * part / whole
 }
 
