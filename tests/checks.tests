@@ -9,6 +9,11 @@ pub type Position = Int where 0 <= it < last_position
 
 pub fn numbers(count: Int) -> List<Int> { List.filled_by(count, i => i) }
 
+// Returns `copies[0]` zeros, `copies[1]` ones, and so on.
+pub fn repeated(copies: [Int]) -> List<Int> {
+  numbers(copies.size).flat_map(item => List.filled(copies[item], item))
+}
+
 pub fn ascending(a: Int, b: Int) -> Bool { a < b }
 
 // Checks a new cursor's steps, its total and a jump to each position against the whole sequence.

@@ -1,6 +1,6 @@
 import combinatorics { OutOfRange, Overflow, partitions }
 import ./brute_force { by_rank, cards, hands }
-import ./checks { Position, ascending, expect_partitions, last_position, numbers }
+import ./checks { Position, ascending, expect_partitions, last_position, numbers, repeated }
 
 test "partitions go from one block to a block for each item" {
   expect partitions([3, 1, 2], ascending).list()
@@ -30,11 +30,6 @@ test "a copy of a partition cursor moves by itself" {
   var original = partitions([1, 2], ascending), other = copy original
   expect other.next() == [[1, 2]] and other.next() == [[1], [2]]
   expect original.next() == [[1, 2]]
-}
-
-// Returns `copies[0]` zeros, `copies[1]` ones, and so on.
-fn repeated(copies: [Int]) -> List<Int> {
-  numbers(copies.size).flat_map(item => List.filled(copies[item], item))
 }
 
 test "removing duplicates early doesn't change what brute force gives" {
