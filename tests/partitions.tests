@@ -80,6 +80,17 @@ test "the total is exact up to the last one that fits" {
   expect partitions(repeated(List.filled(15, 2)), ascending).total() fails Overflow {}
 }
 
+test "the total is exact up to the longest run that fits after a few rare items" {
+  // These were worked out separately, by the method of count_by_blocks.
+  expect partitions(repeated([1, 361]), ascending).total() == 8_949_418_236_434_085_683
+  expect partitions(repeated([2, 329]), ascending).total() == 8_841_947_236_245_318_561
+  expect partitions(repeated([1, 1, 321]), ascending).total() == 9_139_433_214_315_924_307
+
+  expect partitions(repeated([1, 362]), ascending).total() fails Overflow {}
+  expect partitions(repeated([2, 330]), ascending).total() fails Overflow {}
+  expect partitions(repeated([1, 1, 322]), ascending).total() fails Overflow {}
+}
+
 test "an overflow is found without a long search" {
   for items in [numbers(5000), repeated([5000]), repeated([2000, 1, 2000])] {
     expect partitions(items, ascending).total() fails Overflow {}
