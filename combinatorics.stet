@@ -42,6 +42,8 @@ Cursor is Equal
 
 // Returns a cursor over the distinct orderings of all the items, in dictionary order.
 pub fn permutations<T: Copy>(items: [T], before: fn(T, T) -> Bool) -> Cursor<T> {
+  claim never panics
+  claim terminates
   claim result.position() == 0
   claim result.family is :permutations(runs) and is_sorted_into(items, before, result.items, runs)
   claim if is_consistent(items, before) { result.follows(before) }
@@ -53,6 +55,8 @@ pub fn permutations<T: Copy>(items: [T], before: fn(T, T) -> Bool) -> Cursor<T> 
 // Returns a cursor over the distinct ways to choose `size` of the items. Each is sorted, and they
 // come in dictionary order. There are none if `size` is more than the number of items.
 pub fn combinations<T: Copy>(items: [T], size: Size, before: fn(T, T) -> Bool) -> Cursor<T> {
+  claim never panics
+  claim terminates
   claim result.position() == 0
   claim result.family is :combinations(runs, chosen)
     and chosen == size
@@ -66,6 +70,8 @@ pub fn combinations<T: Copy>(items: [T], size: Size, before: fn(T, T) -> Bool) -
 // Returns a cursor over the distinct ways to choose one item from each list, in dictionary order.
 // So the last list's item changes fastest.
 pub fn product<T: Copy>(lists: [List<T>], before: fn(T, T) -> Bool) -> Cursor<T> {
+  claim never panics
+  claim terminates
   claim result.position() == 0
   claim result.family is :product(slots) and has_choices_of(lists, before, result.items, slots)
   claim if every list in lists { is_consistent(list, before) } { result.follows(before) }
@@ -83,6 +89,8 @@ pub fn product<T: Copy>(lists: [List<T>], before: fn(T, T) -> Bool) -> Cursor<T>
 // Returns a cursor over the distinct subsets of the items. Each is sorted, and they come in
 // dictionary order, starting with the empty one.
 pub fn power_set<T: Copy>(items: [T], before: fn(T, T) -> Bool) -> Cursor<T> {
+  claim never panics
+  claim terminates
   claim result.position() == 0
   claim result.family is :power_set(runs) and is_sorted_into(items, before, result.items, runs)
   claim if is_consistent(items, before) { result.follows(before) }
@@ -262,6 +270,8 @@ PartitionCursor is Equal
 // each at the first place where it appears. So the first has one block, and the last has a block
 // for each item.
 pub fn partitions<T: Copy>(items: [T], before: fn(T, T) -> Bool) -> PartitionCursor<T> {
+  claim never panics
+  claim terminates
   claim result.upcoming is some(deal) and is_first(result.runs, deal.block_of)
   claim is_permutation(result.items, items)
   claim if is_consistent(items, before) { result.runs.groups(result.items, before) }
