@@ -58,6 +58,7 @@ The exception is partitions of a few dozen items in which several repeat many ti
 - These three calls always end, and never panic unless memory runs out.
 
 **Partitions:**
+- The items are lined up with the rarest first, and otherwise in sorted order.
 - `next` gives every distinct partition exactly once, in the dictionary order of the block numbers, just as brute force does once its duplicates are removed. Each item is in one block, and no block is empty. It always ends, and never panics unless memory runs out.
 - `jump_to` accepts the positions from 0 to whatever `total` reports, or all from 0 on if that overflows, and finishes the cursor only at the total. A refused jump changes nothing.
 - The counting and searching behind `total` and `jump_to` always end. **That they give the right total and land on the right partition is only tested,** and so is that they don't panic.
@@ -73,7 +74,7 @@ The algorithms work on indexes, so their proofs don't depend on your items. The 
 
 ## What's only tested
 - The totals of partitions, and where their jumps land.
-- That `partitions` hands the proved rarest-first order to its cursor unchanged, and that a product keeps the first of a list's equal items.
+- That a product keeps the first of a list's equal items.
 
 The tests compare each step, total and jump with brute force, for every way that up to 6 to 8 items can tie, for up to five items in every order, for random hands of seven, and for products of short lists. Eleven hands of 9 to 30 items have all their partitions and a sample of jumps compared too, and larger totals are compared with a count by another method.
 

@@ -10,8 +10,8 @@ import ./orders/family { Family, positions_follow_the_order }
 import ./orders/partition_counts
 import ./orders/partitions { Deal, is_dealt_into, is_first, is_last, is_next }
 import ./orders/runs {
-  Runs, Span, is_ascending, is_consistent, is_distinct_of, is_sorted_into, precedes, rarest_first,
-  reordering_keeps_every_item, shared_length, sort_distinct, sort_into_runs,
+  Runs, Span, is_ascending, is_consistent, is_distinct_of, is_rarest_first, is_sorted_into,
+  precedes, rarest_first, reordering_keeps_every_item, shared_length, sort_distinct, sort_into_runs,
 }
 
 // A sequence has more arrangements than an Int can hold.
@@ -274,6 +274,7 @@ pub fn partitions<T: Copy>(items: [T], before: fn(T, T) -> Bool) -> PartitionCur
   claim terminates
   claim result.upcoming is some(deal) and is_first(result.runs, deal.block_of)
   claim is_permutation(result.items, items)
+  claim is_dealing_order(items, before, result.items, result.runs)
   claim if is_consistent(items, before) { result.runs.groups(result.items, before) }
 
   (sorted, sorted_runs) = sort_into_runs(items, before)
@@ -282,6 +283,22 @@ pub fn partitions<T: Copy>(items: [T], before: fn(T, T) -> Bool) -> PartitionCur
   proof reordering_keeps_every_item(sorted, sources, lined_up)
   upcoming = Deal.first(runs)
   PartitionCursor { items: lined_up, runs, upcoming }
+}
+
+// Whether `lined_up` has the items with the rarest first, and otherwise in sorted order.
+spec fn is_dealing_order<T: Copy>(
+  items: [T],
+  before: fn(T, T) -> Bool,
+  lined_up: [T],
+  runs: Runs,
+) -> Bool {
+  any sorted: List<T> {
+    any sorted_runs: Runs {
+      is_sorted_into(items, before, sorted, sorted_runs) and any sources: List<Int> {
+        is_rarest_first(sorted_runs, sources, runs) and is_picked(sorted, sources, lined_up)
+      }
+    }
+  }
 }
 
 pub PartitionCursor<T: Copy> is Iterator {
