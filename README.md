@@ -63,7 +63,7 @@ The exception is partitions of a few dozen items in which several repeat many ti
 - `jump_to` accepts the positions from 0 to whatever `total` reports, or all from 0 on if that overflows, and finishes the cursor only at the total. A refused jump changes nothing.
 - The counting and searching behind `total` and `jump_to` always end. **That they give the right total and land on the right partition is only tested,** and so is that they don't panic.
 
-**Making a cursor** always ends, and never panics unless your comparison does or memory runs out. Sorting loses no item, whatever the comparison answers. If it's a consistent order, written with `<` or `<=`, two items count as equal exactly when neither sorts before the other. What's said above about your comparison and about distinct arrangements needs such an order.
+**Making a cursor** always ends, and never panics unless your comparison does or memory runs out. Sorting loses no item, whatever the comparison answers. If it's a consistent order, written with `<` or `<=`, two items count as equal exactly when neither sorts before the other, equal items keep the order that you gave them, and a product keeps the first of each list's equal items. What's said above about your comparison and about distinct arrangements needs such an order.
 
 The algorithms work on indexes, so their proofs don't depend on your items. The generic code around them is proved for Int items, with a comparison that has no effects. A claim on your own function that calls the package has it proved again for your types.
 
@@ -74,7 +74,6 @@ The algorithms work on indexes, so their proofs don't depend on your items. The 
 
 ## What's only tested
 - The totals of partitions, and where their jumps land.
-- That a product keeps the first of a list's equal items.
 
 The tests compare each step, total and jump with brute force, for every way that up to 6 to 8 items can tie, for up to five items in every order, for random hands of seven, and for products of short lists. Eleven hands of 9 to 30 items have all their partitions and a sample of jumps compared too, and larger totals are compared with a count by another method.
 

@@ -92,6 +92,11 @@ pub fn sort_distinct<T: Copy>(items: [T], before: fn(T, T) -> Bool) -> List<T> {
   proof {
     spans_cover_in_order(runs, spans, spans.size)
     if is_consistent(items, before) {
+      prove every i, run in spans { is_first_of_equals(items, sorted[run.start], before) } by {
+        listed_runs_are_whole(runs, spans, i)
+        first_of_equals_stays_first(items, before, sorted, run.start)
+      }
+
       prove every i in 0..sorted.size { has_equal(distinct, sorted[i], before) } by {
         if spans.find_where(run => run.start <= i < run.end) is some(k) {
           prove not precedes(distinct[k], sorted[i], before)
@@ -104,14 +109,23 @@ pub fn sort_distinct<T: Copy>(items: [T], before: fn(T, T) -> Bool) -> List<T> {
   distinct
 }
 
-// No item is made up. If the comparison is consistent, none is missing or repeated either.
+// No item is made up. If the comparison is consistent, none is missing or repeated either, and each
+// is the first of its equals.
 pub spec fn is_distinct_of<T: Exact>(items: [T], before: fn(T, T) -> Bool, distinct: [T]) -> Bool {
   (every kept in distinct {
     any item in items { identical(item, kept) }
   })
     and if is_consistent(items, before) {
-      is_ascending(distinct, before) and every item in items { has_equal(distinct, item, before) }
+      is_ascending(distinct, before)
+        and (every item in items { has_equal(distinct, item, before) })
+        and every kept in distinct { is_first_of_equals(items, kept, before) }
     }
+}
+
+spec fn is_first_of_equals<T: Exact>(items: [T], item: T, before: fn(T, T) -> Bool) -> Bool {
+  any i in 0..items.size {
+    identical(items[i], item) and not has_equal(items[..i], item, before)
+  }
 }
 
 pub spec fn is_ascending<T: Exact>(items: [T], before: fn(T, T) -> Bool) -> Bool {

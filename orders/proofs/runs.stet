@@ -20,6 +20,17 @@ proof fn neighbors_decide<T: Exact>(
   if j > i { neighbors_decide(sorted, before, runs, i, j - 1) }
 }
 
+proof fn first_of_equals_stays_first<T: Exact>(
+  items: [T],
+  before: fn(T, T) -> Bool,
+  sorted: [T],
+  at: Int,
+) {
+  require keeps_ties(sorted, items, (a, b) => precedes(a, b, before)), 0 <= at < sorted.size
+  require every i in 0..at { precedes(sorted[i], sorted[at], before) }
+  claim is_first_of_equals(items, sorted[at], before)
+}
+
 proof fn spans_cover_in_order(runs: Runs, spans: [Span], count: Int) {
   require runs.is_listed_by(spans, 0), 0 <= count <= spans.size
   decreases count
