@@ -61,7 +61,7 @@ The exception is partitions of a few dozen items in which several repeat many ti
 - The items are lined up with the rarest first, and otherwise in sorted order.
 - `next` gives every distinct partition exactly once, in the dictionary order of the block numbers, just as brute force does once its duplicates are removed. Each item is in one block, and no block is empty. It always ends, and never panics unless memory runs out.
 - `jump_to` accepts the positions from 0 to whatever `total` reports, or all from 0 on if that overflows, and finishes the cursor only at the total. A refused jump changes nothing.
-- The counting and searching behind `total` and `jump_to` always end. **That they give the right total and land on the right partition is only tested,** and so is that they don't panic.
+- `total` and `jump_to` always end, and `total` never panics unless memory or stack runs out. **That they give the right total and land on the right partition is only tested,** and so is that `jump_to` doesn't panic.
 
 **Making a cursor** always ends, and never panics unless your comparison does or memory runs out. Sorting loses no item, whatever the comparison answers. If it's a consistent order, written with `<` or `<=`, two items count as equal exactly when neither sorts before the other, equal items keep the order that you gave them, and a product keeps the first of each list's equal items. What's said above about your comparison and about distinct arrangements needs such an order.
 
@@ -70,7 +70,7 @@ The algorithms work on indexes, so their proofs don't depend on your items. The 
 ## What's checked at run time
 - Every partition jump checks that it found a partition that stepping also gives, and panics otherwise.
 - A negative combination size panics.
-- So would a bad index or an overflow while partitions are counted.
+- So would a bad index or an overflow while a partition jump searches.
 
 ## What's only tested
 - The totals of partitions, and where their jumps land.

@@ -328,12 +328,16 @@ pub PartitionCursor<T: Copy> is Iterator {
 
 // Returns how many partitions the whole sequence has, wherever the cursor is.
 pub fn PartitionCursor.total(self) -> Int fails Overflow {
+  claim never panics except ["deep recursion"]
+  claim terminates
+
   partition_counts.total(@runs) else fail Overflow {}
 }
 
 // Moves the cursor to where a new one would be after `position` steps, so a jump to the total
 // finishes it. This works even if the total overflows, and costs about as much as counting.
 pub fn PartitionCursor.jump_to(edit self, position: Int) fails OutOfRange {
+  claim terminates
   claim succeeds == (0 <= position <= ((old self).total() catch _ { Int.max_value() }))
   claim if succeeds {
     (@upcoming is none) == ((old self).total() returns total and total == position)

@@ -81,7 +81,7 @@ spec fn Stage.allows(self, blocks: Int) -> Bool {
 }
 
 type Counter {
-  run_sizes: List<Int>,
+  run_sizes: List<Size>,
   // For each run, how many items come after it.
   items_after: List<Size>,
   known: Map<Stage, Int?>,
@@ -90,7 +90,7 @@ type Counter {
 fn Counter.new(runs: Runs) -> Counter {
   spans = runs.list()
   Counter {
-    run_sizes: spans.map(run => run.size()),
+    run_sizes: spans.map(run => Size(run.size())),
     items_after: spans.map(run => Size(runs.ends.size - run.end)),
     known: Map(),
   }
@@ -99,12 +99,13 @@ fn Counter.new(runs: Runs) -> Counter {
 fn Counter.is_done(self, stage: Stage) -> Bool { stage.run == @run_sizes.size }
 
 spec fn Counter.is_valid(self, stage: Stage) -> Bool {
-  (every size in @run_sizes { size >= 1 })
+  @items_after.size == @run_sizes.size
+    and (every size in @run_sizes { size >= 1 })
     and (every group in stage.served { group >= 0 })
     and (every group in stage.waiting { group >= 0 })
     and 0 <= stage.run <= @run_sizes.size
     and 0 <= stage.share <= stage.left
-    and (stage.share > 0 or stage.run == @run_sizes.size)
+    and if stage.run < @run_sizes.size { stage.share > 0 and stage.left <= @run_sizes[stage.run] }
 }
 
 fn Counter.start_run(self, run: Int, take groups: List<Int>) -> Stage {
@@ -142,8 +143,9 @@ fn Counter.after(self, take stage: Stage, blocks: Int) -> Stage {
 fn Counter.ways_to_finish(edit self, take stage: Stage) -> Int? {
   proved require @is_valid(stage)
   decreases (@run_sizes.size - stage.run, stage.waiting.size, stage.share, 1)
+  claim never panics except ["deep recursion"]
   claim terminates
-  claim @run_sizes == old @run_sizes
+  claim @run_sizes == old @run_sizes and @items_after == old @items_after
 
   if @is_done(stage) { return 1 }
   if @run_sizes.size - stage.run > overflowing_runs { return none }
@@ -165,7 +167,8 @@ fn Counter.ways_to_finish(edit self, take stage: Stage) -> Int? {
 fn Counter.sum_over_choices(edit self, stage: Stage) -> Int? {
   proved require @is_valid(stage), not @is_done(stage)
   decreases (@run_sizes.size - stage.run, stage.waiting.size, stage.share, 0)
-  claim @run_sizes == old @run_sizes
+  claim never panics except ["deep recursion"]
+  claim @run_sizes == old @run_sizes and @items_after == old @items_after
 
   // Choices that leave few items come first, so an overflow is found before any long search.
   var sum = 0
