@@ -113,7 +113,7 @@ pub fn at(runs: Runs, size: Size, position: Int) -> List<Int>? {
 
     later_runs = stack.pop() else panic("each run has its choices")
     wanted = size - picks.size
-    var copies = min(run.size(), wanted)
+    var copies: Size = min(run.size(), wanted)
     proof split_by_copies(runs, run.start, wanted, copies)
     proof counts_are_right(later_runs, runs, run.end, needed, wanted - copies)
     while not lands_in(edit to_skip, later_runs.count(wanted - copies)) {
