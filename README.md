@@ -18,7 +18,7 @@ fn main() {
 demo/main.stet also divides a test suite's configurations among workers.
 
 ## The sequences
-Each function takes items of any type that can be copied, and `before`, which says whether one item sorts before another, as for `sort_with`. It has to be a consistent order, which `<` on floats isn't if one is NaN. Items that it doesn't tell apart are interchangeable. They're used in the order that you gave them, so if case is ignored, the permutations of `b A a` are `Aab`, `Aba` and `bAa`.
+Each function takes items of any type that can be copied, and `before`, which says whether one item sorts before another, as for `sort_with`. It has to be a consistent order, which `<` on floats isn't if one is NaN. Nothing checks that, and without it arrangements can silently go missing. Items that it doesn't tell apart are interchangeable. They're used in the order that you gave them, so if case is ignored, the permutations of `b A a` are `Aab`, `Aba` and `bAa`.
 
 | Call | For the items `a a b`, it gives |
 |-|-|
@@ -46,9 +46,9 @@ A cursor is a value that has its own copy of the items, so you can copy it, stor
 Stepping and jumping both work when the total overflows. Prefer `total()` and `jump_to` to an Iterator's `count()` and `get`, which step through every arrangement on the way.
 
 ## Speed
-A step takes about as long as copying its arrangement: 20 to 35 ns for a list of ten or so numbers, and 120 ns for a partition of 13. Totals and jumps take a fraction of a second for a million items.
+A step takes about as long as copying its arrangement: 20 to 35 ns for a list of ten or so numbers, and 120 ns for a partition of 13. Totals and jumps take a fraction of a second for a million items. A jump among their combinations can take about 280 MB, if one item with very many copies sorts after a few dozen others.
 
-The exception is partitions of a few dozen items in which several repeat many times. The hardest that we found, in a search of about 350 hands, is four items with 14 copies each. Each total or jump there takes one to two seconds, and memory peaks at about 240 MB. Those are measurements, and nothing enforces them as limits. The letters of "mississippi" take under a millisecond.
+The exception is partitions of a few dozen items or more, in which several repeat many times. The hardest that we found, in a search of over 1,000 hands, is four items with about 14 copies each. Each total or jump there takes up to two seconds, and memory peaks at about 240 MB, or 260 MB for a million items with 14 copies of each. Those are measurements, and nothing enforces them as limits. The letters of "mississippi" take under a millisecond.
 
 ## What's proved
 **Permutations, combinations, products and power sets,** on the calls that you make:
@@ -65,7 +65,9 @@ The exception is partitions of a few dozen items in which several repeat many ti
 
 **Making a cursor** always ends, and never panics unless your comparison does or memory runs out. Sorting loses no item, whatever the comparison answers. If it's a consistent order, written with `<` or `<=`, two items count as equal exactly when neither sorts before the other, equal items keep the order that you gave them, and a product keeps the first of each list's equal items. What's said above about your comparison and about distinct arrangements needs such an order.
 
-The algorithms work on indexes, so their proofs don't depend on your items. The generic code around them is proved for Int items, with a comparison that has no effects. A claim on your own function that calls the package has it proved again for your types.
+The algorithms work on indexes, so their proofs don't depend on your items. The generic code around them is proved for Int items, with a comparison that has no effects. It isn't all proved again for your types: a claim on your own function proves only what that claim relies on.
+
+Your function can claim that these calls end or never panic, as far as that's promised above. But a program that says `must not panic` can't use a cursor, and one that says `must terminate` can't use partitions, because Stet can't show those lines from the package's claims.
 
 ## What's checked at run time
 - Every partition jump checks that it found a partition that stepping also gives, and panics otherwise.
@@ -75,6 +77,6 @@ The algorithms work on indexes, so their proofs don't depend on your items. The 
 ## What's only tested
 - The totals of partitions, and where their jumps land.
 
-The tests compare each step, total and jump with brute force, for every way that up to 6 to 8 items can tie, for up to five items in every order, for random hands of seven, and for products of short lists. Eleven hands of 9 to 30 items have all their partitions and a sample of jumps compared too, and larger totals are compared with a count by another method.
+The tests compare each step, total and jump with brute force, for every way that up to 6 to 8 items can tie, for up to five items in every order, for random hands of seven, and for products of short lists. Eleven hands of 9 to 30 items have all their partitions and a sample of jumps compared too, and larger totals are compared with a count by another method. For eight hands whose partitions are too many to list, a plain model counts how many come before the one that a jump finds.
 
-They also check totals on both sides of the overflow, that steps and jumps agree at random positions up to 2^63 - 1, and every sequence under `<=` and under comparisons that contradict themselves. test/large.stet runs each sequence on a million items, and test/importer.sh releases a program that imports the package.
+They also check totals on both sides of the overflow, that steps and jumps agree at random positions up to 2^63 - 1, and every sequence under `<=` and under comparisons that contradict themselves. test/large.stet runs each sequence on a million items. test/importer.sh releases a program that imports the package, and test/importer_claims.sh proves one whose claims rest on it.
