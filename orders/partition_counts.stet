@@ -31,6 +31,7 @@ pub fn at(runs: Runs, position: Int) -> List<Int>? {
 
   var block_of = List<Int>(), to_skip = position
   while not counter.is_done(stage) {
+    // Every choice leads to a stage that can be counted, and that's nearer to the end.
     invariant counter.is_valid(stage)
     decreases (counter.run_sizes.size - stage.run, stage.waiting.size, stage.share)
 

@@ -207,7 +207,7 @@ pub proof fn positions_follow_the_order(runs: Runs, a: [Int], b: [Int]) {
   claim if position_of(runs, a) == position_of(runs, b) { a == b }
 
   orderings_are_whole_prefixes(runs, a)
-  orderings_are_whole_prefixes(runs, b)
+  orderings_are_whole_prefixes(runs, b)  // Either of the two may be the earlier one below.
   stays_in_group(runs, a, 0)
   slot = shared_length(a, b)
   if slot < a.size {

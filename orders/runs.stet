@@ -159,6 +159,8 @@ pub fn rarest_first(runs: Runs) -> (List<Int>, Runs) {
   proof {
     spans_cover_in_order(runs, spans, spans.size)
     prove every i, run in spans { runs.has_run(run) } by { listed_runs_are_whole(runs, spans, i) }
+
+    // The sort is stable, so runs of one length stay in order.
     prove every j, run in by_size {
       every i in 0..j { is_rarer(by_size[i], run) }
     }

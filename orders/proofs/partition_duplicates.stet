@@ -241,6 +241,7 @@ proof fn swapping_equal_items(runs: Runs, block_of: [Int], item: Int) {
     same_items_follow(runs.ends, swapped, block, block_of, block, item + 1)
   }
 
+  // So the swap makes the same partition.
   prove blocks_of(runs, swapped) == blocks_of(runs, block_of)
 }
 
