@@ -6,6 +6,7 @@
 
 pub module
 
+import ./orders/counts { stands_for }
 import ./orders/family { Family, positions_follow_the_order }
 import ./orders/partition_counts
 import ./orders/partitions { Deal, is_dealt_into, is_first, is_last, is_next }
@@ -14,7 +15,7 @@ import ./orders/runs {
   precedes, rarest_first, reordering_keeps_every_item, shared_length, sort_distinct, sort_into_runs,
 }
 
-// A sequence has more arrangements than an Int can hold.
+// A total or a position is more than an Int can hold.
 pub data Overflow {}
 
 Overflow is Shown {
@@ -34,9 +35,12 @@ pub type Cursor<T: Copy> {
   family: Family,
   // The indexes in `items` of the arrangement that comes next, or none at the end.
   upcoming: List<Int>?,
+  // How many arrangements come before that one, or none if that overflows.
+  passed: Int?,
 }
   claim @family.picks_among(@items.size)
   claim if @upcoming is some(picks) { @family.has(picks) }
+  claim stands_for(@passed, @exact_position())
 
 Cursor is Equal
 
@@ -44,7 +48,7 @@ Cursor is Equal
 pub fn permutations<T: Copy>(items: [T], before: fn(T, T) -> Bool) -> Cursor<T> {
   claim never panics
   claim terminates
-  claim result.position() == 0
+  claim result.exact_position() == 0
   claim result.family is :permutations(runs) and is_sorted_into(items, before, result.items, runs)
   claim if is_consistent(items, before) { result.follows(before) }
 
@@ -57,7 +61,7 @@ pub fn permutations<T: Copy>(items: [T], before: fn(T, T) -> Bool) -> Cursor<T> 
 pub fn combinations<T: Copy>(items: [T], size: Size, before: fn(T, T) -> Bool) -> Cursor<T> {
   claim never panics
   claim terminates
-  claim result.position() == 0
+  claim result.exact_position() == 0
   claim result.family is :combinations(runs, chosen)
     and chosen == size
     and is_sorted_into(items, before, result.items, runs)
@@ -72,7 +76,7 @@ pub fn combinations<T: Copy>(items: [T], size: Size, before: fn(T, T) -> Bool) -
 pub fn product<T: Copy>(lists: [List<T>], before: fn(T, T) -> Bool) -> Cursor<T> {
   claim never panics
   claim terminates
-  claim result.position() == 0
+  claim result.exact_position() == 0
   claim result.family is :product(slots) and has_choices_of(lists, before, result.items, slots)
   claim if every list in lists { is_consistent(list, before) } { result.follows(before) }
 
@@ -91,7 +95,7 @@ pub fn product<T: Copy>(lists: [List<T>], before: fn(T, T) -> Bool) -> Cursor<T>
 pub fn power_set<T: Copy>(items: [T], before: fn(T, T) -> Bool) -> Cursor<T> {
   claim never panics
   claim terminates
-  claim result.position() == 0
+  claim result.exact_position() == 0
   claim result.family is :power_set(runs) and is_sorted_into(items, before, result.items, runs)
   claim if is_consistent(items, before) { result.follows(before) }
 
@@ -113,22 +117,22 @@ spec fn has_choices_of<T: Exact>(
 
 fn cursor_at_start<T: Copy>(take items: List<T>, take family: Family) -> Cursor<T> {
   proved require family.picks_among(items.size)
-  claim identical(result.items, items) and result.family == family and result.position() == 0
+  claim identical(result.items, items) and result.family == family and result.exact_position() == 0
 
   upcoming = family.first()
-  Cursor { items, family, upcoming }
+  Cursor { items, family, upcoming, passed: 0 }
 }
 
 pub Cursor<T: Copy> is Iterator {
   // Returns the arrangement at the cursor and moves past it, or returns none at the end.
   fn next(edit self) -> List<T>? {
-    spec from = (old self).position()
+    spec from = (old self).exact_position()
 
     claim never panics
     claim terminates
     claim @has_sequence_of(old self)
     claim if result is some(list) {
-      from < @exact_total() and @has_at(from, list) and @position() == from + 1
+      from < @exact_total() and @has_at(from, list) and @exact_position() == from + 1
     } else {
       from == @exact_total() and identical(self, old self)
     }
@@ -136,6 +140,7 @@ pub Cursor<T: Copy> is Iterator {
     edit picks = try @upcoming
     proof positions_follow_the_order(@family, picks, picks)
     arrangement = picks.map(i => @items[i])
+    @passed = @passed?.checked_add(1)
     if not @family.advance(edit picks) { @upcoming = none }
     arrangement
   }
@@ -151,13 +156,23 @@ pub fn Cursor.total(self) -> Int fails Overflow {
   @family.total() else fail Overflow {}
 }
 
+// Returns how many arrangements of the whole sequence come before the next one.
+pub fn Cursor.position(self) -> Int fails Overflow {
+  claim never panics
+  claim terminates
+  claim fails == (@exact_position() > Int.max_value())
+  claim if succeeds { result == @exact_position() }
+
+  @passed else fail Overflow {}
+}
+
 // Moves the cursor to where a new one would be after `position` steps, so a jump to the total
 // finishes it. This works even if the total overflows.
 pub fn Cursor.jump_to(edit self, position: Int) fails OutOfRange {
   claim never panics
   claim terminates
   claim succeeds == (0 <= position <= @exact_total())
-  claim if succeeds { @has_sequence_of(old self) and @position() == position }
+  claim if succeeds { @has_sequence_of(old self) and @exact_position() == position }
   claim if fails { identical(self, old self) }
 
   if position < 0 { fail OutOfRange { position } }
@@ -165,10 +180,11 @@ pub fn Cursor.jump_to(edit self, position: Int) fails OutOfRange {
   proof if target is some(picks) { positions_follow_the_order(@family, picks, picks) }
   if target is none and @family.total() != position { fail OutOfRange { position } }
   @upcoming = target
+  @passed = position
 }
 
-// How many steps a new cursor would take to get here.
-pub spec fn Cursor.position(self) -> Int {
+// How many steps a new cursor would take to get here, however many that is.
+pub spec fn Cursor.exact_position(self) -> Int {
   if @upcoming is some(picks) { @family.position_of(picks) } else { @exact_total() }
 }
 
@@ -240,7 +256,7 @@ spec fn is_dictionary_order<T: Exact>(a: [T], b: [T], before: fn(T, T) -> Bool) 
 
 // However two cursors got to a position, nothing can tell them apart.
 pub proof fn position_decides_the_cursor<T: Copy>(a: Cursor<T>, b: Cursor<T>) {
-  require a.has_sequence_of(b), a.position() == b.position()
+  require a.has_sequence_of(b), a.exact_position() == b.exact_position()
   claim identical(a, b)
 
   if a.upcoming is some(picks) {
@@ -257,6 +273,8 @@ pub type PartitionCursor<T: Copy> {
   runs: Runs,
   // The partition that comes next, or none at the end.
   upcoming: Deal?,
+  // How many partitions come before that one, or none if that overflows.
+  passed: Int?,
 }
   claim @items.size == @runs.ends.size
   claim if @upcoming is some(deal) { deal.is_complete(@runs) }
@@ -273,6 +291,7 @@ pub fn partitions<T: Copy>(items: [T], before: fn(T, T) -> Bool) -> PartitionCur
   claim never panics
   claim terminates
   claim result.upcoming is some(deal) and is_first(result.runs, deal.block_of)
+  claim result.passed == 0
   claim is_permutation(result.items, items)
   claim is_dealing_order(items, before, result.items, result.runs)
   claim if is_consistent(items, before) { result.runs.groups(result.items, before) }
@@ -282,7 +301,7 @@ pub fn partitions<T: Copy>(items: [T], before: fn(T, T) -> Bool) -> PartitionCur
   lined_up = sources.map(source => sorted[source])
   proof reordering_keeps_every_item(sorted, sources, lined_up)
   upcoming = Deal.first(runs)
-  PartitionCursor { items: lined_up, runs, upcoming }
+  PartitionCursor { items: lined_up, runs, upcoming, passed: 0 }
 }
 
 // Whether `lined_up` has the items with the rarest first, and otherwise in sorted order.
@@ -319,8 +338,15 @@ pub PartitionCursor<T: Copy> is Iterator {
       result is none and @upcoming is none
     }
 
+    claim if old @passed is some(from) {
+      stands_for(@passed, from + Int(result is not none))
+    } else {
+      @passed is none
+    }
+
     edit deal = try @upcoming
     blocks = deal.arrange(@items)
+    @passed = @passed?.checked_add(1)
     if not deal.advance(@runs) { @upcoming = none }
     blocks
   }
@@ -334,6 +360,15 @@ pub fn PartitionCursor.total(self) -> Int fails Overflow {
   partition_counts.total(@runs) else fail Overflow {}
 }
 
+// Returns how many partitions of the whole sequence come before the next one.
+pub fn PartitionCursor.position(self) -> Int fails Overflow {
+  claim never panics
+  claim terminates
+  claim if succeeds { @passed == result } else { @passed is none }
+
+  @passed else fail Overflow {}
+}
+
 // Moves the cursor to where a new one would be after `position` steps, so a jump to the total
 // finishes it. This works even if the total overflows, and costs about as much as counting.
 pub fn PartitionCursor.jump_to(edit self, position: Int) fails OutOfRange {
@@ -343,6 +378,7 @@ pub fn PartitionCursor.jump_to(edit self, position: Int) fails OutOfRange {
     (@upcoming is none) == ((old self).total() returns total and total == position)
   }
 
+  claim if succeeds { @passed == position }
   claim identical(@items, old @items) and @runs == old @runs
   claim if fails { identical(self, old self) }
 
@@ -350,4 +386,5 @@ pub fn PartitionCursor.jump_to(edit self, position: Int) fails OutOfRange {
   target = partition_counts.at(@runs, position)
   if target is none and partition_counts.total(@runs) != position { fail OutOfRange { position } }
   @upcoming = target.map(block_of => Deal.of(@runs, block_of))
+  @passed = position
 }

@@ -16,12 +16,13 @@ pub fn repeated(copies: [Int]) -> List<Int> {
 
 pub fn ascending(a: Int, b: Int) -> Bool { a < b }
 
-// Checks a new cursor's steps, its total and a jump to each position against the whole sequence.
+// Checks a new cursor's steps, positions and total, and a jump to each position, against the whole
+// sequence.
 pub fn expect_sequence<T: Copy + Equal>(start: Cursor<T>, expected: [List<T>]) {
   var stepped = copy start, jumped = copy start
   for position in 0..=expected.size {
     jumped.jump_to(position)
-    expect jumped == stepped
+    expect jumped == stepped and stepped.position() == position
     expect stepped.total() == expected.size
 
     for refused in [-1, expected.size + 1, last_position] {
@@ -32,6 +33,7 @@ pub fn expect_sequence<T: Copy + Equal>(start: Cursor<T>, expected: [List<T>]) {
     expect stepped.next() == expected.get(position)
   }
 
+  expect stepped.position() == expected.size
   jumped.jump_to(0)
   expect jumped == start
 }
@@ -41,7 +43,7 @@ pub fn expect_partitions<T: Copy + Equal>(start: PartitionCursor<T>, expected: [
   var stepped = copy start, jumped = copy start
   for position in 0..=expected.size {
     jumped.jump_to(position)
-    expect jumped == stepped
+    expect jumped == stepped and stepped.position() == position
 
     // Each of these calls counts the partitions afresh, so they aren't made at every position.
     if [0, expected.size / 2, expected.size].has(position) {
@@ -56,6 +58,7 @@ pub fn expect_partitions<T: Copy + Equal>(start: PartitionCursor<T>, expected: [
   }
 
   expect stepped.next() is none and stepped.total() == expected.size
+  expect stepped.position() == expected.size
   jumped.jump_to(0)
   expect jumped == start
 }
@@ -66,7 +69,7 @@ pub fn expect_step_matches_jump<T: Copy + Equal>(start: Cursor<T>, position: Int
   stepped.jump_to(position)
   expect stepped.next() is not none
   jumped.jump_to(position + 1)
-  expect jumped == stepped
+  expect jumped == stepped and stepped.position() == position + 1
 }
 
 pub fn arrangement_at<T: Copy>(start: Cursor<T>, position: Int) -> List<T>? {
