@@ -6,6 +6,7 @@
 
 pub module
 
+import ./orders/bounds as positions { allows, ends_at, widest }
 import ./orders/counts { stands_for }
 import ./orders/family { Family, positions_follow_the_order }
 import ./orders/partition_counts
@@ -22,12 +23,24 @@ Overflow is Shown {
   fn text(self) -> Text { "there are more than {Int.max_value()} arrangements" }
 }
 
-// A jump was to a negative position, or to one past the end.
+// A jump was to a position outside the cursor's bounds.
 pub data OutOfRange { position: Int }
 
 OutOfRange is Shown {
   fn text(self) -> Text { "position {@position} is outside the sequence" }
 }
+
+// A range ended before it started, or wasn't within the cursor's bounds.
+pub data BadRange { start: Int, end: Int }
+
+BadRange is Shown {
+  fn text(self) -> Text {
+    "{@start} to {@end} isn't a range within the cursor's bounds"
+  }
+}
+
+// The positions from `start` up to, but not including, `end`.
+pub type Bounds = positions.Bounds
 
 // A place in a sequence of lists. A copy of a cursor moves independently of the original.
 pub type Cursor<T: Copy> {
@@ -37,10 +50,15 @@ pub type Cursor<T: Copy> {
   upcoming: List<Int>?,
   // How many arrangements come before that one, or none if that overflows.
   passed: Int?,
+  narrowed_to: Bounds? = none,
 }
   claim @family.picks_among(@items.size)
   claim if @upcoming is some(picks) { @family.has(picks) }
   claim stands_for(@passed, @exact_position())
+
+  // It's within its bounds, and so is whatever it gives next.
+  claim @exact_start() <= @exact_position() <= @exact_end() <= @exact_total()
+  claim (@upcoming is none) == (@exact_position() == @exact_end())
 
 Cursor is Equal
 
@@ -48,7 +66,7 @@ Cursor is Equal
 pub fn permutations<T: Copy>(items: [T], before: fn(T, T) -> Bool) -> Cursor<T> {
   claim never panics
   claim terminates
-  claim result.exact_position() == 0
+  claim result.is_new()
   claim result.family is :permutations(runs) and is_sorted_into(items, before, result.items, runs)
   claim if is_consistent(items, before) { result.follows(before) }
 
@@ -61,7 +79,7 @@ pub fn permutations<T: Copy>(items: [T], before: fn(T, T) -> Bool) -> Cursor<T> 
 pub fn combinations<T: Copy>(items: [T], size: Size, before: fn(T, T) -> Bool) -> Cursor<T> {
   claim never panics
   claim terminates
-  claim result.exact_position() == 0
+  claim result.is_new()
   claim result.family is :combinations(runs, chosen)
     and chosen == size
     and is_sorted_into(items, before, result.items, runs)
@@ -76,7 +94,7 @@ pub fn combinations<T: Copy>(items: [T], size: Size, before: fn(T, T) -> Bool) -
 pub fn product<T: Copy>(lists: [List<T>], before: fn(T, T) -> Bool) -> Cursor<T> {
   claim never panics
   claim terminates
-  claim result.exact_position() == 0
+  claim result.is_new()
   claim result.family is :product(slots) and has_choices_of(lists, before, result.items, slots)
   claim if every list in lists { is_consistent(list, before) } { result.follows(before) }
 
@@ -95,7 +113,7 @@ pub fn product<T: Copy>(lists: [List<T>], before: fn(T, T) -> Bool) -> Cursor<T>
 pub fn power_set<T: Copy>(items: [T], before: fn(T, T) -> Bool) -> Cursor<T> {
   claim never panics
   claim terminates
-  claim result.exact_position() == 0
+  claim result.is_new()
   claim result.family is :power_set(runs) and is_sorted_into(items, before, result.items, runs)
   claim if is_consistent(items, before) { result.follows(before) }
 
@@ -117,9 +135,10 @@ spec fn has_choices_of<T: Exact>(
 
 fn cursor_at_start<T: Copy>(take items: List<T>, take family: Family) -> Cursor<T> {
   proved require family.picks_among(items.size)
-  claim identical(result.items, items) and result.family == family and result.exact_position() == 0
+  claim identical(result.items, items) and result.family == family and result.is_new()
 
   upcoming = family.first()
+  proof if upcoming is some(picks) { positions_follow_the_order(family, picks, picks) }
   Cursor { items, family, upcoming, passed: 0 }
 }
 
@@ -130,18 +149,18 @@ pub Cursor<T: Copy> is Iterator {
 
     claim never panics
     claim terminates
-    claim @has_sequence_of(old self)
+    claim @has_sequence_of(old self) and @has_bounds_of(old self)
     claim if result is some(list) {
-      from < @exact_total() and @has_at(from, list) and @exact_position() == from + 1
+      from < @exact_end() and @has_at(from, list) and @exact_position() == from + 1
     } else {
-      from == @exact_total() and identical(self, old self)
+      from == @exact_end() and identical(self, old self)
     }
 
     edit picks = try @upcoming
     proof positions_follow_the_order(@family, picks, picks)
     arrangement = picks.map(i => @items[i])
     @passed = @passed?.checked_add(1)
-    if not @family.advance(edit picks) { @upcoming = none }
+    if ends_at(@narrowed_to, @passed) or not @family.advance(edit picks) { @upcoming = none }
     arrangement
   }
 }
@@ -166,26 +185,80 @@ pub fn Cursor.position(self) -> Int fails Overflow {
   @passed else fail Overflow {}
 }
 
-// Moves the cursor to where a new one would be after `position` steps, so a jump to the total
-// finishes it. This works even if the total overflows.
+// Moves the cursor to where a new one would be after `position` steps, so a jump to the end of
+// its bounds finishes it. This works even if the total overflows.
 pub fn Cursor.jump_to(edit self, position: Int) fails OutOfRange {
   claim never panics
   claim terminates
-  claim succeeds == (0 <= position <= @exact_total())
-  claim if succeeds { @has_sequence_of(old self) and @exact_position() == position }
+  claim succeeds == (@exact_start() <= position <= @exact_end())
+  claim @has_sequence_of(old self) and @has_bounds_of(old self)
+  claim if succeeds { @exact_position() == position }
   claim if fails { identical(self, old self) }
 
-  if position < 0 { fail OutOfRange { position } }
+  if not allows(@narrowed_to, position) { fail OutOfRange { position } }
   target = @family.at(position)
   proof if target is some(picks) { positions_follow_the_order(@family, picks, picks) }
   if target is none and @family.total() != position { fail OutOfRange { position } }
-  @upcoming = target
+  @upcoming = if ends_at(@narrowed_to, position) { none } else { target }
   @passed = position
+}
+
+// Returns the positions that the cursor keeps to, which are 0 and the total if it was never
+// narrowed.
+pub fn Cursor.bounds(self) -> Bounds fails Overflow {
+  claim never panics
+  claim terminates
+  claim fails == (@exact_end() > Int.max_value())
+  claim if succeeds {
+    result.start == @exact_start() and result.end == @exact_end()
+  }
+
+  @narrowed_to else Bounds { start: 0, end: @total() }
+}
+
+// Returns a cursor that stands at `start` and finishes at `end`, which have to be within this one's
+// bounds. This works even if the total overflows.
+pub fn Cursor.range(self, start: Int, end: Int) -> Cursor<T> fails BadRange {
+  claim never panics
+  claim terminates
+  claim succeeds == (@exact_start() <= start <= end <= @exact_end())
+  claim if succeeds { result.is_range_of(self, start, end) }
+
+  outer = @bounds() catch _ { widest }
+  if not outer.has_range(start, end) { fail BadRange { start, end } }
+  @narrowed(Bounds { start, end })
+}
+
+fn Cursor.narrowed(self, bounds: Bounds) -> Cursor<T> {
+  proved require bounds.end <= @exact_total()
+  claim result.is_range_of(self, bounds.start, bounds.end)
+
+  upcoming = if bounds.start < bounds.end { @family.at(bounds.start) } else { none }
+  Cursor { items: @items, family: @family, upcoming, passed: bounds.start, narrowed_to: bounds }
 }
 
 // How many steps a new cursor would take to get here, however many that is.
 pub spec fn Cursor.exact_position(self) -> Int {
-  if @upcoming is some(picks) { @family.position_of(picks) } else { @exact_total() }
+  if @upcoming is some(picks) { @family.position_of(picks) } else { @exact_end() }
+}
+
+pub spec fn Cursor.exact_start(self) -> Int {
+  if @narrowed_to is some(bounds) { bounds.start } else { 0 }
+}
+
+pub spec fn Cursor.exact_end(self) -> Int {
+  if @narrowed_to is some(bounds) { bounds.end } else { @exact_total() }
+}
+
+// Whether it stands at 0, and has the whole sequence ahead of it.
+pub spec fn Cursor.is_new(self) -> Bool { @exact_position() == 0 and @narrowed_to is none }
+
+// Whether it's narrowed to this part of the other's sequence, and stands at the start of that.
+pub spec fn Cursor.is_range_of(self, other: Cursor<T>, start: Int, end: Int) -> Bool {
+  @has_sequence_of(other)
+    and @exact_start() == start
+    and @exact_end() == end
+    and @exact_position() == start
 }
 
 // The length of the whole sequence, however large it is.
@@ -200,6 +273,10 @@ pub spec fn Cursor.has_at(self, position: Int, list: [T]) -> Bool {
 
 pub spec fn Cursor.has_sequence_of(self, other: Cursor<T>) -> Bool {
   identical(@items, other.items) and @family == other.family
+}
+
+pub spec fn Cursor.has_bounds_of(self, other: Cursor<T>) -> Bool {
+  @narrowed_to == other.narrowed_to
 }
 
 spec fn is_picked<T: Exact>(items: [T], picks: [Int], list: [T]) -> Bool {
@@ -256,7 +333,7 @@ spec fn is_dictionary_order<T: Exact>(a: [T], b: [T], before: fn(T, T) -> Bool) 
 
 // However two cursors got to a position, nothing can tell them apart.
 pub proof fn position_decides_the_cursor<T: Copy>(a: Cursor<T>, b: Cursor<T>) {
-  require a.has_sequence_of(b), a.exact_position() == b.exact_position()
+  require a.has_sequence_of(b), a.has_bounds_of(b), a.exact_position() == b.exact_position()
   claim identical(a, b)
 
   if a.upcoming is some(picks) {
@@ -275,9 +352,17 @@ pub type PartitionCursor<T: Copy> {
   upcoming: Deal?,
   // How many partitions come before that one, or none if that overflows.
   passed: Int?,
+  narrowed_to: Bounds? = none,
 }
   claim @items.size == @runs.ends.size
   claim if @upcoming is some(deal) { deal.is_complete(@runs) }
+
+  // If it's narrowed, it's within its bounds, and so is whatever it gives next.
+  claim if @narrowed_to is some(bounds) {
+    @passed is some(position)
+      and bounds.start <= position <= bounds.end
+      and (position < bounds.end or @upcoming is none)
+  }
 
 PartitionCursor is Equal
 
@@ -291,7 +376,7 @@ pub fn partitions<T: Copy>(items: [T], before: fn(T, T) -> Bool) -> PartitionCur
   claim never panics
   claim terminates
   claim result.upcoming is some(deal) and is_first(result.runs, deal.block_of)
-  claim result.passed == 0
+  claim result.passed == 0 and result.narrowed_to is none
   claim is_permutation(result.items, items)
   claim is_dealing_order(items, before, result.items, result.runs)
   claim if is_consistent(items, before) { result.runs.groups(result.items, before) }
@@ -325,14 +410,14 @@ pub PartitionCursor<T: Copy> is Iterator {
   fn next(edit self) -> List<List<T>>? {
     claim never panics
     claim terminates
-    claim identical(@items, old @items) and @runs == old @runs
+    claim identical(@items, old @items) and @runs == old @runs and @narrowed_to == old @narrowed_to
     claim if old @upcoming is some(from) {
       result is some(given)
         and is_dealt_into(@items, from.block_of, given)
         and if @upcoming is some(to) {
           is_next(@runs, from.block_of, to.block_of)
         } else {
-          is_last(@runs, from.block_of)
+          is_last(@runs, from.block_of) or (@narrowed_to is some(bounds) and @passed == bounds.end)
         }
     } else {
       result is none and @upcoming is none
@@ -347,7 +432,7 @@ pub PartitionCursor<T: Copy> is Iterator {
     edit deal = try @upcoming
     blocks = deal.arrange(@items)
     @passed = @passed?.checked_add(1)
-    if not deal.advance(@runs) { @upcoming = none }
+    if ends_at(@narrowed_to, @passed) or not deal.advance(@runs) { @upcoming = none }
     blocks
   }
 }
@@ -369,22 +454,79 @@ pub fn PartitionCursor.position(self) -> Int fails Overflow {
   @passed else fail Overflow {}
 }
 
-// Moves the cursor to where a new one would be after `position` steps, so a jump to the total
-// finishes it. This works even if the total overflows, and costs about as much as counting.
+// Moves the cursor to where a new one would be after `position` steps, so a jump to the end of
+// its bounds finishes it. This works even if the total overflows, and costs about as much as
+// counting.
 pub fn PartitionCursor.jump_to(edit self, position: Int) fails OutOfRange {
   claim terminates
-  claim succeeds == (0 <= position <= ((old self).total() catch _ { Int.max_value() }))
+  claim succeeds
+    == (0 <= position <= ((old self).total() catch _ { Int.max_value() })
+      and if @narrowed_to is some(bounds) { bounds.start <= position <= bounds.end })
   claim if succeeds {
-    (@upcoming is none) == ((old self).total() returns total and total == position)
+    (@upcoming is none)
+      == (((old self).total() returns total and total == position)
+        or (@narrowed_to is some(bounds) and bounds.end == position))
   }
 
   claim if succeeds { @passed == position }
-  claim identical(@items, old @items) and @runs == old @runs
+  claim identical(@items, old @items) and @runs == old @runs and @narrowed_to == old @narrowed_to
   claim if fails { identical(self, old self) }
 
-  if position < 0 { fail OutOfRange { position } }
+  if not allows(@narrowed_to, position) { fail OutOfRange { position } }
   target = partition_counts.at(@runs, position)
   if target is none and partition_counts.total(@runs) != position { fail OutOfRange { position } }
-  @upcoming = target.map(block_of => Deal.of(@runs, block_of))
+  deal = target.map(block_of => Deal.of(@runs, block_of))
+  @upcoming = if ends_at(@narrowed_to, position) { none } else { deal }
   @passed = position
+}
+
+// Returns the positions that the cursor keeps to, which are 0 and the total if it was never
+// narrowed.
+pub fn PartitionCursor.bounds(self) -> Bounds fails Overflow {
+  claim never panics except ["deep recursion"]
+  claim terminates
+
+  @narrowed_to else Bounds { start: 0, end: @total() }
+}
+
+// Returns a cursor that stands at `start` and finishes at `end`, which have to be within this one's
+// bounds. This works even if the total overflows.
+pub fn PartitionCursor.range(self, start: Int, end: Int) -> PartitionCursor<T> fails BadRange {
+  claim terminates
+  claim succeeds
+    == if @bounds() returns outer {
+      outer.start <= start <= end <= outer.end
+    } else {
+      0 <= start <= end
+    }
+
+  claim if succeeds { result.is_range_of(self, start, end) }
+
+  outer = @bounds() catch _ { widest }
+  if not outer.has_range(start, end) { fail BadRange { start, end } }
+  @narrowed(Bounds { start, end })
+}
+
+fn PartitionCursor.narrowed(self, bounds: Bounds) -> PartitionCursor<T> {
+  claim result.is_range_of(self, bounds.start, bounds.end)
+
+  target = if bounds.start < bounds.end { partition_counts.at(@runs, bounds.start) } else { none }
+  upcoming = target.map(block_of => Deal.of(@runs, block_of))
+  PartitionCursor {
+    items: @items,
+    runs: @runs,
+    upcoming,
+    passed: bounds.start,
+    narrowed_to: bounds,
+  }
+}
+
+// Whether it's narrowed to this part of the other's sequence, and tells `start` as its position.
+spec fn PartitionCursor.is_range_of(self, other: PartitionCursor<T>, start: Int, end: Int) -> Bool {
+  identical(@items, other.items)
+    and @runs == other.runs
+    and @passed == start
+    and @narrowed_to is some(bounds)
+    and bounds.start == start
+    and bounds.end == end
 }

@@ -1,0 +1,120 @@
+import combinatorics {
+  BadRange, Bounds, Cursor, OutOfRange, Overflow, PartitionCursor, combinations, partitions,
+  permutations, power_set, product,
+}
+import ./brute_force { Card, by_rank, hands }
+import ./checks { ascending, last_position, numbers }
+
+// Every range of a sequence, including the empty ones.
+fn all_bounds(total: Int) -> List<Bounds> {
+  numbers(total + 1).flat_map(end => numbers(end + 1).map(start => Bounds { start, end }))
+}
+
+// Checks each range's steps, jumps and own ranges against that part of the whole sequence.
+fn expect_ranges(take original: Cursor<Card>, expected: [List<Card>]) {
+  expect original.bounds() == Bounds { start: 0, end: expected.size }
+  expect original.range(0, expected.size + 1) fails BadRange { .. }
+
+  for bounds in all_bounds(expected.size) {
+    Bounds { start, end } = bounds
+    _ = original.next()  // It makes no difference where the original stands.
+    var stepped = original.range(start, end), jumped = copy stepped
+    for position in start..=end {
+      jumped.jump_to(position)
+      for refused in [start - 1, end + 1] {
+        expect jumped.jump_to(refused) fails OutOfRange { position: refused }
+      }
+
+      expect jumped == stepped and stepped.position() == position
+      expect stepped.range(start, position) == original.range(start, position)
+      expect stepped.next() == expected[..end].get(position)
+    }
+
+    expect stepped.position() == end and stepped.bounds() == bounds
+    expect stepped.total() == expected.size
+    expect stepped.range(start - 1, end) fails BadRange { .. }
+    expect stepped.range(start, end + 1) fails BadRange { .. }
+    stepped.jump_to(start)
+    expect (take stepped).list() == expected[start..end]
+  }
+}
+
+// The same checks, for the other type of cursor.
+fn expect_partition_ranges(take original: PartitionCursor<Card>, expected: [List<List<Card>>]) {
+  expect original.bounds() == Bounds { start: 0, end: expected.size }
+  expect original.range(0, expected.size + 1) fails BadRange { .. }
+
+  for bounds in all_bounds(expected.size) {
+    Bounds { start, end } = bounds
+    _ = original.next()
+    var stepped = original.range(start, end), jumped = copy stepped
+    for position in start..=end {
+      jumped.jump_to(position)
+      for refused in [start - 1, end + 1] {
+        expect jumped.jump_to(refused) fails OutOfRange { position: refused }
+      }
+
+      expect jumped == stepped and stepped.position() == position
+      expect stepped.range(start, position) == original.range(start, position)
+      expect stepped.next() == expected[..end].get(position)
+    }
+
+    expect stepped.position() == end and stepped.bounds() == bounds
+    expect stepped.total() == expected.size
+    expect stepped.range(start - 1, end) fails BadRange { .. }
+    expect stepped.range(start, end + 1) fails BadRange { .. }
+    stepped.jump_to(start)
+    expect (take stepped).list() == expected[start..end]
+  }
+}
+
+test "every range of up to four items matches that part of brute force" {
+  for hand in hands(4) {
+    expect_ranges(permutations(hand, by_rank), brute_force.permutations(hand))
+    for size in 0..=hand.size + 1 {
+      expect_ranges(combinations(hand, size, by_rank), brute_force.combinations(hand, size))
+    }
+
+    expect_ranges(product([hand, hand], by_rank), brute_force.product([hand, hand]))
+    expect_ranges(power_set(hand, by_rank), brute_force.power_set(hand))
+    expect_partition_ranges(partitions(hand, by_rank), brute_force.partitions(hand))
+  }
+}
+
+test "a range that's backward or outside the bounds is refused" {
+  (start, end) = each((3, 2), (-1, 2), (0, 7), (7, 7), (Int.min_value(), last_position))
+  expect permutations([1, 2, 2, 1], ascending).range(start, end) fails BadRange { start, end }
+  expect partitions([1, 2, 3], ascending).range(start, end) fails BadRange { start, end }
+}
+
+test "a range of partitions finishes at its end" {
+  var range = partitions(["a", "a", "b"], (a, b) => a < b).range(1, 3)
+  expect range.next() == [["b", "a"], ["a"]]
+  expect range.next() == [["b"], ["a", "a"]]
+  expect range.next() is none
+}
+
+test "ranges work up to the largest Int when the total overflows" {
+  subsets = power_set(numbers(64), ascending)
+  expect subsets.bounds() fails Overflow {}
+  expect subsets.range(-1, 0) fails BadRange { .. }
+
+  var range = subsets.range(last_position - 1, last_position)
+  expect range.bounds() == Bounds { start: last_position - 1, end: last_position }
+  expect range.total() fails Overflow {}
+  expect range.next() == [0, 62] and range.next() is none
+  expect range.position() == last_position
+}
+
+test "so do ranges of partitions" {
+  var whole = partitions(numbers(30), ascending)
+  expect whole.bounds() fails Overflow {}
+  expect whole.range(-1, 0) fails BadRange { .. }
+
+  var range = whole.range(last_position - 1, last_position)
+  expect range.bounds() == Bounds { start: last_position - 1, end: last_position }
+  expect range.total() fails Overflow {}
+  whole.jump_to(last_position - 1)
+  expect range.next() == whole.next() and range.next() is none
+  expect range.position() == last_position
+}
