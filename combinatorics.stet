@@ -39,6 +39,13 @@ BadRange is Shown {
   }
 }
 
+// There were to be no shares, or `index` wasn't one of them.
+pub data BadShare { index: Int, count: Int }
+
+BadShare is Shown {
+  fn text(self) -> Text { "there is no share {@index} of {@count}, counting from 0" }
+}
+
 // The positions from `start` up to, but not including, `end`.
 pub type Bounds = positions.Bounds
 
@@ -227,6 +234,26 @@ pub fn Cursor.range(self, start: Int, end: Int) -> Cursor<T> fails BadRange {
   outer = @bounds() catch _ { widest }
   if not outer.has_range(start, end) { fail BadRange { start, end } }
   @narrowed(Bounds { start, end })
+}
+
+// Returns one of `count` consecutive ranges that fill this cursor's bounds, counting from 0. Their
+// sizes differ by at most one, with the larger first.
+pub fn Cursor.share(self, index: Int, count: Int) -> Cursor<T> fails BadShare | Overflow {
+  claim never panics
+  claim terminates
+  claim if not (0 <= index < count) {
+    fails BadShare
+  } else if @bounds() returns whole {
+    succeeds
+      and result.narrowed_to is some(part)
+      and part.is_share_of(whole, index, count)
+      and result.is_range_of(self, part.start, part.end)
+  } else {
+    fails Overflow
+  }
+
+  if not (0 <= index < count) { fail BadShare { index, count } }
+  @narrowed(@bounds().share(index, count))
 }
 
 fn Cursor.narrowed(self, bounds: Bounds) -> Cursor<T> {
@@ -505,6 +532,26 @@ pub fn PartitionCursor.range(self, start: Int, end: Int) -> PartitionCursor<T> f
   outer = @bounds() catch _ { widest }
   if not outer.has_range(start, end) { fail BadRange { start, end } }
   @narrowed(Bounds { start, end })
+}
+
+// Returns one of `count` consecutive ranges that fill this cursor's bounds, counting from 0. Their
+// sizes differ by at most one, with the larger first.
+pub fn PartitionCursor.share(self, index: Int, count: Int) -> PartitionCursor<T>
+    fails BadShare | Overflow {
+  claim terminates
+  claim if not (0 <= index < count) {
+    fails BadShare
+  } else if @bounds() returns whole {
+    succeeds
+      and result.narrowed_to is some(part)
+      and part.is_share_of(whole, index, count)
+      and result.is_range_of(self, part.start, part.end)
+  } else {
+    fails Overflow
+  }
+
+  if not (0 <= index < count) { fail BadShare { index, count } }
+  @narrowed(@bounds().share(index, count))
 }
 
 fn PartitionCursor.narrowed(self, bounds: Bounds) -> PartitionCursor<T> {

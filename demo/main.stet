@@ -13,15 +13,9 @@ fn print_anagrams(rack: Str) {
   }
 }
 
-// Each worker needs only its own number, since it can jump straight to its share.
-fn run_share(take configurations: Cursor<Str>, worker: Int) {
-  total = configurations.total()
-  start = worker * (total / workers) + min(worker, total % workers)
-  size = total / workers + Int(worker < total % workers)
-
-  configurations.jump_to(start)
-  for _ in 0..size {
-    settings = configurations.next() else panic("a share ends within the total")
+// Each worker needs only its own number, since a share starts without stepping there.
+fn run_share(configurations: Cursor<Str>, worker: Int) {
+  for settings in configurations.share(worker, workers) {
     Console.print("worker {worker} tests {settings.join(" ")}")
   }
 }
@@ -31,5 +25,5 @@ fn main() {
 
   options: List<List<Str>> = [["linux", "macos"], ["debug", "release"], ["ipv4", "ipv6"]]
   configurations = product(options, (a, b) => a < b)
-  for worker in 0..workers { run_share(copy configurations, worker) }
+  for worker in 0..workers { run_share(configurations, worker) }
 }

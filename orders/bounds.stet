@@ -17,3 +17,32 @@ pub fn allows(narrowed_to: Bounds?, position: Int) -> Bool {
 pub fn ends_at(narrowed_to: Bounds?, position: Int?) -> Bool {
   narrowed_to is some(bounds) and position == bounds.end
 }
+
+// Returns one of `count` consecutive ranges that fill these bounds, with the larger ones first.
+pub fn Bounds.share(self, index: Int, count: Int) -> Bounds {
+  require 0 <= index < count
+  claim result.is_share_of(self, index, count)
+  claim @has_range(result.start, result.end)
+
+  Bounds { start: @share_start(index, count), end: @share_start(index + 1, count) }
+}
+
+// Dividing first keeps every step within the bounds, so nothing overflows.
+fn Bounds.share_start(self, index: Int, count: Int) -> Int {
+  size = @end - @start
+  @start + index * (size / count) + min(index, size % count)
+}
+
+// Whether it starts after all the earlier shares, and has its own size.
+pub spec fn Bounds.is_share_of(self, whole: Bounds, index: Int, count: Int) -> Bool {
+  size = whole.end - whole.start
+  @start == whole.start + size_of_shares(size, count, index)
+    and @end == whole.start + size_of_shares(size, count, index + 1)
+}
+
+// How many positions the first few shares have in all. What's left over from an even split goes to
+// the first shares, one each.
+pub spec fn size_of_shares(size: Int, count: Int, shares: Int) -> Int {
+  if shares <= 0 or count <= 0 { return 0 }
+  size_of_shares(size, count, shares - 1) + size / count + Int(shares <= size % count)
+}
