@@ -146,6 +146,29 @@ pub fn at(runs: Runs, size: Size, position: Int) -> List<Int>? {
   picks
 }
 
+// Returns the position of a combination, or none if it overflows.
+pub fn locate(runs: Runs, picks: [Int]) -> Int? {
+  claim if runs.is_subset(picks) { stands_for(result, position_of(runs, picks.size, picks)) }
+
+  // Going from the last item to the first needs only one run's choices at a time.
+  needed = min(picks.size, runs.ends.size - picks.size)
+  var later_runs = Choices.of_nothing(), slot = picks.size, position = 0
+  for item, end in reverse runs.ends {
+    if slot > 0 and picks[slot - 1] == item {
+      slot -= 1
+    } else {
+      // Each item that's left out stands for one of the ways to have taken more of its run.
+      position = try position.checked_add(try later_runs.count(picks.size - slot - (end - item)))
+    }
+
+    if item == 0 or runs.ends[item - 1] == item {
+      later_runs = later_runs.with_run(runs, item, needed)
+    }
+  }
+
+  position
+}
+
 // How many combinations of each size some items have. Those counts rise to a peak at half the
 // items, and then fall as they rose. So `rising` stops at the peak, or at the first count that
 // overflows, which keeps it short when there are many runs.

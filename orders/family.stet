@@ -66,6 +66,18 @@ pub fn Family.at(self, position: Int) -> List<Int>? {
   }
 }
 
+// Returns the position of an arrangement, or none if it overflows.
+pub fn Family.locate(self, picks: [Int]) -> Int? {
+  claim if @has(picks) { stands_for(result, @position_of(picks)) }
+
+  match self {
+    :permutations(runs) => permutations.locate(runs, picks)
+    :combinations(runs, _) => combinations.locate(runs, picks)
+    :product(slots) => product.locate(slots, picks)
+    :power_set(runs) => power_set.locate(runs, picks)
+  }
+}
+
 // Whether every pick is an index of a list of this many items.
 pub spec fn Family.picks_among(self, items: Int) -> Bool {
   match self {

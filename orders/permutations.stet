@@ -119,6 +119,33 @@ pub fn at(runs: Runs, position: Int) -> List<Int>? {
   picks
 }
 
+// Returns the position of a permutation, or none if it overflows.
+pub fn locate(runs: Runs, picks: [Int]) -> Int? {
+  claim if is_ordering(runs, picks) { stands_for(result, position_of(runs, picks)) }
+
+  // By the time an item before this tail moves, the position has overflowed.
+  tail = shortest_tail(runs, Int.max_value())
+  for slot in 0..tail.start {
+    if picks[slot] != slot { return none }
+  }
+
+  var unused = runs.list(tail.start), count = tail.count, position: i128 = 0
+  for slot in tail.start..runs.ends.size {
+    for edit run in unused {
+      share = share_of(count, run.size(), runs.ends.size - slot)
+      if picks[slot] < run.end {
+        run.start += 1
+        count = share
+        break
+      }
+
+      position += share
+    }
+  }
+
+  Int.of(position)
+}
+
 inline fn share_of(count: i128, part: Size, whole: Size) -> i128 {
   proved require count >= 0, whole > 0, count * part / whole <= count
   claim result == count * part / whole

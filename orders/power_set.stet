@@ -85,6 +85,25 @@ pub fn at(runs: Runs, position: Int) -> List<Int>? {
   picks
 }
 
+// Returns the position of a subset, or none if it overflows.
+pub fn locate(runs: Runs, picks: [Int]) -> Int? {
+  claim if runs.is_subset(picks) { stands_for(result, position_of(runs, picks)) }
+
+  subsets_from = subsets_from_each(runs)
+  var position = 0, candidate = 0
+  for pick in picks {
+    position = try position.checked_add(1)  // The earlier picks are a subset too.
+    while candidate < pick {
+      position = try position.checked_add(try subsets_from[candidate + 1])
+      candidate = runs.ends[candidate]
+    }
+
+    candidate += 1
+  }
+
+  position
+}
+
 // Counts the subsets of the items from each index on, including the index after the last item.
 fn subsets_from_each(runs: Runs) -> List<Int?> {
   claim result.size == runs.ends.size + 1

@@ -1,6 +1,7 @@
 // A Cartesian product in dictionary order. Each slot has a span of items to choose from, no two of
 // which are equal, so `picks` counts up as an odometer does.
 
+import ./counts { stands_for }
 import ./runs { Span, has_lower_indexes }
 
 pub fn first(slots: [Span]) -> List<Int>? {
@@ -84,6 +85,18 @@ pub fn at(slots: [Span], position: Int) -> List<Int>? {
   }
 
   if carry == 0 { picks } else { none }
+}
+
+// Returns the position of a tuple, or none if it overflows.
+pub fn locate(slots: [Span], picks: [Int]) -> Int? {
+  claim if is_tuple(slots, picks) { stands_for(result, position_of(slots, picks)) }
+
+  var position = 0
+  for i, slot in slots {
+    position = try position.checked_mul(slot.size())?.checked_add(picks[i] - slot.start)
+  }
+
+  position
 }
 
 fn has_empty(slots: [Span]) -> Bool { slots.any(slot => slot.size() == 0) }
