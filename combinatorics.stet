@@ -264,6 +264,14 @@ fn Cursor.narrowed(self, bounds: Bounds) -> Cursor<T> {
   Cursor { items: @items, family: @family, upcoming, passed: bounds.start, narrowed_to: bounds }
 }
 
+// Returns the position of an arrangement in the whole sequence, or none if it isn't there. A
+// combination or a subset may be in any order. `before` has to be the cursor's own comparison.
+pub fn Cursor.position_of(self, arrangement: [T], before: fn(T, T) -> Bool) -> Int? fails Overflow {
+  picks = try @family.find(@items, arrangement, before)
+  position = @family.locate(picks) else fail Overflow {}
+  position
+}
+
 // How many steps a new cursor would take to get here, however many that is.
 pub spec fn Cursor.exact_position(self) -> Int {
   if @upcoming is some(picks) { @family.position_of(picks) } else { @exact_end() }

@@ -3,6 +3,7 @@
 
 import ./combinations
 import ./counts { stands_for }
+import ./matching { find_subset, find_tuple, pair_up }
 import ./permutations
 import ./power_set
 import ./product
@@ -63,6 +64,17 @@ pub fn Family.at(self, position: Int) -> List<Int>? {
     :combinations(runs, size) => combinations.at(runs, size, position)
     :product(slots) => product.at(slots, position)
     :power_set(runs) => power_set.at(runs, position)
+  }
+}
+
+// Returns the arrangement that equals `given`, or none if there isn't one.
+pub fn Family.find<T>(self, items: [T], given: [T], before: fn(T, T) -> Bool) -> List<Int>? {
+  match self {
+    :permutations(runs) if given.size == items.size => pair_up(items, runs, given, before)
+    :combinations(runs, size) if given.size == size => find_subset(items, runs, given, before)
+    :permutations(_) | :combinations(_, _) => none
+    :product(slots) => find_tuple(items, slots, given, before)
+    :power_set(runs) => find_subset(items, runs, given, before)
   }
 }
 

@@ -1,5 +1,5 @@
-// Sorts the user's items and finds the runs of equal ones. This is the only code that calls the
-// user's comparison. After it, an item is just its index in the sorted list.
+// Sorts the user's items and finds the runs of equal ones. Only this and matching.stet call the
+// user's comparison. Everywhere else, an item is just its index in the sorted list.
 
 part proofs/runs
 
@@ -235,7 +235,7 @@ pub proof fn reordering_keeps_every_item<T: Exact>(items: [T], sources: [Int], r
 
 // Asking both ways makes `<=` mean the same as `<`. Otherwise it would hide every tie, and the
 // user would get duplicates.
-fn is_strictly_before<T>(a: T, b: T, before: fn(T, T) -> Bool) -> Bool {
+pub fn is_strictly_before<T>(a: T, b: T, before: fn(T, T) -> Bool) -> Bool {
   before(a, b) and not before(b, a)
 }
 
