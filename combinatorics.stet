@@ -9,8 +9,9 @@ pub module
 import ./orders/bounds as positions { allows, ends_at, widest }
 import ./orders/counts { stands_for }
 import ./orders/family { Family, positions_follow_the_order }
+import ./orders/matching { find_blocks }
 import ./orders/partition_counts
-import ./orders/partitions { Deal, is_dealt_into, is_first, is_last, is_next }
+import ./orders/partitions { Deal, is_dealt_into, is_first, is_last, is_next, renumbered }
 import ./orders/runs {
   Runs, Span, is_ascending, is_consistent, is_distinct_of, is_rarest_first, is_sorted_into,
   precedes, rarest_first, reordering_keeps_every_item, shared_length, sort_distinct, sort_into_runs,
@@ -574,6 +575,17 @@ fn PartitionCursor.narrowed(self, bounds: Bounds) -> PartitionCursor<T> {
     passed: bounds.start,
     narrowed_to: bounds,
   }
+}
+
+// Returns the position of a partition in the whole sequence, or none if it isn't there. The blocks
+// and their items may be in any order. `before` has to be the cursor's own comparison.
+pub fn PartitionCursor.position_of(self, blocks: [List<T>], before: fn(T, T) -> Bool) -> Int?
+    fails Overflow {
+  claim terminates
+
+  block_of = renumbered(@runs, try find_blocks(@items, @runs, blocks, before), blocks.size)
+  position = partition_counts.locate(@runs, block_of) else fail Overflow {}
+  position
 }
 
 // Whether it's narrowed to this part of the other's sequence, and tells `start` as its position.

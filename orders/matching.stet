@@ -1,7 +1,7 @@
 // Turns an arrangement of the user's items back into picks. `items` are the cursor's, and `given`
 // is what the user is looking for.
 
-import ./runs { Runs, Span, is_strictly_before }
+import ./runs { Runs, Span, is_strictly_before, rarest_first, sort_into_runs }
 
 // Gives each slot an item of its own that equals the given one, using equal items in order. Returns
 // none if there aren't enough of them.
@@ -56,4 +56,39 @@ pub fn find_tuple<T>(
   }
 
   picks
+}
+
+// Returns which of the given blocks has each of the items, which are lined up for dealing. Returns
+// none unless the blocks are a partition of them.
+pub fn find_blocks<T: Copy>(
+  items: [T],
+  runs: Runs,
+  blocks: [List<T>],
+  before: fn(T, T) -> Bool,
+) -> List<Int>? {
+  var given = List<T>(), owners = List<Int>()
+  for number, block in blocks {
+    if block.is_empty() { return none }
+    given.extend(block)
+    owners.grow_to(given.size, number)
+  }
+
+  // If they're the cursor's items, they line up just as those did.
+  (slots, sorted_runs) =
+    sort_into_runs(List.filled_by(given.size, slot => slot), (a, b) => before(given[a], given[b]))
+  (sources, given_runs) = rarest_first(sorted_runs)
+  if given_runs != runs { return none }
+
+  var block_of = List<Int>()
+  for i, item in items {
+    slot = slots[sources[i]]
+    if is_strictly_before(item, given[slot], before)
+        or is_strictly_before(given[slot], item, before) {
+      return none
+    }
+
+    block_of.push(owners[slot])
+  }
+
+  block_of
 }

@@ -51,6 +51,34 @@ pub fn at(runs: Runs, position: Int) -> List<Int>? {
   block_of
 }
 
+// Returns the position of a deal that stepping makes, or none if it overflows. This counts only
+// what a jump to that position would, or one to the largest Int.
+pub fn locate(runs: Runs, block_of: [Int]) -> Int? {
+  claim terminates
+
+  var counter = Counter.new(runs), stage = counter.start_run(0, []), dealt = 0, position = 0
+  while not counter.is_done(stage) {
+    invariant counter.is_valid(stage)
+    decreases (counter.run_sizes.size - stage.run, stage.waiting.size, stage.share)
+
+    // If fewer blocks than this got a full share, the items for those shares spill past them.
+    first_block = stage.served.sum()
+    var blocks = stage.most_blocks()
+    while blocks > 0 and block_of[dealt + blocks * stage.share - 1] >= first_block + blocks {
+      decreases blocks
+
+      if blocks == stage.fewest_blocks() { panic("a deal makes one of each stage's choices") }
+      position = try position.checked_add(try counter.ways_to_finish(counter.after(stage, blocks)))
+      blocks -= 1
+    }
+
+    dealt += blocks * stage.share
+    stage = counter.after(stage, blocks)
+  }
+
+  position
+}
+
 // A deal that's partway through one run. It has reached the first waiting group or, if there is
 // none, the endless group of empty blocks. The next choice is how many of that group's blocks get
 // exactly `share` items each, and its other blocks will get fewer.

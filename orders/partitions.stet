@@ -99,6 +99,29 @@ pub fn Deal.arrange<T: Copy>(self, items: [T]) -> List<List<T>> {
   blocks
 }
 
+// Takes each item's block, however the `count` blocks are numbered, and returns the block numbers
+// of the first deal that makes the same partition.
+pub fn renumbered(runs: Runs, block_of: [Int], count: Size) -> List<Int> {
+  var blocks = List.filled(count, List<Int>())
+  for item, block in block_of { blocks[block].push(runs.ends[item]) }
+
+  // A block with more of the first run goes first, then one with more of the second, and so on.
+  // The extra entry puts a block after any other that has all its items and more.
+  for edit block in blocks { block.push(runs.ends.size + 1) }
+  blocks.sort()
+
+  // Each run's items go to its blocks in order, so this fills each run from its end.
+  var deal = List.filled(block_of.size, 0), copies_dealt = List.filled(block_of.size + 1, 0)
+  for number, block in reverse blocks {
+    for end in block[..block.size - 1] {
+      copies_dealt[end] += 1
+      deal[end - copies_dealt[end]] = number
+    }
+  }
+
+  deal
+}
+
 // Deals each remaining item into the first block that it may join.
 fn Deal.finish(edit self, runs: Runs) {
   spec was_valid = (old self).is_valid(runs)

@@ -1,7 +1,7 @@
 import combinatorics { combinations, partitions, permutations, power_set, product }
 import random
 import ./brute_force { Card, by_rank, cards, hands_in_every_order }
-import ./checks { expect_partitions, expect_sequence, numbers }
+import ./checks { ascending, expect_partitions, expect_sequence, numbers }
 
 // Checks all five sequences of a hand. `before` has to order the cards by rank.
 fn expect_brute_force(hand: List<Card>, before: fn(Card, Card) -> Bool) {
@@ -82,4 +82,26 @@ test "a comparison that contradicts itself loses no items, and jumps still work"
   expect (copy splits).all(blocks => blocks.flat_map(block => copy block).sorted() == items)
   expect (copy splits).count() > 0
   expect_partitions(splits, (copy splits).list())
+}
+
+// Its answer is unspecified, but it mustn't panic, or give a position that the sequence lacks.
+test "a lookup survives a comparison that isn't the cursor's" (answers: u32, ranks: [Rank; 5]) {
+  items = ranks.map(rank => Int(rank))
+  for cursor in [
+    permutations(items, ascending),
+    combinations(items, 3, ascending),
+    product([items, items], ascending),
+    power_set(items, ascending),
+  ] {
+    for list in copy cursor {
+      position = cursor.position_of(list, (a, b) => is_before(answers, a, b))
+      if position is some(found) { expect 0 <= found < cursor.total() }
+    }
+  }
+
+  splits = partitions(items, ascending)
+  for blocks in copy splits {
+    position = splits.position_of(blocks, (a, b) => is_before(answers, a, b))
+    if position is some(found) { expect 0 <= found < splits.total() }
+  }
 }

@@ -1,10 +1,10 @@
-// Checks where partition jumps land, in sequences that are far too long to list. A plain model
-// counts the partitions that come before the one that a jump found. It goes block by block with
+// Checks partition jumps and lookups, in sequences that are far too long to list. A plain model
+// counts the partitions that come before a given one. It goes block by block with
 // exact counts, and has none of the package's groups, sorting or shortcuts for an overflow.
 
 import combinatorics { Overflow, partitions }
 import random
-import ./checks { ascending, last_position, repeated }
+import ./checks { ascending, last_position, numbers, repeated }
 
 // A deal in which `block` is about to get some of the copies of `item` that are `left`. There is a
 // block for each item, though most stay empty.
@@ -62,18 +62,19 @@ fn Model.position_of(edit self, blocks: [List<Int>]) -> i128 {
   position
 }
 
+// The rarest items are the lowest, so the model needn't line them up.
+const shapes: List<List<Int>> = [
+  List.filled(25, 1),
+  List.filled(30, 1),
+  List.filled(23, 1) + [2, 2, 3],
+  List.filled(20, 1) + [4, 8],
+  List.filled(16, 1) + [30],
+  List.filled(6, 1) + [2, 2, 3, 6],
+  [3, 3, 4, 5],
+  [8, 20],
+]
+
 test "a jump lands after exactly that many partitions, even if the total overflows" {
-  // The rarest items are the lowest, so the model needn't line them up.
-  shapes: List<List<Int>> = [
-    List.filled(25, 1),
-    List.filled(30, 1),
-    List.filled(23, 1) + [2, 2, 3],
-    List.filled(20, 1) + [4, 8],
-    List.filled(16, 1) + [30],
-    List.filled(6, 1) + [2, 2, 3, 6],
-    [3, 3, 4, 5],
-    [8, 20],
-  ]
   copies = shapes[each(0..shapes.size)]
   var model = Model { copies }, cursor = partitions(repeated(copies), ascending)
 
@@ -89,5 +90,33 @@ test "a jump lands after exactly that many partitions, even if the total overflo
   for position in [0, last] + List.filled_by(20, halvings => rng.below(last) >> halvings) {
     cursor.jump_to(position)
     expect cursor.next() is some(blocks) and model.position_of(blocks) == position
+  }
+}
+
+// Puts a random partition's blocks in the order that the model deals them.
+fn in_dealing_order(blocks: [List<Int>], kinds: Int) -> List<List<Int>> {
+  blocks.sorted_by(block => numbers(kinds).map(kind => -block.count(item => item == kind)))
+}
+
+test "a random partition is looked up where the model has it, or overflows if that does" {
+  copies = shapes[each(0..shapes.size)]
+  items = repeated(copies)
+  var model = Model { copies }, rng = random.new(2)
+  for round in 0..items.size {
+    // The more items start in one block, the earlier the partition comes.
+    var blocks = List.filled(1 + rng.below(items.size), List<Int>())
+    for i, item in items {
+      blocks[if i < round { 0 } else { rng.below(blocks.size) }].push(item)
+    }
+
+    blocks.retain(block => not block.is_empty())
+
+    empty_blocks = List.filled(items.size - blocks.size, List<Int>())
+    exact = model.position_of(in_dealing_order(blocks, copies.size) + empty_blocks)
+    if Int.of(exact) is some(position) {
+      expect partitions(items, ascending).position_of(blocks, ascending) == position
+    } else {
+      expect partitions(items, ascending).position_of(blocks, ascending) fails Overflow {}
+    }
   }
 }
