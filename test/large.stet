@@ -26,7 +26,12 @@ fn check_lists(name: Str, take cursor: Cursor<Int>, expected_total: Int?) {
   var jumped = copy cursor
   jumped.jump_to(position + 1)
   cursor.jump_to(position)
-  check(cursor.next() is not none and cursor == jumped, "a jump in {name}")
+  found = cursor.next() else fail Mismatch { what: "a step in {name}" }
+  check(cursor == jumped and cursor.position() == position + 1, "a jump in {name}")
+  check(cursor.position_of(found, ascending) == position, "a lookup in {name}")
+
+  share = jumped.range(0, position + 1).share(position, position + 1)
+  check(share.list() == [found], "a share of {name}")
   Console.print("{name}: {Clock.monotonic() - start}")
 }
 
@@ -41,8 +46,31 @@ fn check_partitions(count: Int, kinds: Int, expected_total: Int?) {
   var jumped = copy cursor
   jumped.jump_to(position + 1)
   cursor.jump_to(position)
-  check(cursor.next() is not none and cursor == jumped, "a jump in {name}")
+  found = cursor.next() else fail Mismatch { what: "a step in {name}" }
+  check(cursor == jumped and cursor.position() == position + 1, "a jump in {name}")
+  check(cursor.position_of(found, ascending) == position, "a lookup in {name}")
+
+  // For the small hands, this would only repeat the same slow counts three more times.
+  if count == million {
+    share = jumped.range(0, position + 1).share(position, position + 1)
+    check(share.list() == [found], "a share of {name}")
+  }
+
   Console.print("{name}: {Clock.monotonic() - start}")
+}
+
+// The last arrangements are the farthest from sorted, and a lookup has to see that they overflow.
+fn check_far_lookups(kinds: Int) {
+  start = Clock.monotonic()
+  hand = items(million, kinds)
+  backward = hand.sorted().reversed()
+  orderings: Int? = permutations(hand, ascending).position_of(backward, ascending) catch _ { -1 }
+  check(orderings == -1, "the last permutation of {kinds} kinds")
+
+  all_alone = backward.map(item => [item].list())
+  splits: Int? = partitions(hand, ascending).position_of(all_alone, ascending) catch _ { -1 }
+  check(splits == -1, "the last partition of {kinds} kinds")
+  Console.print("lookups that overflow, with {kinds} kinds: {Clock.monotonic() - start}")
 }
 
 fn main() {
@@ -73,6 +101,7 @@ fn main() {
   check_lists("subsets of two kinds", power_set(two_kinds, ascending), 500_001 * 500_001)
 
   for kinds in [1, 2, 26, million] { check_partitions(million, kinds, none) }
+  for kinds in [2, 26, million] { check_far_lookups(kinds) }
 
   // These totals were worked out separately, by the method of count_by_blocks in the tests.
   check_partitions(2 * 57, 2, 7_401_128_951_588_598_137)
