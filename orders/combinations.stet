@@ -148,15 +148,30 @@ pub fn at(runs: Runs, size: Size, position: Int) -> List<Int>? {
 
 // Returns the position of a combination, or none if it overflows.
 pub fn locate(runs: Runs, picks: [Int]) -> Int? {
+  require picks.size <= runs.ends.size
   claim if runs.is_subset(picks) { stands_for(result, position_of(runs, picks.size, picks)) }
 
   // Going from the last item to the first needs only one run's choices at a time.
   needed = min(picks.size, runs.ends.size - picks.size)
   var later_runs = Choices.of_nothing(), slot = picks.size, position = 0
   for item, end in reverse runs.ends {
+    invariant later_runs.describes(runs, if item == 0 { 0 } else { runs.ends[item - 1] }, needed)
+    invariant 0 <= slot <= picks.size and position >= 0
+    invariant if runs.is_subset(picks) {
+      lowest_pick(picks, slot) <= item
+        and position_with(runs, picks.size, picks[..slot], item) + position
+          == position_of(runs, picks.size, picks)
+    }
+
     if slot > 0 and picks[slot - 1] == item {
       slot -= 1
     } else {
+      proof if runs.is_subset(picks) {
+        earlier_picks_take_nothing_away(runs, picks, slot, item)
+        split_by_whole_run(runs, item, picks.size - slot)
+        counts_are_right(later_runs, runs, end, needed, picks.size - slot - (end - item))
+      }
+
       // Each item that's left out stands for one of the ways to have taken more of its run.
       position = try position.checked_add(try later_runs.count(picks.size - slot - (end - item)))
     }

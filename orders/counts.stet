@@ -6,6 +6,8 @@ pub spec fn stands_for(count: Int?, exact: Int) -> Bool {
   if count is some(known) { known == exact } else { exact > Int.max_value() }
 }
 
+pub spec fn is_count(count: Int?) -> Bool { (count else 0) >= 0 }
+
 pub fn is_within(position: Int, count: Int?) -> Bool {
   if count is some(known) { position < known } else { true }
 }

@@ -66,28 +66,25 @@ pub fn find_blocks<T: Copy>(
   blocks: [List<T>],
   before: fn(T, T) -> Bool,
 ) -> List<Int>? {
-  var given = List<T>(), owners = List<Int>()
+  var given = List<(T, Int)>()
   for number, block in blocks {
     if block.is_empty() { return none }
-    given.extend(block)
-    owners.grow_to(given.size, number)
+    for item in block { given.push((item, number)) }
   }
 
   // If they're the cursor's items, they line up just as those did.
-  (slots, sorted_runs) =
-    sort_into_runs(List.filled_by(given.size, slot => slot), (a, b) => before(given[a], given[b]))
+  (sorted, sorted_runs) = sort_into_runs(given, (a, b) => before(a.0, b.0))
   (sources, given_runs) = rarest_first(sorted_runs)
   if given_runs != runs { return none }
 
   var block_of = List<Int>()
   for i, item in items {
-    slot = slots[sources[i]]
-    if is_strictly_before(item, given[slot], before)
-        or is_strictly_before(given[slot], item, before) {
+    (other, number) = sorted[sources[i]]
+    if is_strictly_before(item, other, before) or is_strictly_before(other, item, before) {
       return none
     }
 
-    block_of.push(owners[slot])
+    block_of.push(number)
   }
 
   block_of

@@ -6,7 +6,7 @@
 // number of ways to finish a deal depends only on the sizes of its groups and not on what their
 // blocks hold, so a few remembered counts stand for a great many deals.
 
-import ./counts { is_within, lands_in }
+import ./counts { is_count, is_within, lands_in }
 import ./runs { Runs }
 
 // 26 different items have more partitions than an Int holds, and adding items never makes fewer.
@@ -14,6 +14,7 @@ const overflowing_runs = 26
 
 // Returns the number of partitions, or none if it overflows.
 pub fn total(runs: Runs) -> Int? {
+  claim is_count(result)
   claim terminates
 
   var counter = Counter.new(runs)
@@ -115,6 +116,7 @@ type Counter {
   items_after: List<Size>,
   known: Map<Stage, Int?>,
 }
+  claim every _, ways in @known { is_count(ways) }
 
 fn Counter.new(runs: Runs) -> Counter {
   spans = runs.list()
@@ -175,6 +177,7 @@ fn Counter.ways_to_finish(edit self, take stage: Stage) -> Int? {
   claim never panics except ["deep recursion"]
   claim terminates
   claim @run_sizes == old @run_sizes and @items_after == old @items_after
+  claim is_count(result)
 
   if @is_done(stage) { return 1 }
   if @run_sizes.size - stage.run > overflowing_runs { return none }
@@ -198,6 +201,7 @@ fn Counter.sum_over_choices(edit self, stage: Stage) -> Int? {
   decreases (@run_sizes.size - stage.run, stage.waiting.size, stage.share, 0)
   claim never panics except ["deep recursion"]
   claim @run_sizes == old @run_sizes and @items_after == old @items_after
+  claim is_count(result)
 
   // Choices that leave few items come first, so an overflow is found before any long search.
   var sum = 0
@@ -212,6 +216,8 @@ fn Counter.sum_over_choices(edit self, stage: Stage) -> Int? {
 // group gets can be built from layers, where a layer of width w gives an item to each of its first
 // w blocks. So this counts the ways to make up `items` from layers, as one would from coins.
 fn ways_to_deal_last_run(items: Int, groups: [Int]) -> Int? {
+  claim is_count(result)
+
   var ways = List.filled(items + 1, 0)
   ways[0] = 1
   for width in 1..=items {

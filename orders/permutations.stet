@@ -126,21 +126,45 @@ pub fn locate(runs: Runs, picks: [Int]) -> Int? {
   // By the time an item before this tail moves, the position has overflowed.
   tail = shortest_tail(runs, Int.max_value())
   for slot in 0..tail.start {
+    invariant picks[..slot] == range_list(0, slot)
+
+    proof if is_ordering(runs, picks) { moving_passes_the_tail(runs, picks, slot, tail.start) }
     if picks[slot] != slot { return none }
   }
 
   var unused = runs.list(tail.start), count = tail.count, position: i128 = 0
+  spec var used = range_list(0, tail.start)
+  proof sorted_items_come_first(runs, tail.start)
+  proof a_tail_is_unused(runs, tail.start, unused)
   for slot in tail.start..runs.ends.size {
-    for edit run in unused {
-      share = share_of(count, run.size(), runs.ends.size - slot)
-      if picks[slot] < run.end {
-        run.start += 1
-        count = share
-        break
-      }
+    invariant used.size == slot and is_prefix(runs, used) and lists_unused(runs, used, unused)
+    invariant count == count_after(runs, used) and position == position_of(runs, used)
+    invariant 0 <= position <= tail.count - count
+    invariant if is_ordering(runs, picks) { used == picks[..slot] }
 
-      position += share
+    slots_left = runs.ends.size - slot
+    spec spans = unused
+    spec from = position
+    var run = 0
+    while unused[run].end <= picks[slot] {
+      invariant 0 <= run <= spans.size
+      invariant run == 0 or boundary(spans, 0, run) <= picks[slot]
+      invariant position == from + count_below(runs, used, boundary(spans, 0, run))
+      decreases unused.size - run
+
+      proof share_of_a_run(runs, used, spans, run)
+      proof counts_between(runs, used, spans[run].end, runs.ends.size)
+      position += share_of(count, unused[run].size(), slots_left)
+      run += 1
     }
+
+    proof share_of_a_run(runs, used, spans, run)
+    proof counts_between(runs, used, spans[run].end, runs.ends.size)
+    proof if is_ordering(runs, picks) { pick_starts_its_span(runs, picks, slot, spans, run) }
+    count = share_of(count, unused[run].size(), slots_left)
+    unused[run].start += 1
+    proof taking_from_a_run(runs, used, spans, run, unused)
+    spec used = used + [spans[run].start]
   }
 
   Int.of(position)

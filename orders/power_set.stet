@@ -91,9 +91,23 @@ pub fn locate(runs: Runs, picks: [Int]) -> Int? {
 
   subsets_from = subsets_from_each(runs)
   var position = 0, candidate = 0
-  for pick in picks {
+  for slot, pick in picks {
+    invariant if runs.is_subset(picks) {
+      candidate == lowest_pick(picks, slot) and position == position_of(runs, picks[..slot])
+    }
+
+    proof if runs.is_subset(picks) { skipping_stays_before(runs, picks, slot, candidate) }
     position = try position.checked_add(1)  // The earlier picks are a subset too.
     while candidate < pick {
+      invariant if runs.is_subset(picks) {
+        lowest_pick(picks, slot) <= candidate <= pick
+          and position == position_with(runs, picks[..slot], candidate)
+      }
+
+      proof if runs.is_subset(picks) {
+        skipping_stays_before(runs, picks, slot, runs.ends[candidate])
+      }
+
       position = try position.checked_add(try subsets_from[candidate + 1])
       candidate = runs.ends[candidate]
     }

@@ -93,6 +93,12 @@ pub fn locate(slots: [Span], picks: [Int]) -> Int? {
 
   var position = 0
   for i, slot in slots {
+    invariant if is_tuple(slots, picks) {
+      position >= 0
+        and position * exact_total(slots[i..]) + position_of(slots[i..], picks[i..])
+          == position_of(slots, picks)
+    }
+
     position = try position.checked_mul(slot.size())?.checked_add(picks[i] - slot.start)
   }
 

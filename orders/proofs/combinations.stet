@@ -154,3 +154,16 @@ proof fn later_has_higher_position(runs: Runs, size: Int, a: [Int], b: [Int]) {
     fewer_items_have_fewer(runs, runs.ends[a[slot]], b[slot], size - slot)
   }
 }
+
+// So if a lookup's sum over the later items overflows, the combination's position does too.
+proof fn earlier_picks_take_nothing_away(runs: Runs, picks: [Int], slot: Int, item: Int) {
+  require runs.is_subset(picks), 0 <= slot <= picks.size
+  require lowest_pick(picks, slot) <= item <= runs.ends.size
+  decreases slot
+  claim slot <= item and position_with(runs, picks.size, picks[..slot], item) >= 0
+
+  fewer_items_have_fewer(runs, lowest_pick(picks, slot), item, picks.size - slot)
+  if slot > 0 {
+    earlier_picks_take_nothing_away(runs, picks, slot - 1, picks[slot - 1])
+  }
+}

@@ -191,3 +191,31 @@ proof fn step_keeps_equal_items_in_order(runs: Runs, a: [Int], b: [Int], slot: I
   require every later in slot..b.size { not (runs.ends[a[slot]] <= b[later] < b[slot]) }
   claim is_ordering(runs, b)
 }
+
+// An item before a tail only moves once every permutation of that tail has been seen.
+proof fn moving_passes_the_tail(runs: Runs, picks: [Int], slot: Int, start: Int) {
+  require is_ordering(runs, picks), 0 <= slot < start <= picks.size
+  require picks[..slot] == range_list(0, slot)
+  claim picks[slot] == slot or position_of(runs, picks) >= count_after(runs, range_list(0, start))
+
+  if picks[slot] != slot {
+    orderings_are_whole_prefixes(runs, picks)
+    prefix_of_a_prefix(runs, picks, slot)
+    stays_in_group(runs, picks, slot + 1)
+    counts_between(runs, picks[..slot], slot + 1, picks[slot])
+    sorted_items_come_first(runs, slot)
+    sorted_items_come_first(runs, slot + 1)
+    sorted_items_come_first(runs, start)
+    stays_in_group(runs, range_list(0, start), slot + 1)
+  }
+}
+
+proof fn pick_starts_its_span(runs: Runs, picks: [Int], slot: Int, spans: [Span], i: Int) {
+  require is_ordering(runs, picks), 0 <= slot < picks.size, lists_unused(runs, picks[..slot], spans)
+  require 0 <= i < spans.size, boundary(spans, 0, i) <= picks[slot] < spans[i].end
+  claim picks[slot] == spans[i].start
+
+  orderings_are_whole_prefixes(runs, picks)
+  prefix_of_a_prefix(runs, picks, slot)
+  equal_items_are_used_in_order(runs, picks[..slot], spans[i].start, picks[slot] - 1)
+}

@@ -52,3 +52,15 @@ proof fn later_has_higher_position(runs: Runs, a: [Int], b: [Int]) {
     }
   }
 }
+
+// So if a lookup's sum overflows on the way to a pick, the subset's position does too.
+proof fn skipping_stays_before(runs: Runs, picks: [Int], slot: Int, candidate: Int) {
+  require runs.is_subset(picks), 0 <= slot < picks.size
+  require lowest_pick(picks, slot) <= candidate <= picks[slot]
+  claim 0 <= position_with(runs, picks[..slot], candidate) <= position_of(runs, picks)
+
+  stays_in_group(runs, picks[..slot], 0)
+  fewer_items_have_fewer(runs, lowest_pick(picks, slot), candidate)
+  stays_in_group(runs, picks, slot + 1)
+  fewer_items_have_fewer(runs, candidate, picks[slot])
+}
