@@ -13,8 +13,8 @@ import ./orders/matching { find_blocks }
 import ./orders/partition_counts
 import ./orders/partitions { Deal, is_dealt_into, is_first, is_last, is_next, renumbered }
 import ./orders/runs {
-  Runs, Span, is_ascending, is_consistent, is_distinct_of, is_rarest_first, is_sorted_into,
-  precedes, rarest_first, reordering_keeps_every_item, shared_length, sort_distinct, sort_into_runs,
+  Runs, Span, is_consistent, is_distinct_of, is_rarest_first, is_sorted_into, precedes,
+  rarest_first, reordering_keeps_every_item, shared_length, sort_distinct, sort_into_runs,
 }
 
 // A total or a position is more than an Int can hold.
@@ -268,6 +268,31 @@ fn Cursor.narrowed(self, bounds: Bounds) -> Cursor<T> {
 // Returns the position of an arrangement in the whole sequence, or none if it isn't there. A
 // combination or a subset may be in any order. `before` has to be the cursor's own comparison.
 pub fn Cursor.position_of(self, arrangement: [T], before: fn(T, T) -> Bool) -> Int? fails Overflow {
+  claim never panics
+  claim terminates
+
+  // Whatever the comparison does, a position or an overflow is about a match.
+  claim if succeeds and result is some(position) { @has_match_at(position, arrangement, before) }
+  claim if fails {
+    any picks: List<Int> {
+      @family.has_match(@items, picks, arrangement, before)
+        and @family.position_of(picks) > Int.max_value()
+    }
+  }
+
+  // No match is missed.
+  claim if @can_look_up(arrangement, before) {
+    every picks: List<Int> {
+      if @family.has_match(@items, picks, arrangement, before) {
+        if @family.position_of(picks) > Int.max_value() {
+          fails Overflow
+        } else {
+          succeeds and result is some(position) and position == @family.position_of(picks)
+        }
+      }
+    }
+  }
+
   picks = try @family.find(@items, arrangement, before)
   position = @family.locate(picks) else fail Overflow {}
   position
@@ -307,6 +332,19 @@ pub spec fn Cursor.has_at(self, position: Int, list: [T]) -> Bool {
   }
 }
 
+// Whether the list at this position has items equal to the given ones. They may be in any order in
+// a combination or a subset.
+pub spec fn Cursor.has_match_at(self, position: Int, given: [T], before: fn(T, T) -> Bool) -> Bool {
+  any picks: List<Int> {
+    @family.has_match(@items, picks, given, before) and @family.position_of(picks) == position
+  }
+}
+
+// Whether this is the cursor's comparison, and it's consistent on the given items too.
+pub spec fn Cursor.can_look_up(self, given: [T], before: fn(T, T) -> Bool) -> Bool {
+  @follows(before) and is_consistent(@items + given, before)
+}
+
 pub spec fn Cursor.has_sequence_of(self, other: Cursor<T>) -> Bool {
   identical(@items, other.items) and @family == other.family
 }
@@ -323,12 +361,7 @@ spec fn is_picked<T: Exact>(items: [T], picks: [Int], list: [T]) -> Bool {
 
 // Whether the order of the indexes is the order that `before` gives the items.
 pub spec fn Cursor.follows(self, before: fn(T, T) -> Bool) -> Bool {
-  match @family {
-    :permutations(runs) | :combinations(runs, _) | :power_set(runs) => runs.ranks(@items, before)
-    :product(slots) => every slot in slots {
-      slot.end <= @items.size and is_ascending(@items[slot.start..slot.end], before)
-    }
-  }
+  @family.follows(@items, before)
 }
 
 // Nothing comes twice, or out of order. Judged by the user's own comparison, a list is strictly

@@ -3,11 +3,11 @@
 
 import ./combinations
 import ./counts { stands_for }
-import ./matching { find_subset, find_tuple, pair_up }
+import ./matching { find_ordering, find_subset, find_tuple, matches, matches_in_any_order }
 import ./permutations
 import ./power_set
 import ./product
-import ./runs { Runs, Span, has_lower_indexes }
+import ./runs { Runs, Span, has_lower_indexes, is_ascending, is_consistent }
 
 pub type Family =
   | permutations(Runs)
@@ -68,13 +68,19 @@ pub fn Family.at(self, position: Int) -> List<Int>? {
 }
 
 // Returns the arrangement that equals `given`, or none if there isn't one.
-pub fn Family.find<T>(self, items: [T], given: [T], before: fn(T, T) -> Bool) -> List<Int>? {
+pub fn Family.find<T: Copy>(self, items: [T], given: [T], before: fn(T, T) -> Bool) -> List<Int>? {
+  claim if result is some(picks) { @has_match(items, picks, given, before) }
+  claim if @follows(items, before) and is_consistent(items + given, before) {
+    every wanted: List<Int> {
+      if @has_match(items, wanted, given, before) { result == wanted }
+    }
+  }
+
   match self {
-    :permutations(runs) if given.size == items.size => pair_up(items, runs, given, before)
-    :combinations(runs, size) if given.size == size => find_subset(items, runs, given, before)
-    :permutations(_) | :combinations(_, _) => none
+    :permutations(runs) => find_ordering(items, runs, given, before)
+    :combinations(_, size) if given.size != size => none
+    :combinations(runs, _) | :power_set(runs) => find_subset(items, runs, given, before)
     :product(slots) => find_tuple(items, slots, given, before)
-    :power_set(runs) => find_subset(items, runs, given, before)
   }
 }
 
@@ -110,6 +116,30 @@ pub spec fn Family.has(self, picks: [Int]) -> Bool {
 
 pub spec fn Family.has_at(self, position: Int, picks: [Int]) -> Bool {
   @has(picks) and @position_of(picks) == position
+}
+
+// Whether the picks are one of the arrangements, and the one that `given` stands for.
+pub spec fn Family.has_match<T: Copy>(
+  self,
+  items: [T],
+  picks: [Int],
+  given: [T],
+  before: fn(T, T) -> Bool,
+) -> Bool {
+  @has(picks) and match self {
+    :permutations(_) | :product(_) => matches(items, picks, given, before)
+    :combinations(_, _) | :power_set(_) => matches_in_any_order(items, picks, given, before)
+  }
+}
+
+// Whether the order of the indexes is the order that `before` gives the items.
+pub spec fn Family.follows<T: Exact>(self, items: [T], before: fn(T, T) -> Bool) -> Bool {
+  match self {
+    :permutations(runs) | :combinations(runs, _) | :power_set(runs) => runs.ranks(items, before)
+    :product(slots) => every slot in slots {
+      slot.end <= items.size and is_ascending(items[slot.start..slot.end], before)
+    }
+  }
 }
 
 pub spec fn Family.position_of(self, picks: [Int]) -> Int {

@@ -1,17 +1,118 @@
 // Turns an arrangement of the user's items back into picks. `items` are the cursor's, and `given`
 // is what the user is looking for.
 
-import ./runs { Runs, Span, is_strictly_before, rarest_first, sort_into_runs }
+part proofs/matching
 
-// Gives each slot an item of its own that equals the given one, using equal items in order. Returns
-// none if there aren't enough of them.
-pub fn pair_up<T>(items: [T], runs: Runs, given: [T], before: fn(T, T) -> Bool) -> List<Int>? {
-  var slots = List.filled_by(given.size, slot => slot)
-  slots.sort_with((a, b) => is_strictly_before(given[a], given[b], before))
+import ./permutations { is_ordering }
+import ./product { is_tuple }
+import ./runs {
+  Runs, Span, is_ascending, is_consistent, is_strictly_before, lowest_pick, precedes, rarest_first,
+  reordering_keeps_every_item, sort_into_runs,
+}
 
-  var picks = List.filled(given.size, 0), candidate = 0
+// Returns the permutation that has an equal item in each slot.
+pub fn find_ordering<T: Copy>(
+  items: [T],
+  runs: Runs,
+  given: [T],
+  before: fn(T, T) -> Bool,
+) -> List<Int>? {
+  require runs.ends.size == items.size
+
+  spec is_fair = runs.ranks(items, before) and is_consistent(items + given, before)
+  claim if result is some(picks) {
+    is_ordering(runs, picks) and matches(items, picks, given, before)
+  }
+
+  claim every wanted: List<Int> {
+    if is_fair and is_ordering(runs, wanted) and matches(items, wanted, given, before) {
+      result == wanted
+    }
+  }
+
+  if given.size != items.size { return none }
+
+  slots = sorted_slots(given, before)
+  prove every wanted: List<Int> {
+    if is_fair and is_ordering(runs, wanted) and matches(items, wanted, given, before) {
+      undoes(wanted, slots)
+    }
+  } by {
+    sorting_undoes_an_ordering(items, runs, given, before, slots, wanted)
+  }
+
+  var picks = List.filled(items.size, 0)
+  for pick, slot in slots {
+    invariant picks.size == items.size and every done in 0..pick {
+      picks[slots[done]] == done and are_equal(items[done], given[slots[done]], before)
+    }
+
+    invariant every later in 0..pick {
+      every done in 0..later { later >= runs.ends[done] or slots[done] < slots[later] }
+    }
+
+    if not is_equal(items[pick], given[slot], before) { return none }
+
+    // The sort is stable, so only an inconsistent comparison can put equal items out of order.
+    if pick > 0 and runs.ends[pick - 1] > pick and slot < slots[pick - 1] { return none }
+    picks[slot] = pick
+  }
+
+  picks
+}
+
+// Returns the subset that has equal items, in whatever order they're given.
+pub fn find_subset<T: Copy>(
+  items: [T],
+  runs: Runs,
+  given: [T],
+  before: fn(T, T) -> Bool,
+) -> List<Int>? {
+  require runs.ends.size == items.size
+
+  spec is_fair = runs.ranks(items, before) and is_consistent(items + given, before)
+  claim if result is some(picks) {
+    runs.is_subset(picks) and matches_in_any_order(items, picks, given, before)
+  }
+
+  claim every wanted: List<Int> {
+    if is_fair and runs.is_subset(wanted) and matches_in_any_order(items, wanted, given, before) {
+      result == wanted
+    }
+  }
+
+  slots = sorted_slots(given, before)
+  spec sorted = slots.map(slot => given[slot])
+  proof reordering_keeps_every_item(given, slots, sorted)
+  prove every wanted: List<Int> {
+    if is_fair and runs.is_subset(wanted) and matches_in_any_order(items, wanted, given, before) {
+      matches(items, wanted, sorted, before)
+    }
+  } by {
+    sorting_finds_the_order(items, runs, given, before, sorted, wanted)
+  }
+
+  var picks = List<Int>(), candidate = 0
   for done, slot in slots {
+    invariant runs.is_subset(picks) and candidate == lowest_pick(picks, picks.size)
+    invariant matches(items, picks, sorted[..done], before)
+    invariant every wanted: List<Int> {
+      if is_fair and runs.is_subset(wanted) and matches_in_any_order(items, wanted, given, before) {
+        picks.is_prefix_of(wanted)
+      }
+    }
+
     while candidate < items.size and is_strictly_before(items[candidate], given[slot], before) {
+      invariant lowest_pick(picks, done) <= candidate <= items.size
+      invariant candidate == lowest_pick(picks, done) or runs.ends[candidate - 1] == candidate
+      invariant every wanted: List<Int> {
+        if is_fair
+            and runs.is_subset(wanted)
+            and matches_in_any_order(items, wanted, given, before) {
+          candidate <= wanted[done]
+        }
+      }
+
       candidate = runs.ends[candidate]
     }
 
@@ -19,38 +120,71 @@ pub fn pair_up<T>(items: [T], runs: Runs, given: [T], before: fn(T, T) -> Bool) 
       return none
     }
 
-    // The sort is stable, so only an inconsistent comparison can put equal items out of order.
-    if candidate > 0 and runs.ends[candidate - 1] > candidate and slot < slots[done - 1] {
-      return none
-    }
-
-    picks[slot] = candidate
+    picks.push(candidate)
     candidate += 1
   }
 
   picks
 }
 
-// Returns the subset that has the given items, in whatever order they come.
-pub fn find_subset<T>(items: [T], runs: Runs, given: [T], before: fn(T, T) -> Bool) -> List<Int>? {
-  var picks = try pair_up(items, runs, given, before)
-  picks.sort()
-  picks
+// Returns the slots in the sorted order of their items.
+fn sorted_slots<T: Copy>(given: [T], before: fn(T, T) -> Bool) -> List<Int> {
+  claim is_permutation(result, range_list(0, given.size)) and is_shuffle(result, given.size)
+  claim if is_consistent(given, before) { sorts(result, given, before) }
+
+  var slots = List.filled_by(given.size, slot => slot)
+  slots.sort_with((a, b) => is_strictly_before(given[a], given[b], before))
+  slots
 }
 
-// Finds each given item among the choices of its own slot.
-pub fn find_tuple<T>(
+// Returns the tuple that has an equal item in each slot.
+pub fn find_tuple<T: Copy>(
   items: [T],
   slots: [Span],
   given: [T],
   before: fn(T, T) -> Bool,
 ) -> List<Int>? {
+  spec is_fair = is_consistent(items + given, before) and every slot in slots {
+    slot.end <= items.size and is_ascending(items[slot.start..slot.end], before)
+  }
+
+  claim if result is some(picks) {
+    is_tuple(slots, picks) and matches(items, picks, given, before)
+  }
+
+  claim every wanted: List<Int> {
+    if is_fair and is_tuple(slots, wanted) and matches(items, wanted, given, before) {
+      result == wanted
+    }
+  }
+
   if given.size != slots.size { return none }
 
   var picks = List<Int>()
   for i, slot in slots {
+    invariant is_tuple(slots[..i], picks) and matches(items, picks, given[..i], before)
+    invariant every wanted: List<Int> {
+      if is_fair and is_tuple(slots, wanted) and matches(items, wanted, given, before) {
+        picks.is_prefix_of(wanted)
+      }
+    }
+
     choices = items[slot.start..slot.end]
     at = choices.partition_point(choice => is_strictly_before(choice, given[i], before))
+    prove every pick in slot.start..slot.end {
+      if is_fair and are_equal(items[pick], given[i], before) { pick == slot.start + at }
+    } by {
+      prove every other in slot.start..slot.end {
+        precedes(items[other], given[i], before) == (other < pick)
+      } by {
+        equal_items_sort_alike(items, given, before, pick, i, other)
+        prove other >= pick
+          or precedes(choices[other - slot.start], choices[pick - slot.start], before)
+        prove other <= pick
+          or precedes(choices[pick - slot.start], choices[other - slot.start], before)
+      }
+    }
+
     if at == choices.size or is_strictly_before(given[i], choices[at], before) { return none }
     picks.push(slot.start + at)
   }
@@ -80,12 +214,41 @@ pub fn find_blocks<T: Copy>(
   var block_of = List<Int>()
   for i, item in items {
     (other, number) = sorted[sources[i]]
-    if is_strictly_before(item, other, before) or is_strictly_before(other, item, before) {
-      return none
-    }
-
+    if not is_equal(item, other, before) { return none }
     block_of.push(number)
   }
 
   block_of
+}
+
+// Under `<`, neither of two equal items is before the other. Under `<=`, both are.
+fn is_equal<T>(a: T, b: T, before: fn(T, T) -> Bool) -> Bool { before(a, b) == before(b, a) }
+
+pub spec fn are_equal<T: Exact>(a: T, b: T, before: fn(T, T) -> Bool) -> Bool {
+  not precedes(a, b, before) and not precedes(b, a, before)
+}
+
+// Whether each pick's item equals the one that's given in its slot.
+pub spec fn matches<T: Exact>(
+  items: [T],
+  picks: [Int],
+  given: [T],
+  before: fn(T, T) -> Bool,
+) -> Bool {
+  picks.size == given.size and every slot, pick in picks {
+    0 <= pick < items.size and are_equal(items[pick], given[slot], before)
+  }
+}
+
+pub spec fn matches_in_any_order<T: Copy>(
+  items: [T],
+  picks: [Int],
+  given: [T],
+  before: fn(T, T) -> Bool,
+) -> Bool {
+  claim if result { picks.size == given.size }
+
+  any reordered: List<T> {
+    is_permutation(reordered, given) and matches(items, picks, reordered, before)
+  }
 }
