@@ -9,12 +9,13 @@ pub module
 import ./orders/bounds as positions { allows, ends_at, widest }
 import ./orders/counts { stands_for }
 import ./orders/family { Family, positions_follow_the_order }
-import ./orders/matching { find_blocks }
+import ./orders/matching { find_blocks, matches }
 import ./orders/partition_counts
 import ./orders/partitions { Deal, is_dealt_into, is_first, is_last, is_next, renumbered }
 import ./orders/runs {
-  Runs, Span, is_consistent, is_distinct_of, is_rarest_first, is_sorted_into, precedes,
-  rarest_first, reordering_keeps_every_item, shared_length, sort_distinct, sort_into_runs,
+  Runs, Span, fewer_items_stay_consistent, has_only_items_of, is_consistent, is_distinct_of,
+  is_rarest_first, is_sorted_into, precedes, rarest_first, reordering_keeps_every_item,
+  shared_length, sort_distinct, sort_into_runs,
 }
 
 // A total or a position is more than an Int can hold.
@@ -76,7 +77,9 @@ pub fn permutations<T: Copy>(items: [T], before: fn(T, T) -> Bool) -> Cursor<T> 
   claim terminates
   claim result.is_new()
   claim result.family is :permutations(runs) and is_sorted_into(items, before, result.items, runs)
-  claim if is_consistent(items, before) { result.follows(before) }
+  claim if is_consistent(items, before) {
+    result.follows(before) and result.can_look_up([], before)
+  }
 
   (sorted, runs) = sort_into_runs(items, before)
   cursor_at_start(sorted, :permutations(runs))
@@ -91,7 +94,9 @@ pub fn combinations<T: Copy>(items: [T], size: Size, before: fn(T, T) -> Bool) -
   claim result.family is :combinations(runs, chosen)
     and chosen == size
     and is_sorted_into(items, before, result.items, runs)
-  claim if is_consistent(items, before) { result.follows(before) }
+  claim if is_consistent(items, before) {
+    result.follows(before) and result.can_look_up([], before)
+  }
 
   (sorted, runs) = sort_into_runs(items, before)
   cursor_at_start(sorted, :combinations(runs, size))
@@ -105,14 +110,20 @@ pub fn product<T: Copy>(lists: [List<T>], before: fn(T, T) -> Bool) -> Cursor<T>
   claim result.is_new()
   claim result.family is :product(slots) and has_choices_of(lists, before, result.items, slots)
   claim if every list in lists { is_consistent(list, before) } { result.follows(before) }
+  claim if is_consistent(lists.flat_map(list => list), before) { result.can_look_up([], before) }
 
   var items = List<T>(), slots = List<Span>()
+  spec all = lists.flat_map(list => list)
   for list in lists {
+    invariant has_only_items_of(items, all)
+
     start = items.size
+    prove has_only_items_of(list, all)
     items.append(sort_distinct(list, before))
     slots.push(Span { start, end: items.size })
   }
 
+  proof if is_consistent(all, before) { fewer_items_stay_consistent(items, all, before) }
   cursor_at_start(items, :product(slots))
 }
 
@@ -123,7 +134,9 @@ pub fn power_set<T: Copy>(items: [T], before: fn(T, T) -> Bool) -> Cursor<T> {
   claim terminates
   claim result.is_new()
   claim result.family is :power_set(runs) and is_sorted_into(items, before, result.items, runs)
-  claim if is_consistent(items, before) { result.follows(before) }
+  claim if is_consistent(items, before) {
+    result.follows(before) and result.can_look_up([], before)
+  }
 
   (sorted, runs) = sort_into_runs(items, before)
   cursor_at_start(sorted, :power_set(runs))
@@ -412,6 +425,45 @@ pub proof fn position_decides_the_cursor<T: Copy>(a: Cursor<T>, b: Cursor<T>) {
   if b.upcoming is some(picks) { positions_follow_the_order(a.family, picks, picks) }
 }
 
+// A position has only one list.
+pub proof fn position_decides_the_list<T: Copy>(cursor: Cursor<T>, position: Int, a: [T], b: [T]) {
+  require cursor.has_at(position, a), cursor.has_at(position, b)
+  claim identical(a, b)
+
+  prove every a_picks: List<Int> {
+    every b_picks: List<Int> {
+      if cursor.family.has_at(position, a_picks) and cursor.family.has_at(position, b_picks) {
+        a_picks == b_picks
+      }
+    }
+  } by {
+    positions_follow_the_order(cursor.family, a_picks, b_picks)
+  }
+}
+
+// A list of the sequence is a match for itself, so a lookup can't miss it.
+pub proof fn own_lists_match<T: Copy>(
+  cursor: Cursor<T>,
+  position: Int,
+  list: [T],
+  before: fn(T, T) -> Bool,
+) {
+  require cursor.can_look_up([], before), cursor.has_at(position, list)
+  claim cursor.can_look_up(list, before) and cursor.has_match_at(position, list, before)
+
+  prove every item in cursor.items + list {
+    any own in cursor.items { identical(own, item) }
+  }
+
+  prove every picks: List<Int> {
+    if cursor.family.has(picks) and is_picked(cursor.items, picks, list) {
+      cursor.family.has_match(cursor.items, picks, list, before)
+    }
+  } by {
+    prove matches(cursor.items, picks, list, before)
+  }
+}
+
 // A place in a sequence of set partitions. It works as a Cursor does, but each arrangement is a
 // list of blocks.
 pub type PartitionCursor<T: Copy> {
@@ -554,6 +606,13 @@ pub fn PartitionCursor.jump_to(edit self, position: Int) fails OutOfRange {
 pub fn PartitionCursor.bounds(self) -> Bounds fails Overflow {
   claim never panics except ["deep recursion"]
   claim terminates
+  claim if @narrowed_to is some(bounds) {
+    succeeds and result == bounds
+  } else if @total() returns total {
+    succeeds and result.start == 0 and result.end == total
+  } else {
+    fails Overflow
+  }
 
   @narrowed_to else Bounds { start: 0, end: @total() }
 }

@@ -43,6 +43,22 @@ pub spec fn Bounds.is_share_of(self, whole: Bounds, index: Int, count: Int) -> B
 // How many positions the first few shares have in all. What's left over from an even split goes to
 // the first shares, one each.
 pub spec fn size_of_shares(size: Int, count: Int, shares: Int) -> Int {
+  claim if size >= 0 and 0 <= shares <= count and count > 0 {
+    result == shares * (size / count) + min(shares, size % count)
+  }
+
   if shares <= 0 or count <= 0 { return 0 }
   size_of_shares(size, count, shares - 1) + size / count + Int(shares <= size % count)
+}
+
+// No position is left out or shared twice, and the work is even.
+pub proof fn shares_are_fair(whole: Bounds, count: Int, earlier: Int, later: Int) {
+  require 0 <= earlier < later < count
+
+  spec a = whole.share(earlier, count)
+  spec b = whole.share(later, count)
+  claim whole.share(0, count).start == whole.start
+    and whole.share(count - 1, count).end == whole.end
+  claim if later == earlier + 1 { a.end == b.start }
+  claim 0 <= (a.end - a.start) - (b.end - b.start) <= 1
 }

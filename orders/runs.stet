@@ -144,6 +144,17 @@ pub spec fn is_consistent<T: Exact>(items: [T], before: fn(T, T) -> Bool) -> Boo
   is_strict_weak_order(items, (a, b) => precedes(a, b, before))
 }
 
+pub spec fn has_only_items_of<T: Exact>(items: [T], all: [T]) -> Bool {
+  every item in items {
+    any other in all { identical(other, item) }
+  }
+}
+
+pub proof fn fewer_items_stay_consistent<T: Exact>(items: [T], all: [T], before: fn(T, T) -> Bool) {
+  require has_only_items_of(items, all), is_consistent(all, before)
+  claim is_consistent(items, before)
+}
+
 pub spec fn precedes<T: Exact>(a: T, b: T, before: fn(T, T) -> Bool) -> Bool {
   before(a, b) and not before(b, a)
 }
