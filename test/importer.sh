@@ -30,6 +30,13 @@ fn main() {
   for letters in take anagrams { Console.print(letters.join("")) }
   Console.print("{calls - calls_to_make}")
   Console.print("{combinatorics.partitions([0.5, 0.5, 2.0], (a, b) => a < b).count()}")
+
+  shared = combinatorics.permutations(["n", "o", "o", "n"], (a, b) => a < b).share(1, 4)
+  found = shared.position_of(["o", "o", "n", "n"], (a, b) => {
+    calls += 1
+    a < b
+  })
+  Console.print("{shared.position()} {shared.bounds().end} {found else -1}")
 }
 END
 
@@ -37,4 +44,4 @@ stet prove > verdict.txt 2>&1
 if grep claims verdict.txt; then exit 1; fi
 
 stet release
-test "$(out/main | tr '\n' ' ')" = "6 onon oonn 0 4 "
+test "$(out/main | tr '\n' ' ')" = "6 onon oonn 0 4 2 4 5 "
