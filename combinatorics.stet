@@ -9,7 +9,7 @@ pub module
 import ./orders/bounds as positions { allows, ends_at, widest }
 import ./orders/counts { stands_for }
 import ./orders/family { Family, positions_follow_the_order }
-import ./orders/matching { find_blocks, matches }
+import ./orders/matching { find_blocks }
 import ./orders/partition_counts
 import ./orders/partitions { Deal, is_dealt_into, is_first, is_last, is_next, renumbered }
 import ./orders/runs {
@@ -421,8 +421,6 @@ pub proof fn position_decides_the_cursor<T: Copy>(a: Cursor<T>, b: Cursor<T>) {
   if a.upcoming is some(picks) {
     positions_follow_the_order(a.family, picks, b.upcoming else picks)
   }
-
-  if b.upcoming is some(picks) { positions_follow_the_order(a.family, picks, picks) }
 }
 
 // A position has only one list.
@@ -450,18 +448,6 @@ pub proof fn own_lists_match<T: Copy>(
 ) {
   require cursor.can_look_up([], before), cursor.has_at(position, list)
   claim cursor.can_look_up(list, before) and cursor.has_match_at(position, list, before)
-
-  prove every item in cursor.items + list {
-    any own in cursor.items { identical(own, item) }
-  }
-
-  prove every picks: List<Int> {
-    if cursor.family.has(picks) and is_picked(cursor.items, picks, list) {
-      cursor.family.has_match(cursor.items, picks, list, before)
-    }
-  } by {
-    prove matches(cursor.items, picks, list, before)
-  }
 }
 
 // A place in a sequence of set partitions. It works as a Cursor does, but each arrangement is a

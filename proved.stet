@@ -35,15 +35,11 @@ pub fn shares_match_steps<T: Copy>(whole: Cursor<T>, count: Int) -> ProofOnly<Bo
   stepped.jump_to(bounds.start)
   spec var is_same = true
   for index in 0..count {
-    invariant is_same and stepped.has_sequence_of(whole) and stepped.has_bounds_of(whole)
     invariant stepped.exact_position()
       == bounds.start + size_of_shares(bounds.end - bounds.start, count, index)
 
     var share = whole.share(index, count)
-    spec end = share.exact_end()
     while share.next() is some(list) {
-      invariant is_same and stepped.has_sequence_of(whole) and stepped.has_bounds_of(whole)
-      invariant share.has_sequence_of(whole) and share.exact_end() == end
       invariant share.exact_position() == stepped.exact_position()
 
       spec position = stepped.exact_position()

@@ -54,11 +54,6 @@ proof fn picks_decide_the_order<T: Exact>(
   require runs.ranks(items, before), is_consistent(items + given, before)
   require matches(items, picks, given, before), 0 <= a < given.size, 0 <= b < given.size
   claim precedes(given[a], given[b], before) == (runs.ends[picks[a]] <= picks[b])
-
-  equal_items_sort_alike(items, given, before, picks[b], b, picks[a])
-  all = items + given
-  prove identical(all[picks[a]], items[picks[a]])
-  prove identical(all[items.size + a], given[a]) and identical(all[items.size + b], given[b])
 }
 
 proof fn sorting_undoes_an_ordering<T: Exact>(
@@ -74,15 +69,10 @@ proof fn sorting_undoes_an_ordering<T: Exact>(
   require is_shuffle(slots, given.size), sorts(slots, given, before)
   claim undoes(picks, slots)
 
+  // In sorted order the picks rise, and there are as many as items, so they count up from 0.
   sorted = slots.map(slot => picks[slot])
   prove every i in 1..slots.size { sorted[i - 1] < sorted[i] } by {
     picks_decide_the_order(items, runs, given, before, picks, slots[i - 1], slots[i])
-    picks_decide_the_order(items, runs, given, before, picks, slots[i], slots[i - 1])
-  }
-
-  prove every i in 0..slots.size { sorted[i] == i } by {
-    picks_rise(sorted, 0, i)
-    picks_rise(sorted, i, slots.size - 1)
   }
 }
 

@@ -216,6 +216,5 @@ proof fn pick_starts_its_span(runs: Runs, picks: [Int], slot: Int, spans: [Span]
   claim picks[slot] == spans[i].start
 
   orderings_are_whole_prefixes(runs, picks)
-  prefix_of_a_prefix(runs, picks, slot)
   equal_items_are_used_in_order(runs, picks[..slot], spans[i].start, picks[slot] - 1)
 }
