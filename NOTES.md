@@ -1,7 +1,7 @@
 # Notes
 
 ## Open questions about the spec
-None.
+- **Is it all right that a lookup can cost more than "a jump or two"?** It has to compare each given item, and it sorts them first. A million shuffled numbers take about 0.2 s, where the quickest jumps among a million take 3 ms. In the order that a cursor gives them, they take about 15 ms.
 
 ## Rules that must always hold
 1. I get every distinct arrangement exactly once, just as brute force gives them once its duplicates are removed.
@@ -22,4 +22,5 @@ None.
 - The comparison is only called while a cursor is made, and during a lookup.
 - An arrangement that the sequence doesn't have is absent, even if it starts as one whose position overflows does.
 - `==` tells a narrowed cursor from one that was never narrowed, even if its range is the whole sequence.
+- A jump that a narrowed cursor refuses has the same message as any other, "position 5 is outside the sequence".
 - A negative combination size is the caller's mistake, and panics.
