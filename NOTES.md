@@ -1,7 +1,7 @@
 # Notes
 
 ## Open questions about the spec
-- **Is it all right that a lookup can cost more than "a jump or two"?** It has to compare each given item, and it sorts them first. A million shuffled numbers take about 0.2 s, where the quickest jumps among a million take 3 ms. In the order that a cursor gives them, they take about 15 ms.
+None.
 
 ## Rules that must always hold
 1. I get every distinct arrangement exactly once, just as brute force gives them once its duplicates are removed.
@@ -14,13 +14,17 @@
 8. Taken in order, the n shares give exactly the arrangements within the original's bounds, each once.
 9. Looking up the arrangement that a cursor gives returns the position that the cursor told just before, and jumping there gives it again.
 10. A position is never a wrong number, and a narrowed cursor never gives an arrangement outside its bounds.
+11. Of two arrangements of a product in written order, the earlier is the one whose item I wrote first, in the first list where they differ.
+12. Adding items to the end of the first list of a product in written order leaves every earlier arrangement at its position.
 
 ## Other rules
+- In written order, an item that equals an earlier one in its list adds nothing. The first one is used, and keeps its place.
+- A lookup may cost a sort of what it's given. A product's lookup never goes through a whole list, in either order.
 - A comparison written with `<=` means the same as one written with `<`.
-- A comparison that contradicts itself isn't refused. It gives an unspecified order and unspecified ties, so a product or a combination may never offer some item. Each permutation and partition still has every item, and totals, positions, jumps, ranges and shares still agree with the steps.
+- A comparison that contradicts itself isn't refused. It gives an unspecified order and unspecified ties, so a product or a combination may never offer some item, and rules 11 and 12 don't apply. Each permutation and partition still has every item, and totals, positions, jumps, ranges and shares still agree with the steps.
 - A lookup needs the consistent comparison that the cursor was made with. With any other, its answer is unspecified, and rule 9 doesn't apply.
 - The comparison is only called while a cursor is made, and during a lookup.
 - An arrangement that the sequence doesn't have is absent, even if it starts as one whose position overflows does.
-- `==` tells a narrowed cursor from one that was never narrowed, even if its range is the whole sequence.
+- `==` tells a narrowed cursor from one that was never narrowed, even if its range is the whole sequence. It also tells a product in written order from a sorted one, even if the lists were written sorted.
 - A jump that a narrowed cursor refuses has the same message as any other, "position 5 is outside the sequence".
 - A negative combination size is the caller's mistake, and panics.
