@@ -14,8 +14,8 @@ import ./orders/partition_counts
 import ./orders/partitions { Deal, is_dealt_into, is_first, is_last, is_next, renumbered }
 import ./orders/runs {
   Runs, Span, fewer_items_stay_consistent, has_only_items_of, is_consistent, is_distinct_of,
-  is_rarest_first, is_sorted_into, precedes, rarest_first, reordering_keeps_every_item,
-  shared_length, sort_distinct, sort_into_runs,
+  is_rarest_first, is_sorted_into, keep_distinct, precedes, rarest_first,
+  reordering_keeps_every_item, shared_length, sort_distinct, sort_into_runs,
 }
 
 // A total or a position is more than an Int can hold.
@@ -125,6 +125,21 @@ pub fn product<T: Copy>(lists: [List<T>], before: fn(T, T) -> Bool) -> Cursor<T>
 
   proof if is_consistent(all, before) { fewer_items_stay_consistent(items, all, before) }
   cursor_at_start(items, :product(slots))
+}
+
+// Returns a cursor over the same arrangements as `product`, but goes through each list from first
+// to last, as nested loops would. An item that equals an earlier one in its list is skipped.
+pub fn product_as_written<T: Copy>(lists: [List<T>], before: fn(T, T) -> Bool) -> Cursor<T> {
+  var items = List<T>(), slots = List<Span>(), offsets = List<Int>()
+  for list in lists {
+    start = items.size
+    (choices, order) = keep_distinct(list, before)
+    items.append(choices)
+    offsets.append(order)
+    slots.push(Span { start, end: items.size })
+  }
+
+  cursor_at_start(items, :written_product(slots, Frozen.of(offsets)))
 }
 
 // Returns a cursor over the distinct subsets of the items. Each is sorted, and they come in

@@ -1,9 +1,11 @@
 // The kinds of sequence whose arrangements are lists. Each arrangement is a list of picks, which
-// are indexes of the sorted items.
+// are indexes of the cursor's items.
 
 import ./combinations
 import ./counts { stands_for }
-import ./matching { find_ordering, find_subset, find_tuple, matches, matches_in_any_order }
+import ./matching {
+  find_ordering, find_subset, find_tuple, find_written_tuple, matches, matches_in_any_order,
+}
 import ./permutations
 import ./power_set
 import ./product
@@ -13,6 +15,9 @@ pub type Family =
   | permutations(Runs)
   | combinations(Runs, Size)
   | product(List<Span>)
+  // Its items aren't sorted, so each slot's span of the second list has their offsets in sorted
+  // order. Only lookups read that, and it's frozen so that a range or a share needn't copy it.
+  | written_product(List<Span>, Frozen<List<Int>>)
   | power_set(Runs)
 
 // Returns the first arrangement, or none if there aren't any.
@@ -22,7 +27,7 @@ pub fn Family.first(self) -> List<Int>? {
   match self {
     :permutations(runs) => permutations.first(runs)
     :combinations(runs, size) => combinations.first(runs, size)
-    :product(slots) => product.first(slots)
+    :product(slots) | :written_product(slots, _) => product.first(slots)
     :power_set(_) => List<Int>()
   }
 }
@@ -37,7 +42,7 @@ pub fn Family.advance(self, edit picks: List<Int>) -> Bool {
   match self {
     :permutations(runs) => permutations.advance(runs, edit picks)
     :combinations(runs, _) => combinations.advance(runs, edit picks)
-    :product(slots) => product.advance(slots, edit picks)
+    :product(slots) | :written_product(slots, _) => product.advance(slots, edit picks)
     :power_set(runs) => power_set.advance(runs, edit picks)
   }
 }
@@ -49,7 +54,7 @@ pub fn Family.total(self) -> Int? {
   match self {
     :permutations(runs) => permutations.total(runs)
     :combinations(runs, size) => combinations.total(runs, size)
-    :product(slots) => product.total(slots)
+    :product(slots) | :written_product(slots, _) => product.total(slots)
     :power_set(runs) => power_set.total(runs)
   }
 }
@@ -62,7 +67,7 @@ pub fn Family.at(self, position: Int) -> List<Int>? {
   match self {
     :permutations(runs) => permutations.at(runs, position)
     :combinations(runs, size) => combinations.at(runs, size, position)
-    :product(slots) => product.at(slots, position)
+    :product(slots) | :written_product(slots, _) => product.at(slots, position)
     :power_set(runs) => power_set.at(runs, position)
   }
 }
@@ -81,6 +86,7 @@ pub fn Family.find<T: Copy>(self, items: [T], given: [T], before: fn(T, T) -> Bo
     :combinations(_, size) if given.size != size => none
     :combinations(runs, _) | :power_set(runs) => find_subset(items, runs, given, before)
     :product(slots) => find_tuple(items, slots, given, before)
+    :written_product(slots, offsets) => find_written_tuple(items, slots, offsets, given, before)
   }
 }
 
@@ -91,7 +97,7 @@ pub fn Family.locate(self, picks: [Int]) -> Int? {
   match self {
     :permutations(runs) => permutations.locate(runs, picks)
     :combinations(runs, _) => combinations.locate(runs, picks)
-    :product(slots) => product.locate(slots, picks)
+    :product(slots) | :written_product(slots, _) => product.locate(slots, picks)
     :power_set(runs) => power_set.locate(runs, picks)
   }
 }
@@ -100,7 +106,7 @@ pub fn Family.locate(self, picks: [Int]) -> Int? {
 pub spec fn Family.picks_among(self, items: Int) -> Bool {
   match self {
     :permutations(runs) | :combinations(runs, _) | :power_set(runs) => runs.ends.size == items
-    :product(slots) => every slot in slots { slot.end <= items }
+    :product(slots) | :written_product(slots, _) => every slot in slots { slot.end <= items }
   }
 }
 
@@ -109,7 +115,7 @@ pub spec fn Family.has(self, picks: [Int]) -> Bool {
   match self {
     :permutations(runs) => permutations.is_ordering(runs, picks)
     :combinations(runs, size) => combinations.is_combination(runs, size, picks)
-    :product(slots) => product.is_tuple(slots, picks)
+    :product(slots) | :written_product(slots, _) => product.is_tuple(slots, picks)
     :power_set(runs) => runs.is_subset(picks)
   }
 }
@@ -127,7 +133,7 @@ pub spec fn Family.has_match<T: Copy>(
   before: fn(T, T) -> Bool,
 ) -> Bool {
   @has(picks) and match self {
-    :permutations(_) | :product(_) => matches(items, picks, given, before)
+    :permutations(_) | :product(_) | :written_product(_, _) => matches(items, picks, given, before)
     :combinations(_, _) | :power_set(_) => matches_in_any_order(items, picks, given, before)
   }
 }
@@ -136,7 +142,7 @@ pub spec fn Family.has_match<T: Copy>(
 pub spec fn Family.follows<T: Exact>(self, items: [T], before: fn(T, T) -> Bool) -> Bool {
   match self {
     :permutations(runs) | :combinations(runs, _) | :power_set(runs) => runs.ranks(items, before)
-    :product(slots) => every slot in slots {
+    :product(slots) | :written_product(slots, _) => every slot in slots {
       slot.end <= items.size and is_ascending(items[slot.start..slot.end], before)
     }
   }
@@ -146,7 +152,7 @@ pub spec fn Family.position_of(self, picks: [Int]) -> Int {
   match self {
     :permutations(runs) => permutations.position_of(runs, picks)
     :combinations(runs, size) => combinations.position_of(runs, size, picks)
-    :product(slots) => product.position_of(slots, picks)
+    :product(slots) | :written_product(slots, _) => product.position_of(slots, picks)
     :power_set(runs) => power_set.position_of(runs, picks)
   }
 }
@@ -157,7 +163,7 @@ pub spec fn Family.exact_total(self) -> Int {
   match self {
     :permutations(runs) => permutations.exact_total(runs)
     :combinations(runs, size) => combinations.exact_total(runs, size)
-    :product(slots) => product.exact_total(slots)
+    :product(slots) | :written_product(slots, _) => product.exact_total(slots)
     :power_set(runs) => power_set.exact_total(runs)
   }
 }
@@ -166,7 +172,7 @@ pub spec fn Family.exact_total(self) -> Int {
 pub spec fn Family.is_later(self, a: [Int], b: [Int]) -> Bool {
   match self {
     :permutations(runs) | :combinations(runs, _) | :power_set(runs) => runs.is_later(a, b)
-    :product(_) => has_lower_indexes(a, b)
+    :product(_) | :written_product(_, _) => has_lower_indexes(a, b)
   }
 }
 
@@ -183,7 +189,7 @@ pub proof fn positions_follow_the_order(family: Family, a: [Int], b: [Int]) {
   }
 
   if family is :power_set(runs) { power_set.positions_follow_the_order(runs, a, b) }
-  if family is :product(slots) {
+  if family is :product(slots) | :written_product(slots, _) {
     product.positions_follow_the_order(slots, a, b)
     if family.position_of(a) == family.position_of(b) {
       product.each_position_has_one_tuple(slots, a, b)

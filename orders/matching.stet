@@ -192,6 +192,33 @@ pub fn find_tuple<T: Copy>(
   picks
 }
 
+// Does the same where the items aren't sorted. Each slot's span of `offsets` says how they sort.
+pub fn find_written_tuple<T: Copy>(
+  items: [T],
+  slots: [Span],
+  offsets: [Int],
+  given: [T],
+  before: fn(T, T) -> Bool,
+) -> List<Int>? {
+  if given.size != slots.size { return none }
+
+  var picks = List<Int>()
+  for i, slot in slots {
+    choices = items[slot.start..slot.end]
+    offset = try find_choice(choices, offsets[slot.start..slot.end], given[i], before)
+    picks.push(slot.start + offset)
+  }
+
+  picks
+}
+
+// Returns the index of the choice that equals `item`. `order` has their indexes in sorted order.
+fn find_choice<T: Copy>(choices: [T], order: [Int], item: T, before: fn(T, T) -> Bool) -> Int? {
+  rank = order.partition_point(at => is_strictly_before(choices[at], item, before))
+  found = try order.get(rank)
+  if is_strictly_before(item, choices[found], before) { none } else { found }
+}
+
 // Returns which of the given blocks has each of the items, which are lined up for dealing. Returns
 // none unless the blocks are a partition of them.
 pub fn find_blocks<T: Copy>(

@@ -122,6 +122,30 @@ pub spec fn is_distinct_of<T: Exact>(items: [T], before: fn(T, T) -> Bool, disti
     }
 }
 
+// Keeps only the first of the items that are equal, and leaves them in the order that they were
+// given. Also returns their new indexes in sorted order, to search them by.
+pub fn keep_distinct<T: Copy>(items: [T], before: fn(T, T) -> Bool) -> (List<T>, List<Int>) {
+  sources = sorted_firsts(items, before)
+  var is_kept = List.filled(items.size, false)
+  for source in sources { is_kept[source] = true }
+
+  var kept = List<T>(), moved_to = List.filled(items.size, 0)
+  for source, item in items {
+    if is_kept[source] {
+      moved_to[source] = kept.size
+      kept.push(item)
+    }
+  }
+
+  (kept, sources.map(source => moved_to[source]))
+}
+
+// Returns the index where each distinct item first appears, in the sorted order of the items.
+fn sorted_firsts<T: Copy>(items: [T], before: fn(T, T) -> Bool) -> List<Int> {
+  numbered = List.filled_by(items.size, i => (items[i], i))
+  sort_distinct(numbered, (a, b) => before(a.0, b.0)).map(first => first.1)
+}
+
 spec fn is_first_of_equals<T: Exact>(items: [T], item: T, before: fn(T, T) -> Bool) -> Bool {
   any i in 0..items.size {
     identical(items[i], item) and not has_equal(items[..i], item, before)

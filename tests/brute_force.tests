@@ -28,10 +28,15 @@ pub fn hands_in_every_order(most: Int) -> List<List<Card>> {
 
 fn ranks_of(hand: [Card]) -> List<Int> { hand.map(card => card.rank) }
 
-// Keeps the first of each set of duplicates, and sorts what's left into dictionary order.
-fn distinct_in_order(all: [List<Card>]) -> List<List<Card>> {
+// Keeps the first of each set of duplicates.
+fn distinct(all: [List<Card>]) -> List<List<Card>> {
   var seen = Set<List<Int>>()
-  all.filter(hand => seen.add(ranks_of(hand))).sorted_by(hand => ranks_of(hand))
+  all.filter(hand => seen.add(ranks_of(hand)))
+}
+
+// Also sorts what's left into dictionary order.
+fn distinct_in_order(all: [List<Card>]) -> List<List<Card>> {
+  distinct(all).sorted_by(hand => ranks_of(hand))
 }
 
 fn all_orderings(hand: [Card]) -> List<List<Card>> {
@@ -57,14 +62,18 @@ pub fn combinations(hand: [Card], size: Int) -> List<List<Card>> {
   distinct_in_order(all_subsets(hand).filter(subset => subset.size == size))
 }
 
-pub fn product(lists: [List<Card>]) -> List<List<Card>> {
+fn all_tuples(lists: [List<Card>]) -> List<List<Card>> {
   var all: List<List<Card>> = [[]]
   for list in lists {
     all = all.flat_map(tuple => list.map(card => tuple + [card]))
   }
 
-  distinct_in_order(all)
+  all
 }
+
+pub fn product(lists: [List<Card>]) -> List<List<Card>> { distinct_in_order(all_tuples(lists)) }
+
+pub fn product_as_written(lists: [List<Card>]) -> List<List<Card>> { distinct(all_tuples(lists)) }
 
 pub fn power_set(hand: [Card]) -> List<List<Card>> { distinct_in_order(all_subsets(hand)) }
 
