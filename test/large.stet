@@ -1,7 +1,9 @@
 // Runs each kind of sequence on a million items, and on the partitions that are hardest to count.
 // Anything that took quadratic time, or recursed once for each item, would never get through.
 
-import combinatorics { Cursor, combinations, partitions, permutations, power_set, product }
+import combinatorics {
+  Cursor, combinations, partitions, permutations, power_set, product, product_as_written,
+}
 
 const million = 1_000_000
 const far = Int.max_value() - 1
@@ -73,6 +75,23 @@ fn check_far_lookups(kinds: Int) {
   Console.print("lookups that overflow, with {kinds} kinds: {Clock.monotonic() - start}")
 }
 
+// It looks up every item, which would never finish if a lookup went through the list.
+fn check_countdown() {
+  start = Clock.monotonic()
+  cursor = product_as_written([List.filled_by(million, i => million - i), [1, 0]], ascending)
+  check(cursor.total() == 2 * million, "the total of a countdown")
+  for (tuple, position) in [([382_717, 0], 1_234_567), ([1, 0], 1_999_999)] {
+    check(cursor.range(position, position + 1).first() == tuple, "a range of a countdown")
+    check(cursor.position_of(tuple, ascending) == position, "a lookup in a countdown")
+  }
+
+  for i in 0..million {
+    check(cursor.position_of([million - i, 1], ascending) == 2 * i, "each lookup in a countdown")
+  }
+
+  Console.print("a countdown in written order: {Clock.monotonic() - start}")
+}
+
 fn main() {
   different = items(million, million)
   two_kinds = items(million, 2)
@@ -97,6 +116,17 @@ fn main() {
     product(List.filled(million, items(2, 2)), ascending),
     none,
   )
+  check_lists(
+    "long lists in written order",
+    product_as_written([different.map(i => i * 7_919 % million), two_kinds], ascending),
+    2 * million,
+  )
+  check_lists(
+    "many lists in written order",
+    product_as_written(List.filled(million, items(2, 2).reversed()), ascending),
+    none,
+  )
+  check_countdown()
   check_lists("subsets of different items", power_set(different, ascending), none)
   check_lists("subsets of two kinds", power_set(two_kinds, ascending), 500_001 * 500_001)
 

@@ -1,9 +1,11 @@
-import combinatorics { combinations, partitions, permutations, power_set, product }
+import combinatorics {
+  combinations, partitions, permutations, power_set, product, product_as_written,
+}
 import random
 import ./brute_force { Card, by_rank, cards, hands_in_every_order }
 import ./checks { ascending, expect_partitions, expect_sequence, numbers }
 
-// Checks all five sequences of a hand. `before` has to order the cards by rank.
+// Checks all six sequences of a hand. `before` has to order the cards by rank.
 fn expect_brute_force(hand: List<Card>, before: fn(Card, Card) -> Bool) {
   expect_sequence(permutations(hand, before), brute_force.permutations(hand))
   for size in 0..=hand.size {
@@ -12,6 +14,7 @@ fn expect_brute_force(hand: List<Card>, before: fn(Card, Card) -> Bool) {
 
   lists = [hand, hand.reversed()]
   expect_sequence(product(lists, before), brute_force.product(lists))
+  expect_sequence(product_as_written(lists, before), brute_force.product_as_written(lists))
   expect_sequence(power_set(hand, before), brute_force.power_set(hand))
   expect_partitions(partitions(hand, before), brute_force.partitions(hand))
 }
@@ -74,6 +77,10 @@ test "a comparison that contradicts itself loses no items, and jumps still work"
   expect (copy pairs).count() > 0
   expect_sequence(pairs, (copy pairs).list())
 
+  written = product_as_written([items, items.reversed()], (a, b) => is_before(answers, a, b))
+  expect (copy written).list().sorted() == (copy pairs).list().sorted()
+  expect_sequence(written, (copy written).list())
+
   subsets = power_set(items, (a, b) => is_before(answers, a, b))
   expect (copy subsets).any(list => list.sorted() == items)
   expect_sequence(subsets, (copy subsets).list())
@@ -91,6 +98,7 @@ test "a lookup survives a comparison that isn't the cursor's" (answers: u32, ran
     permutations(items, ascending),
     combinations(items, 3, ascending),
     product([items, items], ascending),
+    product_as_written([items, items], ascending),
     power_set(items, ascending),
   ] {
     for list in copy cursor {

@@ -1,4 +1,6 @@
-import combinatorics { Cursor, Overflow, combinations, permutations, power_set, product }
+import combinatorics {
+  Cursor, Overflow, combinations, permutations, power_set, product, product_as_written,
+}
 import ./brute_force { Card, by_rank, cards, hands }
 import ./checks { Position, arrangement_at, ascending, last_position, numbers }
 
@@ -54,17 +56,20 @@ fn expect_lookups(hand: List<Card>, before: fn(Card, Card) -> Bool) {
   pairs = combinations(hand, 2, before)
   lists = [hand, cards([3, 1]), hand]
   tuples = product(lists, before)
+  written = product_as_written(lists, before)
 
   all_orderings = brute_force.permutations(hand)
   all_subsets = brute_force.power_set(hand)
   all_pairs = brute_force.combinations(hand, 2)
   all_tuples = brute_force.product(lists)
+  all_written = brute_force.product_as_written(lists)
   for list in all_lists(hand.size + 1) {
     sorted = list.sorted_by(card => card.rank)
     expect orderings.position_of(list, before) == search(all_orderings, list)
     expect subsets.position_of(list, before) == search(all_subsets, sorted)
     expect pairs.position_of(list, before) == search(all_pairs, sorted)
     expect tuples.position_of(list, before) == search(all_tuples, list)
+    expect written.position_of(list, before) == search(all_written, list)
   }
 }
 
@@ -108,6 +113,7 @@ test "far into a long sequence, a lookup undoes a jump" (extra: List<u8>, positi
     permutations(items, ascending),
     permutations(items.map(n => n % 3), ascending),
     product(items.map(n => numbers(n % 4 + 2)), ascending),
+    product_as_written(items.map(n => [n % 5] + numbers(n % 4 + 2)), ascending),
   ] {
     expect arrangement_at(cursor, position) is some(list)
       and cursor.position_of(list, ascending) == position

@@ -1,5 +1,6 @@
 import combinatorics { Bounds, Cursor, OutOfRange, Overflow, product, product_as_written }
-import ./brute_force { by_rank, hands_in_every_order }
+import random
+import ./brute_force { by_rank, cards, hands_in_every_order }
 import ./checks { arrangement_at, ascending, expect_sequence, last_position, numbers }
 
 const options = ["linux macos freebsd", "release debug", "ipv6 ipv4"]
@@ -99,5 +100,18 @@ test "adding to the first list moves nothing, even if the new items repeat old o
         expect longer.position_of(tuple, by_rank) == position
       }
     }
+  }
+}
+
+// Long lists are sorted by another algorithm than short ones.
+test "a long list with repeats keeps its order, and only its items are found" (seed: u64) {
+  var rng = random.new(seed)
+  hand = cards(List.filled_by(300, _ => rng.below(200)))
+  cursor = product_as_written([hand], by_rank)
+  expected = brute_force.product_as_written([hand])
+  expect (copy cursor).list() == expected
+  for rank in -1..=200 {
+    expect cursor.position_of(cards([rank]), by_rank)
+      == expected.find_where(tuple => tuple[0].rank == rank)
   }
 }

@@ -1,6 +1,6 @@
 import combinatorics {
   BadRange, Bounds, Cursor, OutOfRange, Overflow, PartitionCursor, combinations, partitions,
-  permutations, power_set, product,
+  permutations, power_set, product, product_as_written,
 }
 import ./brute_force { Card, by_rank, hands }
 import ./checks { ascending, last_position, numbers }
@@ -78,6 +78,9 @@ test "every range of up to four items matches that part of brute force" {
     expect_ranges(product([hand, hand], by_rank), brute_force.product([hand, hand]))
     expect_ranges(power_set(hand, by_rank), brute_force.power_set(hand))
     expect_partition_ranges(partitions(hand, by_rank), brute_force.partitions(hand))
+
+    lists = [hand, hand.reversed()]
+    expect_ranges(product_as_written(lists, by_rank), brute_force.product_as_written(lists))
   }
 }
 

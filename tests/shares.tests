@@ -1,6 +1,6 @@
 import combinatorics {
   BadRange, BadShare, Bounds, Cursor, OutOfRange, Overflow, combinations, partitions, permutations,
-  power_set, product,
+  power_set, product, product_as_written,
 }
 import tasks
 import ./brute_force { Card, by_rank, hands }
@@ -111,6 +111,9 @@ test "taken in order, the shares give what brute force does" {
     expect_shares(product([hand, hand], by_rank), count, brute_force.product([hand, hand]))
     expect_shares(power_set(hand, by_rank), count, brute_force.power_set(hand))
 
+    lists = [hand, hand.reversed()]
+    expect_shares(product_as_written(lists, by_rank), count, brute_force.product_as_written(lists))
+
     shares = numbers(count).map(i => partitions(hand, by_rank).share(i, count))
     expect shares.flat_map(share => (copy share).list()) == brute_force.partitions(hand)
     expect shares.flat_map(share => numbers(3).flat_map(j => share.share(j, 3).list()))
@@ -122,4 +125,15 @@ test "workers can take their shares of one cursor at the same time" {
   whole = partitions(numbers(6), ascending)
   found = tasks.map(numbers(4), worker => whole.share(worker, 4).list())
   expect found.flat_map(share => copy share) == (copy whole).list()
+}
+
+// Its shares all search one copy of the sorted order.
+test "workers can look up their shares of a product in written order at the same time" {
+  whole = product_as_written([[2, 0, 1], [5, 9, 7, 3]], ascending)
+  found = tasks.map(numbers(4), worker => {
+    share = whole.share(worker, 4)
+    (copy share).list().map(tuple => share.position_of(tuple, ascending) else -1)
+  })
+
+  expect found.flat_map(positions => copy positions) == numbers(12)
 }
