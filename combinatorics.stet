@@ -139,7 +139,7 @@ pub fn product_as_written<T: Copy>(lists: [List<T>], before: fn(T, T) -> Bool) -
     slots.push(Span { start, end: items.size })
   }
 
-  cursor_at_start(items, :written_product(slots, Frozen.of(offsets)))
+  cursor_at_start(items, :written_product(slots, offsets))
 }
 
 // Returns a cursor over the distinct subsets of the items. Each is sorted, and they come in

@@ -16,8 +16,8 @@ pub type Family =
   | combinations(Runs, Size)
   | product(List<Span>)
   // Its items aren't sorted, so each slot's span of the second list has their offsets in sorted
-  // order. Only lookups read that, and it's frozen so that a range or a share needn't copy it.
-  | written_product(List<Span>, Frozen<List<Int>>)
+  // order. Only lookups read that.
+  | written_product(List<Span>, List<Int>)
   | power_set(Runs)
 
 // Returns the first arrangement, or none if there aren't any.

@@ -79,6 +79,10 @@ test "jumps, steps and lookups in written order work when the total overflows" {
   expect cursor.position_of(List.filled(39, 1) + [3], ascending) is none
 }
 
+const built_early = product_as_written([[2, 1]], ascending)
+
+test "it can be a constant, as a sorted product can" { expect_sequence(built_early, [[2], [1]]) }
+
 test "products in written order match nested loops" {
   for a in hands_in_every_order(3) {
     for b in hands_in_every_order(3) {

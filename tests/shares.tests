@@ -127,7 +127,6 @@ test "workers can take their shares of one cursor at the same time" {
   expect found.flat_map(share => copy share) == (copy whole).list()
 }
 
-// Its shares all search one copy of the sorted order.
 test "workers can look up their shares of a product in written order at the same time" {
   whole = product_as_written([[2, 0, 1], [5, 9, 7, 3]], ascending)
   found = tasks.map(numbers(4), worker => {
