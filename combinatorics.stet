@@ -12,9 +12,11 @@ import ./orders/family { Family, positions_follow_the_order }
 import ./orders/matching { find_blocks }
 import ./orders/partition_counts
 import ./orders/partitions { Deal, is_dealt_into, is_first, is_last, is_next, renumbered }
+import ./orders/product { the_first_size_is_ignored }
 import ./orders/runs {
   Runs, Span, fewer_items_stay_consistent, has_only_items_of, is_consistent, is_distinct_of,
-  is_rarest_first, is_sorted_into, keep_distinct, precedes, rarest_first,
+  is_kept_of, is_rarest_first, is_sorted_into, is_written_before, keep_distinct,
+  kept_items_stay_in_order, more_items_come_last, precedes, rarest_first,
   reordering_keeps_every_item, shared_length, sort_distinct, sort_into_runs,
 }
 
@@ -130,15 +132,25 @@ pub fn product<T: Copy>(lists: [List<T>], before: fn(T, T) -> Bool) -> Cursor<T>
 // Returns a cursor over the same arrangements as `product`, but goes through each list from first
 // to last, as nested loops would. An item that equals an earlier one in its list is skipped.
 pub fn product_as_written<T: Copy>(lists: [List<T>], before: fn(T, T) -> Bool) -> Cursor<T> {
+  claim never panics
+  claim terminates
+  claim result.is_new() and result.is_as_written(lists, before)
+  claim if is_consistent(lists.flat_map(list => list), before) { result.can_look_up([], before) }
+
   var items = List<T>(), slots = List<Span>(), offsets = List<Int>()
+  spec all = lists.flat_map(list => list)
   for list in lists {
+    invariant has_only_items_of(items, all)
+
     start = items.size
+    prove has_only_items_of(list, all)
     (choices, order) = keep_distinct(list, before)
     items.append(choices)
     offsets.append(order)
     slots.push(Span { start, end: items.size })
   }
 
+  proof if is_consistent(all, before) { fewer_items_stay_consistent(items, all, before) }
   cursor_at_start(items, :written_product(slots, offsets))
 }
 
@@ -166,6 +178,23 @@ spec fn has_choices_of<T: Exact>(
 ) -> Bool {
   slots.size == lists.size and every i, slot in slots {
     slot.end <= items.size and is_distinct_of(lists[i], before, items[slot.start..slot.end])
+  }
+}
+
+// Whether it's a product whose slots each choose among a list's distinct items, in the list's
+// order.
+pub spec fn Cursor.is_as_written(self, lists: [List<T>], before: fn(T, T) -> Bool) -> Bool {
+  @family is :written_product(slots, _) and has_written_choices_of(lists, before, @items, slots)
+}
+
+spec fn has_written_choices_of<T: Exact>(
+  lists: [List<T>],
+  before: fn(T, T) -> Bool,
+  items: [T],
+  slots: [Span],
+) -> Bool {
+  slots.size == lists.size and every i, slot in slots {
+    slot.end <= items.size and is_kept_of(lists[i], before, items[slot.start..slot.end])
   }
 }
 
@@ -370,7 +399,7 @@ pub spec fn Cursor.has_match_at(self, position: Int, given: [T], before: fn(T, T
 
 // Whether this is the cursor's comparison, and it's consistent on the given items too.
 pub spec fn Cursor.can_look_up(self, given: [T], before: fn(T, T) -> Bool) -> Bool {
-  @follows(before) and is_consistent(@items + given, before)
+  @family.can_search(@items, before) and is_consistent(@items + given, before)
 }
 
 pub spec fn Cursor.has_sequence_of(self, other: Cursor<T>) -> Bool {
@@ -425,6 +454,97 @@ pub proof fn later_lists_are_greater<T: Copy>(
 spec fn is_dictionary_order<T: Exact>(a: [T], b: [T], before: fn(T, T) -> Bool) -> Bool {
   any slot in 0..min(a.size + 1, b.size) {
     identical(a[..slot], b[..slot]) and (slot == a.size or precedes(a[slot], b[slot], before))
+  }
+}
+
+// In written order, the earlier of two tuples has the item that was written first, in the first
+// list where they differ.
+pub proof fn earlier_tuples_were_written_first<T: Copy>(
+  cursor: Cursor<T>,
+  lists: [List<T>],
+  before: fn(T, T) -> Bool,
+  a_position: Int,
+  a: [T],
+  b_position: Int,
+  b: [T],
+) {
+  require cursor.is_as_written(lists, before), every list in lists { is_consistent(list, before) }
+  require cursor.has_at(a_position, a), cursor.has_at(b_position, b), a_position < b_position
+  claim is_written_order(lists, a, b, before)
+
+  prove every a_picks: List<Int> {
+    every b_picks: List<Int> {
+      if cursor.family.has_at(a_position, a_picks)
+          and is_picked(cursor.items, a_picks, a)
+          and cursor.family.has_at(b_position, b_picks)
+          and is_picked(cursor.items, b_picks, b) {
+        is_written_order(lists, a, b, before)
+      }
+    }
+  } by {
+    positions_follow_the_order(cursor.family, a_picks, b_picks)
+    slot = shared_length(a_picks, b_picks)
+    if cursor.family is :written_product(slots, _) {
+      start = slots[slot].start
+      kept_items_stay_in_order(lists[slot], before, a_picks[slot] - start, b_picks[slot] - start)
+      prove is_written_before(lists[slot], a[slot], b[slot], before)
+    }
+  }
+}
+
+spec fn is_written_order<T: Exact>(
+  lists: [List<T>],
+  a: [T],
+  b: [T],
+  before: fn(T, T) -> Bool,
+) -> Bool {
+  a.size == lists.size and b.size == lists.size and any slot in 0..lists.size {
+    identical(a[..slot], b[..slot]) and is_written_before(lists[slot], a[slot], b[slot], before)
+  }
+}
+
+// In written order, adding items to the end of the first list leaves each tuple at its position.
+pub proof fn a_longer_first_list_moves_nothing<T: Copy>(
+  cursor: Cursor<T>,
+  lists: [List<T>],
+  longer: Cursor<T>,
+  longer_lists: [List<T>],
+  before: fn(T, T) -> Bool,
+  position: Int,
+  tuple: [T],
+) {
+  require cursor.is_as_written(lists, before), longer.is_as_written(longer_lists, before)
+  require longer_lists.size == lists.size > 0, identical(lists[1..], longer_lists[1..])
+  require lists[0].size <= longer_lists[0].size,
+    identical(lists[0], longer_lists[0][..lists[0].size])
+  require every list in longer_lists { is_consistent(list, before) }
+  require cursor.has_at(position, tuple)
+  claim longer.has_at(position, tuple)
+
+  fewer_items_stay_consistent(lists[0], longer_lists[0], before)
+  more_items_come_last(lists[0], longer_lists[0], before)
+  if cursor.family is :written_product(slots, _)
+      and longer.family is :written_product(longer_slots, _) {
+    prove every i, slot in slots {
+      slot.size() <= longer_slots[i].size()
+        and (i == 0 or slot.size() == longer_slots[i].size())
+        and identical(
+          cursor.items[slot.start..slot.end],
+          longer.items[longer_slots[i].start..longer_slots[i].start + slot.size()],
+        )
+    } by {
+      prove i == 0 or identical(lists[1..][i - 1], longer_lists[1..][i - 1])
+    }
+
+    prove every picks: List<Int> {
+      if cursor.family.has_at(position, picks) and is_picked(cursor.items, picks, tuple) {
+        longer.has_at(position, tuple)
+      }
+    } by {
+      moved = range_list(0, slots.size).map(i => picks[i] - slots[i].start + longer_slots[i].start)
+      the_first_size_is_ignored(slots, picks, longer_slots, moved)
+      prove longer.family.has_at(position, moved) and is_picked(longer.items, moved, tuple)
+    }
   }
 }
 

@@ -5,11 +5,12 @@ import ./combinations
 import ./counts { stands_for }
 import ./matching {
   find_ordering, find_subset, find_tuple, find_written_tuple, matches, matches_in_any_order,
+  sorts_each_slot,
 }
 import ./permutations
 import ./power_set
 import ./product
-import ./runs { Runs, Span, has_lower_indexes, is_ascending, is_consistent }
+import ./runs { Runs, Span, are_indexes, has_lower_indexes, is_ascending, is_consistent }
 
 pub type Family =
   | permutations(Runs)
@@ -75,7 +76,7 @@ pub fn Family.at(self, position: Int) -> List<Int>? {
 // Returns the arrangement that equals `given`, or none if there isn't one.
 pub fn Family.find<T: Copy>(self, items: [T], given: [T], before: fn(T, T) -> Bool) -> List<Int>? {
   claim if result is some(picks) { @has_match(items, picks, given, before) }
-  claim if @follows(items, before) and is_consistent(items + given, before) {
+  claim if @can_search(items, before) and is_consistent(items + given, before) {
     every wanted: List<Int> {
       if @has_match(items, wanted, given, before) { result == wanted }
     }
@@ -106,7 +107,10 @@ pub fn Family.locate(self, picks: [Int]) -> Int? {
 pub spec fn Family.picks_among(self, items: Int) -> Bool {
   match self {
     :permutations(runs) | :combinations(runs, _) | :power_set(runs) => runs.ends.size == items
-    :product(slots) | :written_product(slots, _) => every slot in slots { slot.end <= items }
+    :product(slots) => every slot in slots { slot.end <= items }
+    :written_product(slots, offsets) => offsets.size == items and every slot in slots {
+      slot.end <= items and are_indexes(offsets[slot.start..slot.end], slot.end - slot.start)
+    }
   }
 }
 
@@ -145,6 +149,14 @@ pub spec fn Family.follows<T: Exact>(self, items: [T], before: fn(T, T) -> Bool)
     :product(slots) | :written_product(slots, _) => every slot in slots {
       slot.end <= items.size and is_ascending(items[slot.start..slot.end], before)
     }
+  }
+}
+
+// Whether `before` sorts the items as a lookup expects.
+pub spec fn Family.can_search<T: Exact>(self, items: [T], before: fn(T, T) -> Bool) -> Bool {
+  match self {
+    :written_product(slots, offsets) => sorts_each_slot(offsets, items, slots, before)
+    else => @follows(items, before)
   }
 }
 

@@ -151,3 +151,24 @@ pub proof fn positions_follow_the_order(slots: [Span], a: [Int], b: [Int]) {
   require is_tuple(slots, a), is_tuple(slots, b)
   claim (position_of(slots, a) < position_of(slots, b)) == has_lower_indexes(a, b)
 }
+
+// A position depends only on how far each pick is into its slot, and on the later slots' sizes.
+pub proof fn the_first_size_is_ignored(
+  slots: [Span],
+  picks: [Int],
+  other_slots: [Span],
+  other_picks: [Int],
+) {
+  require picks.size == slots.size, other_slots.size == slots.size, other_picks.size == slots.size
+  require every i, slot in slots {
+    picks[i] - slot.start == other_picks[i] - other_slots[i].start
+  }
+
+  require every i in 1..slots.size { slots[i].size() == other_slots[i].size() }
+  claim position_of(slots, picks) == position_of(other_slots, other_picks)
+  claim if slots.size > 0 { exact_total(slots[1..]) == exact_total(other_slots[1..]) }
+
+  if slots.size > 0 {
+    the_first_size_is_ignored(slots[1..], picks[1..], other_slots[1..], other_picks[1..])
+  }
+}
