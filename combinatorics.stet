@@ -15,9 +15,11 @@ import ./orders/partitions { Deal, is_dealt_into, is_first, is_last, is_next, re
 import ./orders/product { the_first_size_is_ignored }
 import ./orders/runs {
   Runs, Span, fewer_items_stay_consistent, has_only_items_of, is_consistent, is_distinct_of,
-  is_kept_of, is_rarest_first, is_sorted_into, is_written_before, keep_distinct,
-  kept_items_stay_in_order, more_items_come_last, precedes, rarest_first,
-  reordering_keeps_every_item, shared_length, sort_distinct, sort_into_runs,
+  is_rarest_first, is_sorted_into, precedes, rarest_first, reordering_keeps_every_item,
+  shared_length, sort_distinct, sort_into_runs,
+}
+import ./orders/written {
+  is_kept_of, is_written_before, keep_distinct, kept_items_stay_in_order, more_items_come_last,
 }
 
 // A total or a position is more than an Int can hold.

@@ -3,14 +3,12 @@
 
 import ./combinations
 import ./counts { stands_for }
-import ./matching {
-  find_ordering, find_subset, find_tuple, find_written_tuple, matches, matches_in_any_order,
-  sorts_each_slot,
-}
+import ./matching { find_ordering, find_subset, find_tuple, matches, matches_in_any_order }
 import ./permutations
 import ./power_set
 import ./product
-import ./runs { Runs, Span, are_indexes, has_lower_indexes, is_ascending, is_consistent }
+import ./runs { Runs, Span, has_lower_indexes, is_ascending, is_consistent }
+import ./written { are_indexes, find_written_tuple, sorts_each_slot }
 
 pub type Family =
   | permutations(Runs)

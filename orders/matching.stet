@@ -6,8 +6,8 @@ part proofs/matching
 import ./permutations { is_ordering }
 import ./product { is_tuple }
 import ./runs {
-  Runs, Span, is_ascending, is_consistent, is_sorted_order, is_strictly_before, lowest_pick,
-  precedes, rarest_first, reordering_keeps_every_item, sort_into_runs,
+  Runs, Span, is_ascending, is_consistent, is_strictly_before, lowest_pick, precedes, rarest_first,
+  reordering_keeps_every_item, sort_into_runs,
 }
 
 // Returns the permutation that has an equal item in each slot.
@@ -190,74 +190,6 @@ pub fn find_tuple<T: Copy>(
   }
 
   picks
-}
-
-// Does the same where the items aren't sorted. Each slot's span of `offsets` says how they sort.
-pub fn find_written_tuple<T: Copy>(
-  items: [T],
-  slots: [Span],
-  offsets: [Int],
-  given: [T],
-  before: fn(T, T) -> Bool,
-) -> List<Int>? {
-  spec is_fair =
-    is_consistent(items + given, before) and sorts_each_slot(offsets, items, slots, before)
-  claim if result is some(picks) {
-    is_tuple(slots, picks) and matches(items, picks, given, before)
-  }
-
-  claim every wanted: List<Int> {
-    if is_fair and is_tuple(slots, wanted) and matches(items, wanted, given, before) {
-      result == wanted
-    }
-  }
-
-  if given.size != slots.size { return none }
-
-  var picks = List<Int>()
-  for i, slot in slots {
-    invariant is_tuple(slots[..i], picks) and matches(items, picks, given[..i], before)
-    invariant every wanted: List<Int> {
-      if is_fair and is_tuple(slots, wanted) and matches(items, wanted, given, before) {
-        picks.is_prefix_of(wanted)
-      }
-    }
-
-    choices = items[slot.start..slot.end]
-    offset = try find_choice(choices, offsets[slot.start..slot.end], given[i], before)
-    picks.push(slot.start + offset)
-  }
-
-  picks
-}
-
-// Returns the index of the choice that equals `item`. `order` has their indexes in sorted order.
-fn find_choice<T: Copy>(choices: [T], order: [Int], item: T, before: fn(T, T) -> Bool) -> Int? {
-  claim if result is some(at) {
-    0 <= at < choices.size and are_equal(choices[at], item, before)
-  }
-
-  claim if is_consistent(choices + [item], before) and is_sorted_order(order, choices, before) {
-    every at, choice in choices {
-      if are_equal(choice, item, before) { result == at }
-    }
-  }
-
-  rank = order.partition_point(at => is_strictly_before(choices[at], item, before))
-  found = try order.get(rank)
-  if is_strictly_before(item, choices[found], before) { none } else { found }
-}
-
-pub spec fn sorts_each_slot<T: Exact>(
-  offsets: [Int],
-  items: [T],
-  slots: [Span],
-  before: fn(T, T) -> Bool,
-) -> Bool {
-  offsets.size == items.size and every slot in slots {
-    slot.end <= items.size
-      and is_sorted_order(offsets[slot.start..slot.end], items[slot.start..slot.end], before)
-  }
 }
 
 // Returns which of the given blocks has each of the items, which are lined up for dealing. Returns

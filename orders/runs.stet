@@ -1,5 +1,5 @@
-// Sorts the user's items and finds the runs of equal ones. Only this and matching.stet call the
-// user's comparison. Everywhere else, an item is just its index in the sorted list.
+// Sorts the user's items and finds the runs of equal ones. Only this, matching.stet and
+// written.stet call the user's comparison. Everywhere else, an item is just its index.
 
 part proofs/runs
 
@@ -123,129 +123,7 @@ pub spec fn is_distinct_of<T: Exact>(items: [T], before: fn(T, T) -> Bool, disti
     }
 }
 
-// Keeps only the first of the items that are equal, and leaves them in the order that they were
-// given. Also returns their new indexes in sorted order, to search them by.
-pub fn keep_distinct<T: Copy>(items: [T], before: fn(T, T) -> Bool) -> (List<T>, List<Int>) {
-  claim is_kept_of(items, before, result.0) and are_indexes(result.1, result.0.size)
-  claim if is_consistent(items, before) { is_sorted_order(result.1, result.0, before) }
-
-  sources = sorted_firsts(items, before)
-  var is_kept = List.filled(items.size, false)
-  for done, source in sources {
-    invariant is_kept.size == items.size and is_kept.count_of(true) == done
-    invariant every i in 0..items.size { is_kept[i] == sources[..done].has(i) }
-
-    is_kept[source] = true
-  }
-
-  var kept = List<T>(), moved_to = List.filled(items.size, 0)
-  spec var came_from = List<Int>()
-  for source, item in items {
-    invariant moved_to.size == items.size and kept.size == is_kept[..source].count_of(true)
-    invariant every i in 0..source {
-      if is_kept[i] {
-        0 <= moved_to[i] < kept.size and identical(kept[moved_to[i]], items[i])
-      }
-    }
-
-    invariant came_from.size == kept.size
-      and every at, i in came_from { 0 <= i < source and is_kept[i] and moved_to[i] == at }
-
-    invariant if is_consistent(items, before) {
-      identical(kept, without_repeats(items[..source], before))
-    }
-
-    if is_kept[source] {
-      moved_to[source] = kept.size
-      kept.push(item)
-      spec came_from = came_from + [source]
-    }
-  }
-
-  (kept, sources.map(source => moved_to[source]))
-}
-
-// Returns the index where each distinct item first appears, in the sorted order of the items.
-fn sorted_firsts<T: Copy>(items: [T], before: fn(T, T) -> Bool) -> List<Int> {
-  claim has_no_twins(result) and every source in result { 0 <= source < items.size }
-  claim if is_consistent(items, before) {
-    ascends(result, items, before)
-      and every i, item in items { result.has(i) == not has_equal(items[..i], item, before) }
-  }
-
-  numbered = List.filled_by(items.size, i => (items[i], i))
-  sort_distinct(numbered, (a, b) => before(a.0, b.0)).map(first => first.1)
-}
-
-// No item is made up. If the comparison is consistent, just the repeats are left out.
-pub spec fn is_kept_of<T: Exact>(items: [T], before: fn(T, T) -> Bool, kept: [T]) -> Bool {
-  has_only_items_of(kept, items)
-    and if is_consistent(items, before) { identical(kept, without_repeats(items, before)) }
-}
-
-// The items in their own order, but for each one that equals an earlier one.
-pub spec fn without_repeats<T: Exact>(items: [T], before: fn(T, T) -> Bool) -> [T] {
-  claim has_only_items_of(result, items)
-
-  last = items.last() else return []
-  earlier = items[..items.size - 1]
-  kept = without_repeats(earlier, before)
-  if has_equal(earlier, last, before) { kept } else { kept + [last] }
-}
-
-// Whether `a` is in the list, and nothing up to there equals `b`.
-pub spec fn is_written_before<T: Exact>(items: [T], a: T, b: T, before: fn(T, T) -> Bool) -> Bool {
-  any i in 0..items.size {
-    identical(items[i], a) and not has_equal(items[..i + 1], b, before)
-  }
-}
-
-pub proof fn kept_items_stay_in_order<T: Exact>(
-  items: [T],
-  before: fn(T, T) -> Bool,
-  i: Int,
-  j: Int,
-) {
-  require 0 <= i < j < without_repeats(items, before).size
-  claim is_written_before(
-    items,
-    without_repeats(items, before)[i],
-    without_repeats(items, before)[j],
-    before,
-  )
-
-  earlier = items[..items.size - 1]
-  if j < without_repeats(earlier, before).size { kept_items_stay_in_order(earlier, before, i, j) }
-}
-
-pub proof fn more_items_come_last<T: Exact>(items: [T], longer: [T], before: fn(T, T) -> Bool) {
-  require items.size <= longer.size, identical(items, longer[..items.size])
-
-  spec kept = without_repeats(items, before)
-  spec more = without_repeats(longer, before)
-  claim kept.size <= more.size and identical(kept, more[..kept.size])
-
-  if items.size < longer.size {
-    more_items_come_last(items, longer[..longer.size - 1], before)
-  }
-}
-
-// Whether `order` has the index of every item, and each item sorts before the next.
-pub spec fn is_sorted_order<T: Exact>(order: [Int], items: [T], before: fn(T, T) -> Bool) -> Bool {
-  ascends(order, items, before) and every at in 0..items.size { order.has(at) }
-}
-
-spec fn ascends<T: Exact>(order: [Int], items: [T], before: fn(T, T) -> Bool) -> Bool {
-  (every at in order { 0 <= at < items.size }) and every j in 0..order.size {
-    every i in 0..j { precedes(items[order[i]], items[order[j]], before) }
-  }
-}
-
-pub spec fn are_indexes(order: [Int], count: Int) -> Bool {
-  order.size == count and every at in order { 0 <= at < count }
-}
-
-spec fn has_no_twins<T: Exact>(items: [T]) -> Bool {
+pub spec fn has_no_twins<T: Exact>(items: [T]) -> Bool {
   every j in 0..items.size {
     every i in 0..j { not identical(items[i], items[j]) }
   }
@@ -263,7 +141,7 @@ pub spec fn is_ascending<T: Exact>(items: [T], before: fn(T, T) -> Bool) -> Bool
   }
 }
 
-spec fn has_equal<T: Exact>(items: [T], item: T, before: fn(T, T) -> Bool) -> Bool {
+pub spec fn has_equal<T: Exact>(items: [T], item: T, before: fn(T, T) -> Bool) -> Bool {
   any other in items {
     not precedes(other, item, before) and not precedes(item, other, before)
   }
