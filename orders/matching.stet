@@ -128,7 +128,7 @@ pub fn find_subset<T: Copy>(
 }
 
 // Returns the slots in the sorted order of their items.
-fn sorted_slots<T: Copy>(given: [T], before: fn(T, T) -> Bool) -> List<Int> {
+pub fn sorted_slots<T: Copy>(given: [T], before: fn(T, T) -> Bool) -> List<Int> {
   claim is_permutation(result, range_list(0, given.size)) and is_shuffle(result, given.size)
   claim if is_consistent(given, before) { sorts(result, given, before) }
 

@@ -85,7 +85,6 @@ pub spec fn Runs.groups<T: Exact>(self, items: [T], before: fn(T, T) -> Bool) ->
 // Sorts the items, and keeps only the first of those that are equal.
 pub fn sort_distinct<T: Copy>(items: [T], before: fn(T, T) -> Bool) -> List<T> {
   claim is_distinct_of(items, before, result)
-  claim if has_no_twins(items) { has_no_twins(result) }
 
   (sorted, runs) = sort_into_runs(items, before)
   spans = runs.list()
@@ -121,12 +120,6 @@ pub spec fn is_distinct_of<T: Exact>(items: [T], before: fn(T, T) -> Bool, disti
         and (every item in items { has_equal(distinct, item, before) })
         and every kept in distinct { is_first_of_equals(items, kept, before) }
     }
-}
-
-pub spec fn has_no_twins<T: Exact>(items: [T]) -> Bool {
-  every j in 0..items.size {
-    every i in 0..j { not identical(items[i], items[j]) }
-  }
 }
 
 spec fn is_first_of_equals<T: Exact>(items: [T], item: T, before: fn(T, T) -> Bool) -> Bool {

@@ -1,12 +1,9 @@
 // What a product in written order needs beyond product.stet. Its items stay as they were written,
 // so a lookup searches them through a list of their indexes in sorted order.
 
-import ./matching { are_equal, matches }
+import ./matching { are_equal, matches, sorted_slots }
 import ./product { is_tuple }
-import ./runs {
-  Span, has_equal, has_no_twins, has_only_items_of, is_consistent, is_strictly_before, precedes,
-  sort_distinct,
-}
+import ./runs { Span, has_equal, has_only_items_of, is_consistent, is_strictly_before, precedes }
 
 // Keeps only the first of the items that are equal, and leaves them in the order that they were
 // given. Also returns their new indexes in sorted order, to search them by.
@@ -58,8 +55,23 @@ fn sorted_firsts<T: Copy>(items: [T], before: fn(T, T) -> Bool) -> List<Int> {
       and every i, item in items { result.has(i) == not has_equal(items[..i], item, before) }
   }
 
-  numbered = List.filled_by(items.size, i => (items[i], i))
-  sort_distinct(numbered, (a, b) => before(a.0, b.0)).map(first => first.1)
+  sources = sorted_slots(items, before)
+  var firsts = List<Int>()
+  for done, source in sources {
+    invariant has_no_twins(firsts)
+      and every first in firsts { 0 <= first < items.size and sources[..done].has(first) }
+    invariant if is_consistent(items, before) {
+      ascends(firsts, items, before) and every i in sources[..done] {
+        firsts.has(i) == not has_equal(items[..i], items[i], before)
+      }
+    }
+
+    if done == 0 or is_strictly_before(items[sources[done - 1]], items[source], before) {
+      firsts.push(source)
+    }
+  }
+
+  firsts
 }
 
 // Returns the tuple that has an equal item in each slot. Each slot's span of `offsets` says how its
@@ -197,4 +209,10 @@ spec fn ascends<T: Exact>(order: [Int], items: [T], before: fn(T, T) -> Bool) ->
 
 pub spec fn are_indexes(order: [Int], count: Int) -> Bool {
   order.size == count and every at in order { 0 <= at < count }
+}
+
+spec fn has_no_twins<T: Exact>(items: [T]) -> Bool {
+  every j in 0..items.size {
+    every i in 0..j { not identical(items[i], items[j]) }
+  }
 }

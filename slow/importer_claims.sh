@@ -14,7 +14,9 @@ rm -f src/*.tests
 stet add "$package" local/combinatorics
 
 cat > src/main.stet <<'END'
-import local/combinatorics { Cursor, combinations, partitions, permutations, power_set, product }
+import local/combinatorics {
+  Cursor, combinations, partitions, permutations, power_set, product, product_as_written,
+}
 
 fn replayed(cursor: Cursor<Text>, list: [Text]) -> (Int, List<Text>) {
   position = cursor.position_of(list, (a, b) => a < b) else 0
@@ -30,6 +32,7 @@ fn replayed_lists(items: List<Text>, size: Size) -> List<(Int, List<Text>)> {
     replayed(permutations(items, (a, b) => a < b), items),
     replayed(combinations(items, size, (a, b) => a < b), items),
     replayed(product([items, items], (a, b) => a < b), items),
+    replayed(product_as_written([items, items], (a, b) => a < b), items),
     replayed(power_set(items, (a, b) => a < b), items),
   ]
 }

@@ -37,6 +37,12 @@ fn main() {
     a < b
   })
   Console.print("{shared.position()} {shared.bounds().end} {found else -1}")
+
+  written = combinatorics.product_as_written([["b", "a"], ["y", "x"]], (a, b) => {
+    calls += 1
+    a < b
+  })
+  Console.print("{written.position_of(["b", "x"], (a, b) => a < b) else -1}")
 }
 END
 
@@ -44,4 +50,4 @@ stet prove > verdict.txt 2>&1
 if grep claims verdict.txt; then exit 1; fi
 
 stet release
-test "$(out/main | tr '\n' ' ')" = "6 onon oonn 0 4 2 4 5 "
+test "$(out/main | tr '\n' ' ')" = "6 onon oonn 0 4 2 4 5 1 "
