@@ -44,7 +44,14 @@ pub fn keep_distinct<T: Copy>(items: [T], before: fn(T, T) -> Bool) -> (List<T>,
     }
   }
 
-  (kept, sources.map(source => moved_to[source]))
+  order = sources.map(source => moved_to[source])
+
+  // Each kept item came from one of the sources, so the order leaves none out.
+  prove every at in 0..kept.size { order.has(at) } by {
+    if sources.find(came_from[at]) is some(rank) { prove order[rank] == at }
+  }
+
+  (kept, order)
 }
 
 // Returns the index where each distinct item first appears, in the sorted order of the items.
