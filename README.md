@@ -51,10 +51,24 @@ Each function takes items of any type that can be copied, and `before`, which sa
 | `permutations(items, before)` | `aab`, `aba`, `baa` |
 | `combinations(items, 2, before)` | `aa`, `ab` |
 | `product([items, items], before)` | `aa`, `ab`, `ba`, `bb` |
+| `product_as_written([items, items.reversed()], before)` | `ab`, `aa`, `bb`, `ba` |
 | `power_set(items, before)` | the empty list, `a`, `aa`, `aab`, `ab`, `b` |
 | `partitions(items, before)` | `[baa]`, `[ba][a]`, `[b][aa]`, `[b][a][a]` |
 
-The first four return a `Cursor<T>`, which gives a `List<T>` at each step. They come in **dictionary order** by your comparison, and each combination or subset is itself sorted.
+The first five return a `Cursor<T>`, which gives a `List<T>` at each step. All but `product_as_written` come in **dictionary order** by your comparison, and each combination or subset is itself sorted.
+
+`product_as_written` has the same arrangements as `product`, in **written order.** It goes through each list from first to last, as nested loops would, with the last list changing fastest. An item that equals an earlier one in its list is skipped. For the lists `linux macos freebsd` and `release debug`:
+
+| Position | `product` | `product_as_written` |
+|-|-|-|
+| 0 | `freebsd debug` | `linux release` |
+| 1 | `freebsd release` | `linux debug` |
+| 2 | `linux debug` | `macos release` |
+| 3 | `linux release` | `macos debug` |
+| 4 | `macos debug` | `freebsd release` |
+| 5 | `macos release` | `freebsd debug` |
+
+In written order, adding `aix` to the end of the first list leaves these six where they are, so the positions that you've saved keep their meaning. Adding a new item to a later list does move them.
 
 `partitions` returns a `PartitionCursor<T>`, which gives a list of blocks at each step. The items are lined up with the **rarest first**, and otherwise in sorted order. They're then dealt in turn, and each joins a block or opens the next one. Partitions come in the dictionary order of the items' block numbers, each at the first place where it appears. Above, those numbers are 000, 001, 011 and 012, and 010 is left out because it repeats 001. If all the items differ, this is the usual order of restricted growth strings.
 
@@ -85,11 +99,14 @@ A step takes about as long as copying its arrangement: 20 to 35 ns for a list of
 
 `position()` only reads a counter. A range or a share costs a jump and a copy of the items, and also a total if the cursor was never narrowed. A lookup costs about a jump, and a sort of the arrangement unless it's a product's. For a million numbers, that sort adds about 10 ms if they're in the order that a cursor gives, and up to 0.25 s if they're shuffled, or 0.6 s for a shuffled partition.
 
+A product in written order steps, counts and jumps as fast as a sorted one. It also keeps an 8-byte index for each item, which a lookup searches and a range or a share copies. For a list of a million numbers, a lookup takes 0.5 to 1 µs and a range 1.5 ms, where a sorted product's take 0.25 µs and 0.7 ms.
+
 The exception is partitions of a few dozen items or more, in which several repeat many times. The hardest that we found, in a search of over 1,000 hands, is four items with about 14 copies each. Each total, jump or lookup there takes up to about two seconds, and memory peaks at about 240 MB, or 260 MB for a million items with 14 copies of each. Those are measurements, and nothing enforces them as limits. The letters of "mississippi" take under a millisecond.
 
 ## What's proved
-**Permutations, combinations, products and power sets,** on the calls that you make:
-- `next` gives every distinct arrangement within the cursor's bounds exactly once, in dictionary order by your comparison, and then stays finished. It gives none from outside them. Of the arrangements that differ only by equal items, the proofs count the one that uses those items in order.
+**Permutations, combinations, both products and power sets,** on the calls that you make:
+- `next` gives every distinct arrangement within the cursor's bounds exactly once, in dictionary order by your comparison or else in written order, and then stays finished. It gives none from outside them. Of the arrangements that differ only by equal items, the proofs count the one that uses those items in order.
+- In written order, the earlier of two arrangements is the one whose item you wrote first, in the first list where they differ. Adding items to the end of the first list leaves every arrangement at its position.
 - `total` is the exact number of them if that fits, and is an `Overflow` otherwise.
 - `position` and `bounds` are exact if they fit, and are an `Overflow` otherwise.
 - `jump_to` accepts every position from the start of the bounds to their end, even an end that overflows, and leaves the cursor just as stepping there would. It refuses any other position, and then changes nothing.
@@ -119,7 +136,7 @@ Your function can claim that these calls end or never panic, as far as that's pr
 ## What's only tested
 - The totals and lookups of partitions, and where their jumps, ranges and shares land. So their positions are only as sure as those are.
 
-The tests compare each step, position, total and jump with brute force, for every way that up to 6 to 8 items can tie, for up to five items in every order, for random hands of seven, and for products of short lists. Eleven hands of 9 to 30 items have all their partitions and a sample of jumps compared too, and larger totals are compared with a count by another method. For eight hands whose partitions are too many to list, a plain model counts how many come before the one that a jump finds, and before random ones that are looked up.
+The tests compare each step, position, total and jump with brute force, for every way that up to 6 to 8 items can tie, for up to five items in every order, for random hands of seven, and for products of short lists, in both orders. Eleven hands of 9 to 30 items have all their partitions and a sample of jumps compared too, and larger totals are compared with a count by another method. For eight hands whose partitions are too many to list, a plain model counts how many come before the one that a jump finds, and before random ones that are looked up.
 
 Every range of up to four items is compared with brute force, and so are shares of up to five. Lookups are compared with it for every short list over up to four items, present or not, and for every partition of up to seven, shuffled.
 
