@@ -489,7 +489,6 @@ pub proof fn earlier_tuples_were_written_first<T: Copy>(
     if cursor.family is :written_product(slots, _) {
       start = slots[slot].start
       kept_items_stay_in_order(lists[slot], before, a_picks[slot] - start, b_picks[slot] - start)
-      prove is_written_before(lists[slot], a[slot], b[slot], before)
     }
   }
 }
@@ -534,8 +533,6 @@ pub proof fn a_longer_first_list_moves_nothing<T: Copy>(
           cursor.items[slot.start..slot.end],
           longer.items[longer_slots[i].start..longer_slots[i].start + slot.size()],
         )
-    } by {
-      prove i == 0 or identical(lists[1..][i - 1], longer_lists[1..][i - 1])
     }
 
     prove every picks: List<Int> {
