@@ -122,7 +122,7 @@ The exception is partitions of a few dozen items or more, in which several repea
 - `bounds`, `range` and `share` accept, refuse and give the bounds that the table says, going by whatever `total` reports.
 - Every call always ends, and `total`, `position` and `bounds` never panic unless memory or stack runs out. **That the total is right, that a jump, a range or a share lands on the right partition, and that a lookup is right are only tested,** and so is that those four calls don't panic.
 
-**Making a cursor** always ends, and never panics unless your comparison does or memory runs out. Sorting loses no item, whatever the comparison answers. If it's a consistent order, written with `<` or `<=`, two items count as equal exactly when neither sorts before the other, equal items keep the order that you gave them, and a product keeps the first of each list's equal items. What's said above about your comparison and about distinct arrangements needs such an order.
+**Making a cursor** always ends, and never panics unless your comparison does or memory runs out. Sorting loses no item, whatever the comparison answers. If it's a consistent order, written with `<` or `<=`, two items count as equal exactly when neither sorts before the other, equal items keep the order that you gave them, and a product keeps the first of each list's equal items. What's said above about your comparison, written order and distinct arrangements needs such an order.
 
 The algorithms work on indexes, so their proofs don't depend on your items. The generic code around them is proved for Int items, with a comparison that has no effects. It isn't all proved again for your types: a claim on your own function proves only what that claim relies on.
 
