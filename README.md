@@ -104,29 +104,35 @@ A product in written order steps, counts and jumps as fast as a sorted one. It a
 The exception is partitions of a few dozen items or more, in which several repeat many times. The hardest that we found, in a search of over 1,000 hands, is four items with about 14 copies each. Each total, jump or lookup there takes up to about two seconds, and memory peaks at about 240 MB, or 260 MB for a million items with 14 copies of each. Those are measurements, and nothing enforces them as limits. The letters of "mississippi" take under a millisecond.
 
 ## What's proved
-**Permutations, combinations, both products and power sets,** on the calls that you make:
-- `next` gives every distinct arrangement within the cursor's bounds exactly once, in dictionary order by your comparison or else in written order, and then stays finished. It gives none from outside them. Of the arrangements that differ only by equal items, the proofs count the one that uses those items in order.
+These limits apply to all of it:
+- The rules about order, equal items, distinct arrangements and lookups need a consistent comparison, written with `<` or `<=`.
+- "Always ends" and "never panics" assume that your comparison ends and doesn't panic, and that memory doesn't run out.
+- The algorithms work on indexes, so their proofs don't depend on your items. The code that compares and copies items is proved for Int items, with a comparison that has no effects. Other types use the same code.
+
+**Making a cursor:**
+- Sorting loses no item, whatever the comparison answers. But a product then drops repeats, so an inconsistent comparison can still cost it an item.
+- Two items count as equal exactly when neither sorts before the other. Equal items keep the order that you gave them, and a product keeps the first of them in each list.
+- It always ends, and never panics unless you give a negative combination size.
+
+**Permutations, combinations, both products and power sets:**
+- `next` gives every distinct arrangement within the cursor's bounds exactly once, in the order described above, and then stays finished. It gives none from outside them.
 - In written order, the earlier of two arrangements is the one whose item you wrote first, in the first list where they differ. Adding items to the end of the first list leaves every arrangement at its position.
-- `total` is the exact number of them if that fits, and is an `Overflow` otherwise.
-- `position` and `bounds` are exact if they fit, and are an `Overflow` otherwise.
-- `jump_to` accepts every position from the start of the bounds to their end, even an end that overflows, and leaves the cursor just as stepping there would. It refuses any other position, and then changes nothing.
-- `range` and `share` accept and refuse just what the table says, and give a cursor over the same sequence, at the start of the bounds that the table gives. Taken in order, the shares give exactly what stepping through the original's bounds does.
-- `position_of` returns the position of the arrangement whose items equal yours, or an `Overflow` if that doesn't fit, and returns none only if there's no such arrangement. That needs the cursor's own comparison, and for it to be consistent over your items and all the cursor's together. Then looking up what `next` gave returns what `position` told just before, and a jump there gives it again.
-- All these calls always end, and never panic unless your comparison does or memory runs out.
+- `total`, `position` and `bounds` are exact if they fit, and are an `Overflow` otherwise.
+- `jump_to` accepts every position from the start of the bounds to their end, even if the total overflows, and leaves the cursor just as stepping there would. It refuses any other position, and then changes nothing.
+- `range` and `share` accept and refuse just what the table under "Cursors" says. They give a cursor over the same sequence, with the bounds in that table, standing at their start. Taken in order, the shares give exactly what stepping through the original's bounds does.
+- `position_of` returns the position of the arrangement whose items equal yours, or an `Overflow` if that doesn't fit. It returns none only if there's no such arrangement. It needs the cursor's own comparison, which has to be consistent over the items that you look up and all the cursor's together.
+- Looking up what `next` gave returns what `position` told just before, and a jump there gives it again.
+- All these calls always end, and never panic.
 
-**Partitions:**
+**Partitions.** Stepping is proved. **That the total and lookups are right, and that a jump, a range or a share lands on the right partition, is only tested.** So it isn't proved that the shares give every partition once.
 - The items are lined up with the rarest first, and otherwise in sorted order.
-- `next` gives every distinct partition exactly once, in the dictionary order of the block numbers, just as brute force does once its duplicates are removed. A narrowed cursor goes on in that order from wherever it stands, and gives nothing once its position is at the end of its bounds. Each item is in one block, and no block is empty. It always ends, and never panics unless memory runs out.
+- From a new cursor, `next` gives every distinct partition exactly once, in the dictionary order of the block numbers, just as brute force does once its duplicates are removed. Each item is in one block, and no block is empty.
+- After a jump, a range or a share, `next` goes on in that order from wherever the cursor landed. It gives nothing once the position is at the end of the bounds.
 - `position` starts at 0, or where a jump, a range or a share put it, and goes up by one with each partition until it overflows.
-- `jump_to` accepts the positions within the bounds from 0 to whatever `total` reports, or from 0 on if that overflows, and finishes the cursor only at the total or the end of its bounds. A refused jump changes nothing.
-- `bounds`, `range` and `share` accept, refuse and give the bounds that the table says, going by whatever `total` reports.
-- Every call always ends, and `total`, `position` and `bounds` never panic unless memory or stack runs out. **That the total is right, that a jump, a range or a share lands on the right partition, and that a lookup is right are only tested,** and so is that those four calls don't panic.
+- `bounds`, `jump_to`, `range` and `share` accept and refuse what the table says, and give its bounds, taking the reported `total` as right. A jump finishes the cursor only at that total or the end of its bounds, and a refused one changes nothing.
+- Every call always ends. `next` and `position` never panic, and nor do `total` and `bounds` unless the stack runs out. That `jump_to`, `range`, `share` and `position_of` don't panic is only tested.
 
-**Making a cursor** always ends, and never panics unless your comparison does or memory runs out. Sorting loses no item, whatever the comparison answers. If it's a consistent order, written with `<` or `<=`, two items count as equal exactly when neither sorts before the other, equal items keep the order that you gave them, and a product keeps the first of each list's equal items. What's said above about your comparison, written order and distinct arrangements needs such an order.
-
-The algorithms work on indexes, so their proofs don't depend on your items. The generic code around them is proved for Int items, with a comparison that has no effects. It isn't all proved again for your types: a claim on your own function proves only what that claim relies on.
-
-Your function can claim that these calls end or never panic, as far as that's promised above. But a program that says `must not panic` can't use a cursor, and one that says `must terminate` can't use partitions, because Stet can't show those lines from the package's claims.
+**In your own proofs,** a function can claim that these calls end or never panic, as far as that's promised above. Stet then proves what that claim relies on for your types, and no more. But a program that says `must not panic` can't use a cursor, and one that says `must terminate` can't use partitions, because Stet can't show those lines from the package's claims.
 
 ## What's checked at run time
 - Every partition jump, range or share checks that it found a partition that stepping also gives, and panics otherwise.
