@@ -27,18 +27,47 @@ recipe=$(example 'logged =' | grep -v '^logged =' | indent)
 cat > src/main.stet <<END
 $(example 'fn main')
 
+fn divide_and_replay() {
+$(example '.share(' | indent)
+
+$(example 'logged =' | indent)
+}
+
 fn replay(edit configurations: combinatorics.Cursor<Text>, logged: [Text]) {
 $recipe
 }
 END
 
 cat > src/main.tests <<'END'
-import local/combinatorics { Cursor, permutations, product }
-import system { FakeStdout }
+import local/combinatorics {
+  Cursor, combinations, permutations, power_set, product, product_as_written,
+}
+import system { FakeLog, FakeStdout }
 
 fn ascending(a: Text, b: Text) -> Bool { a < b }
 
 fn words(line: Str) -> List<Text> { line.words().map(word => "{word}") }
+
+fn names(count: Int) -> List<Text> { List.filled_by(count, i => "{i}") }
+
+test "the examples of anagrams, shares and a replay print what they say" {
+  var stdout = FakeStdout.new()
+  with Console = edit stdout, Log = FakeLog.new() {
+    expect main() == 0
+    divide_and_replay()
+  }
+
+  expect stdout.out.utf8_lossy() == """
+    6 anagrams
+    onon
+    oonn
+    1 of 3: linux release ipv6
+    2 of 3: macos debug ipv4
+    3 of 3: macos debug ipv6
+    replaying 5: ["macos", "debug", "ipv6"]
+
+    """
+}
 
 // Returns what the recipe prints, and checks that it leaves the cursor where it was.
 fn replayed(original: Cursor<Text>, logged: [Text]) -> Text {
@@ -61,6 +90,40 @@ test "the recipe replays an arrangement or says that it's absent, even on a fini
   expect replayed(whole, words("2 3 1")) == "replaying 3: {words("2 3 1")}\n"
   expect replayed(whole, words("3 2 1")) == "replaying 5: {words("3 2 1")}\n"
   expect replayed(whole, words("1 2 4")) == "{words("1 2 4")} is absent\n"
+}
+
+fn sequences(items: List<Text>) -> List<Cursor<Text>> {
+  [
+    permutations(items, ascending),
+    combinations(items, items.size / 2, ascending),
+    product(List.filled(items.size / 4 + 1, items), ascending),
+    product_as_written(List.filled(items.size / 4 + 1, items), ascending),
+    power_set(items, ascending),
+  ]
+}
+
+test "the recipe replays everything in a short sequence once, wherever the cursor stands" {
+  for whole in sequences(words(each("", "a", "b a", "b a b", "c a b a d"))) {
+    var moving = copy whole
+    for position, list in (copy whole).list() {
+      _ = moving.next()
+      expect replayed(moving, list) == "replaying {position}: {list}\n"
+      expect replayed(moving, list + ["z"]) == "{list + ["z"]} is absent\n"
+    }
+  }
+}
+
+type Position = Int where 0 <= it
+
+test "the recipe replays any position of a sequence whose total overflows" (drawn: Position) {
+  for whole in sequences(names(70)) {
+    for position in [Int.max_value() - drawn, drawn] {
+      var moved = copy whole
+      moved.jump_to(position)
+      list = try moved.next()
+      expect replayed(moved, list) == "replaying {position}: {list}\n"
+    }
+  }
 }
 END
 
