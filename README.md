@@ -30,16 +30,23 @@ while share.next() is some(settings) {
 }
 ```
 
-To replay a configuration from a failure log, look it up and go there:
+To replay a configuration from a failure log, look it up, jump there in a copy of the whole cursor, and take one step:
 
 ```stet
 logged = "macos debug ipv6".words().list()
 if configurations.position_of(logged, (a, b) => a < b) is some(position) {  // 5
-  for settings in configurations.range(position, position + 1) {
-    Console.print("replaying {settings.join(" ")}")
-  }
+  var replay = copy configurations
+  replay.jump_to(position)
+  settings = replay.next() else panic("replay on the whole cursor, not on a share or a range")
+  Console.print("replaying {position}: {settings}")
+} else {
+  Console.print("{logged} is absent")
 }
 ```
+
+This replays any position that a lookup returns, for partitions too, and leaves `configurations` where it was, even if it has finished. An arrangement past 2^63 - 1 has no position to jump to, so its lookup fails with `Overflow`.
+
+**Replay on the whole cursor, and not on a share or a range.** A lookup searches the whole sequence, but a share only gives what's within its bounds. It refuses a jump outside them, and it accepts a jump to their end, where nothing comes. Share 0 of 2 of the permutations of `1 2 3` ends at 3, so it finds `2 3 1` there, accepts the jump, and then gives nothing.
 
 demo/main.stet is a whole program that uses shares.
 

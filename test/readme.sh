@@ -36,11 +36,15 @@ $(example 'logged =' | indent)
 fn replay(edit configurations: combinatorics.Cursor<Text>, logged: [Text]) {
 $recipe
 }
+
+fn replay_partition(edit configurations: combinatorics.PartitionCursor<Text>, logged: [List<Text>]) {
+$recipe
+}
 END
 
 cat > src/main.tests <<'END'
 import local/combinatorics {
-  Cursor, combinations, permutations, power_set, product, product_as_written,
+  Cursor, PartitionCursor, combinations, partitions, permutations, power_set, product, product_as_written,
 }
 import system { FakeLog, FakeStdout }
 
@@ -73,6 +77,13 @@ test "the examples of anagrams, shares and a replay print what they say" {
 fn replayed(original: Cursor<Text>, logged: [Text]) -> Text {
   var stdout = FakeStdout.new(), cursor = copy original
   with Console = edit stdout { replay(edit cursor, logged) }
+  expect cursor == original
+  stdout.out.utf8_lossy()
+}
+
+fn replayed_partition(original: PartitionCursor<Text>, logged: [List<Text>]) -> Text {
+  var stdout = FakeStdout.new(), cursor = copy original
+  with Console = edit stdout { replay_partition(edit cursor, logged) }
   expect cursor == original
   stdout.out.utf8_lossy()
 }
@@ -123,6 +134,16 @@ test "the recipe replays any position of a sequence whose total overflows" (draw
       list = try moved.next()
       expect replayed(moved, list) == "replaying {position}: {list}\n"
     }
+  }
+}
+
+test "the recipe does the same for partitions" (drawn: Position) {
+  var moved = partitions(names(30), ascending)
+  for position in [Int.max_value() - drawn, drawn] {
+    moved.jump_to(position)
+    blocks = try moved.next()
+    expect replayed_partition(moved, blocks.reversed()) == "replaying {position}: {blocks}\n"
+    expect replayed_partition(moved, blocks[1..]) == "{blocks[1..]} is absent\n"
   }
 }
 END

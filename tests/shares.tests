@@ -32,6 +32,13 @@ test "a share keeps to its bounds, and counts from the beginning of the whole se
   expect share.range(3, 5) fails BadRange { start: 3, end: 5 }
 }
 
+test "a jump to the end of a share is accepted, though the next share has what was looked up" {
+  var share = permutations([1, 2, 3], ascending).share(0, 2)
+  expect share.position_of([2, 3, 1], ascending) == 3
+  expect share.jump_to(3) succeeds
+  expect share.next() is none
+}
+
 test "a share may be empty" {
   var last = noon().share(7, 8)
   expect last.bounds() == bounds(6, 6) and last.next() is none
