@@ -129,6 +129,7 @@ These limits apply to all of it:
 - `range` and `share` accept and refuse just what the table under "Cursors" says. They give a cursor over the same sequence, with the bounds in that table, standing at their start. Taken in order, the shares give exactly what stepping through the original's bounds does.
 - `position_of` returns the position of the arrangement whose items equal yours, or an `Overflow` if that doesn't fit. It returns none only if there's no such arrangement. It needs the cursor's own comparison, which has to be consistent over the items that you look up and all the cursor's together.
 - Looking up what `next` gave returns what `position` told just before, and a jump there gives it again.
+- A cursor that was never narrowed, wherever it stands, accepts a jump to any position that its lookup returns, and then gives the arrangement there.
 - All these calls always end, and never panic.
 
 **Partitions.** Stepping is proved. **That the total and lookups are right, and that a jump, a range or a share lands on the right partition, is only tested.** So it isn't proved that the shares give every partition once.
@@ -153,4 +154,4 @@ The tests compare each step, position, total and jump with brute force, for ever
 
 Every range of up to four items is compared with brute force, and so are shares of up to five. Lookups are compared with it for every short list over up to four items, present or not, and for every partition of up to seven, shuffled.
 
-They also check totals, positions and lookups on both sides of the overflow, that steps, jumps and lookups agree at random positions up to 2^63 - 1, and every sequence under `<=` and under comparisons that contradict themselves. test/large.stet runs each sequence on a million items. test/importer.sh releases a program that imports the package, and test/importer_claims.sh and slow/importer_claims.sh each prove one whose claims rest on it.
+They also check totals, positions and lookups on both sides of the overflow, that steps, jumps and lookups agree at random positions up to 2^63 - 1, and every sequence under `<=` and under comparisons that contradict themselves. test/large.stet runs each sequence on a million items. test/readme.sh runs this page's examples, with the replay on every kind of sequence. test/importer.sh releases a program that imports the package, and test/importer_claims.sh and slow/importer_claims.sh each prove one whose claims rest on it.

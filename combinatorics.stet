@@ -584,6 +584,23 @@ pub proof fn own_lists_match<T: Copy>(
   claim cursor.can_look_up(list, before) and cursor.has_match_at(position, list, before)
 }
 
+// The sequence has a list at each position that a lookup returns.
+pub proof fn matches_are_in_the_sequence<T: Copy>(
+  cursor: Cursor<T>,
+  position: Int,
+  given: [T],
+  before: fn(T, T) -> Bool,
+) {
+  require cursor.has_match_at(position, given, before)
+  claim 0 <= position < cursor.exact_total()
+
+  prove every picks: List<Int> {
+    if cursor.family.has(picks) { 0 <= cursor.family.position_of(picks) < cursor.exact_total() }
+  } by {
+    positions_follow_the_order(cursor.family, picks, picks)
+  }
+}
+
 // A place in a sequence of set partitions. It works as a Cursor does, but each arrangement is a
 // list of blocks.
 pub type PartitionCursor<T: Copy> {

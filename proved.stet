@@ -1,7 +1,8 @@
 // Rules about several calls of a cursor, proved on the calls that a user would make.
 
 import ./combinatorics {
-  Cursor, own_lists_match, position_decides_the_cursor, position_decides_the_list,
+  Cursor, matches_are_in_the_sequence, own_lists_match, position_decides_the_cursor,
+  position_decides_the_list,
 }
 import ./orders/bounds { size_of_shares }
 
@@ -73,4 +74,24 @@ pub fn lookup_undoes_next<T: Copy>(
   again = cursor.next() else return proof_only(false)
   proof position_decides_the_list(cursor, position, list, again)
   proof_only(told == position and identical(again, list))
+}
+
+// README.md's recipe for a replay. On a cursor over the whole sequence, wherever it stands, a jump
+// to any position that a lookup returns is accepted, and the next step gives the list that's there.
+pub fn lookups_can_be_replayed<T: Copy>(
+  whole: Cursor<T>,
+  logged: [T],
+  before: fn(T, T) -> Bool,
+) -> ProofOnly<Bool> {
+  proved require whole.exact_start() == 0, whole.exact_end() == whole.exact_total()
+  claim succeeds and result
+
+  found = whole.position_of(logged, before) catch _ { none }
+  position = found else return proof_only(true)
+  proof matches_are_in_the_sequence(whole, position, logged, before)
+
+  var replay = copy whole
+  replay.jump_to(position)
+  list = replay.next() else return proof_only(false)
+  proof_only(whole.has_at(position, list))
 }
