@@ -18,6 +18,7 @@ None.
 12. Adding items to the end of the first list of a product in written order leaves every earlier arrangement at its position.
 13. Following README.md, I can replay every arrangement whose lookup returns a position.
 14. README.md's examples work as shown.
+15. What a refused jump tells me is true of the cursor that refused it.
 
 ## Other rules
 - In written order, an item that equals an earlier one in its list adds nothing. The first one is used, and keeps its place.
@@ -28,5 +29,5 @@ None.
 - The comparison is only called while a cursor is made, and during a lookup.
 - An arrangement that the sequence doesn't have is absent, even if it starts as one whose position overflows does.
 - `==` tells a narrowed cursor from one that was never narrowed, even if its range is the whole sequence. It also tells a product in written order from a sorted one, even if the lists were written sorted.
-- A jump that a narrowed cursor refuses has the same message as any other, "position 5 is outside the sequence".
+- Every refused jump, on a narrowed cursor or a whole one, says "position 5 is outside the cursor's bounds", with its own position.
 - A negative combination size is the caller's mistake, and panics.

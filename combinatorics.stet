@@ -33,7 +33,7 @@ Overflow is Shown {
 pub data OutOfRange { position: Int }
 
 OutOfRange is Shown {
-  fn text(self) -> Text { "position {@position} is outside the sequence" }
+  fn text(self) -> Text { "position {@position} is outside the cursor's bounds" }
 }
 
 // A range ended before it started, or wasn't within the cursor's bounds.
