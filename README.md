@@ -64,7 +64,11 @@ Each function takes items of any type that can be copied, and `before`, which sa
 
 The first five return a `Cursor<T>`, which gives a `List<T>` at each step. All but `product_as_written` come in **dictionary order** by your comparison, and each combination or subset is itself sorted.
 
-`product_as_written` has the same arrangements as `product`, in **written order.** It goes through each list from first to last, as nested loops would, with the last list changing fastest. An item that equals an earlier one in its list is skipped. For the lists `linux macos freebsd` and `release debug`:
+`product_as_written` has the same arrangements as `product`, in **written order.** It goes through each list from first to last, as nested loops would, with the last list changing fastest. An item that equals an earlier one in its list is skipped.
+
+**It still needs a sorting comparison, such as `<`,** which it uses to find repeats and to look items up. `==` and `!=` never put one item ahead of another, so either makes all the items count as equal, and only the first of each list is kept. The lists `linux macos freebsd`, `release debug` and `ipv6 ipv4` then give just `linux release ipv6`, where `<` gives 12 arrangements.
+
+For the lists `linux macos freebsd` and `release debug`, with `<`:
 
 | Position | `product` | `product_as_written` |
 |-|-|-|

@@ -133,6 +133,9 @@ pub fn product<T: Copy>(lists: [List<T>], before: fn(T, T) -> Bool) -> Cursor<T>
 
 // Returns a cursor over the same arrangements as `product`, but goes through each list from first
 // to last, as nested loops would. An item that equals an earlier one in its list is skipped.
+//
+// `before` still has to be a sorting comparison, such as `<`. With `==` or `!=`, all the items
+// count as equal, so only the first of each list is kept, and there's at most one arrangement.
 pub fn product_as_written<T: Copy>(lists: [List<T>], before: fn(T, T) -> Bool) -> Cursor<T> {
   claim never panics
   claim terminates

@@ -54,6 +54,13 @@ test "a repeated item stays where it was first written" {
   expect lines_of(written(["c B C a b"])) == ["c", "B", "a"]
 }
 
+test "== and != aren't refused, and keep only the first item of each list" {
+  lists = lists_of(options)
+  expect lines_of(product_as_written(lists, (a, b) => a == b)) == ["linux release ipv6"]
+  expect lines_of(product_as_written(lists, (a, b) => a != b)) == ["linux release ipv6"]
+  expect product_as_written(lists, (a, b) => a < b).total() == 12
+}
+
 test "no lists give one empty arrangement, and an empty list gives none" {
   expect_sequence(written([]), [[]])
   expect find(written([]), "") == 0
