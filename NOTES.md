@@ -25,7 +25,7 @@ None.
 - A lookup may cost a sort of what it's given. A product's lookup never goes through a whole list, in either order.
 - A comparison written with `<=` means the same as one written with `<`.
 - A comparison that contradicts itself isn't refused. It gives an unspecified order and unspecified ties, so a product or a combination may never offer some item, and rules 11 and 12 don't apply. Each permutation and partition still has every item, and totals, positions, jumps, ranges and shares still agree with the steps.
-- A lookup needs the consistent comparison that the cursor was made with. With any other, its answer is unspecified, and rules 9 and 13 don't apply.
+- A lookup needs the comparison that the cursor was made with, and that has to be consistent over what's looked up too. Any other isn't refused, but its answer is unspecified, and rules 9 and 13 don't apply.
 - The comparison is only called while a cursor is made, and during a lookup.
 - An arrangement that the sequence doesn't have is absent, even if it starts as one whose position overflows does.
 - `==` tells a narrowed cursor from one that was never narrowed, even if its range is the whole sequence. It also tells a product in written order from a sorted one, even if the lists were written sorted.

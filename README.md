@@ -51,7 +51,7 @@ This replays any position that a lookup returns, for partitions too, and leaves 
 demo/main.stet is a whole program that uses shares.
 
 ## The sequences
-Each function takes items of any type that can be copied, and `before`, which says whether one item sorts before another, as for `sort_with`. It has to be a consistent order, which `<` on floats isn't if one is NaN. Nothing checks that, and without it arrangements can silently go missing. Items that it doesn't tell apart are interchangeable. They're used in the order that you gave them, so if case is ignored, the permutations of `b A a` are `Aab`, `Aba` and `bAa`.
+Each function takes items of any type that can be copied, and `before`, which says whether one item sorts before another, as for `sort_with`. It has to be a consistent order, which `<` on floats isn't if one is NaN (see "Floats and NaN"). Nothing checks that, and without it arrangements can silently go missing. Items that it doesn't tell apart are interchangeable. They're used in the order that you gave them, so if case is ignored, the permutations of `b A a` are `Aab`, `Aba` and `bAa`.
 
 | Call | For the items `a a b`, it gives |
 |-|-|
@@ -85,6 +85,20 @@ In written order, adding `aix` to the end of the first list leaves these six whe
 
 With no items there is one permutation, one subset and one partition, each of them empty. So is the one product of no lists, and the one combination of size 0. A product with an empty list has no arrangements, and nor do combinations of more items than there are.
 
+### Floats and NaN
+With `<`, a NaN counts as equal to every number, so it can cost you ordinary values too: the product of the one list `3.0 NaN 1.0 2.0` gives only `3` and `2`. Use this comparison instead, which puts NaN last and counts all NaNs as equal:
+
+```stet
+fn nan_last(a: F64, b: F64) -> Bool { not a.is_nan() and (b.is_nan() or a < b) }
+
+fn print_test_values() {
+  values: List<F64> = [3.0, F64.nan(), 1.0, 2.0, F64.nan()]
+  Console.print("{combinatorics.product([values], nan_last).list()}")  // [[1], [2], [3], [NaN]]
+}
+```
+
+As with `<`, `0.0` and `-0.0` count as equal.
+
 ## Cursors
 A cursor is a value that has its own copy of the items, so you can copy it, store it and compare it with `==`.
 
@@ -101,7 +115,9 @@ A cursor is a value that has its own copy of the items, so you can copy it, stor
 
 Positions always count from the beginning of the whole sequence. `range`, `share` and `position_of` don't move the cursor, or depend on where it stands, and a range or a share can be narrowed again.
 
-Give `position_of` the comparison that made the cursor. Items that compare equal are interchangeable. A combination or a subset may be in any order, and so may a partition's blocks and the items within them.
+Give `position_of` the comparison that made the cursor. It must also be consistent over the items that you look up, together with the cursor's. **One that isn't consistent, or isn't the cursor's own, can give a wrong position or a wrong "absent",** and nothing checks for either. On `product_as_written` of the one list `3.0 1.0 2.0` with `<`, looking up NaN gives the position of `1.0`, and looking up `3.0` with `>` says that it's absent. If you might look up a NaN, use `nan_last` both to make the cursor and to look up.
+
+In a lookup, items that compare equal are interchangeable. A combination or a subset may be in any order, and so may a partition's blocks and the items within them.
 
 Steps, positions, jumps, ranges and lookups all work when the total overflows, and a range of such a sequence can be shared. Prefer `total()` and `jump_to` to an Iterator's `count()` and `get`, which step through every arrangement on the way.
 
@@ -124,6 +140,7 @@ These limits apply to all of it:
 - Sorting loses no item, whatever the comparison answers. But a product then drops repeats, so an inconsistent comparison can still cost it an item.
 - Two items count as equal exactly when neither sorts before the other. Equal items keep the order that you gave them, and a product keeps the first of them in each list.
 - It always ends, and never panics unless you give a negative combination size.
+- `nan_last` is consistent over all floats. It puts NaN last, counts all NaNs as equal, and otherwise agrees with `<`.
 
 **Permutations, combinations, both products and power sets:**
 - `next` gives every distinct arrangement within the cursor's bounds exactly once, in the order described above, and then stays finished. It gives none from outside them.

@@ -328,7 +328,8 @@ fn Cursor.narrowed(self, bounds: Bounds) -> Cursor<T> {
 }
 
 // Returns the position of an arrangement in the whole sequence, or none if it isn't there. A
-// combination or a subset may be in any order. `before` has to be the cursor's own comparison.
+// combination or a subset may be in any order. `before` has to be the cursor's own comparison, and
+// consistent over the given items too, or the answer may be wrong.
 pub fn Cursor.position_of(self, arrangement: [T], before: fn(T, T) -> Bool) -> Int? fails Overflow {
   claim never panics
   claim terminates
@@ -810,7 +811,8 @@ fn PartitionCursor.narrowed(self, bounds: Bounds) -> PartitionCursor<T> {
 }
 
 // Returns the position of a partition in the whole sequence, or none if it isn't there. The blocks
-// and their items may be in any order. `before` has to be the cursor's own comparison.
+// and their items may be in any order. `before` has to be the cursor's own comparison, and
+// consistent over the given items too, or the answer may be wrong.
 pub fn PartitionCursor.position_of(self, blocks: [List<T>], before: fn(T, T) -> Bool) -> Int?
     fails Overflow {
   claim terminates

@@ -1,5 +1,5 @@
 #!/bin/sh
-# Builds a program from README.md's own examples, and tests it, so that they work as shown.
+# Builds a program from README.md's own examples, to prove and test that they work as shown.
 set -eu
 
 package=$(pwd)
@@ -39,6 +39,14 @@ $recipe
 
 fn replay_partition(edit configurations: combinatorics.PartitionCursor<Text>, logged: [List<Text>]) {
 $recipe
+}
+
+$(example 'fn nan_last')
+
+pub proof fn nan_last_orders_all_floats(items: [F64], a: F64, b: F64) {
+  claim is_strict_weak_order(items, nan_last)
+  claim if a.is_nan() { not nan_last(a, b) and nan_last(b, a) == not b.is_nan() }
+  claim if not a.is_nan() and not b.is_nan() { nan_last(a, b) == (a < b) }
 }
 END
 
@@ -146,6 +154,24 @@ test "the recipe does the same for partitions" (drawn: Position) {
     expect replayed_partition(moved, blocks[1..]) == "{blocks[1..]} is absent\n"
   }
 }
+
+test "the example of floats prints what it says" {
+  var stdout = FakeStdout.new()
+  with Console = edit stdout { print_test_values() }
+  expect stdout.out.utf8_lossy() == "[[1], [2], [3], [NaN]]\n"
+}
+
+test "with nan_last, NaN is one more value, whatever its bits" {
+  nan = each(F64.nan(), -F64.nan(), F64.from_bits(0x7ff0_0000_0000_0001))
+  values: List<F64> = [3.0, F64.nan(), 1.0, 2.0, nan]
+  written = product_as_written([values], nan_last)
+  expect "{(copy written).list()}" == "[[3], [NaN], [1], [2]]"
+  expect written.position_of([nan], nan_last) == 1
+  expect "{product([values], nan_last).list()}" == "[[1], [2], [3], [NaN]]"
+  expect permutations(values, nan_last).total() == 60
+  expect product_as_written([[3.0, 1.0, 2.0]], nan_last).position_of([nan], nan_last) is none
+}
 END
 
+stet prove --thorough
 stet test --thorough

@@ -113,3 +113,12 @@ test "a lookup survives a comparison that isn't the cursor's" (answers: u32, ran
     if position is some(found) { expect 0 <= found < splits.total() }
   }
 }
+
+// These answers are unspecified. They're here so that README.md's warnings stay true.
+test "a NaN under <, or another comparison, isn't refused, and gives what README.md warns of" {
+  expect product([[3.0, F64.nan(), 1.0, 2.0]], (a, b) => a < b).list() == [[3.0], [2.0]]
+
+  written = product_as_written([[3.0, 1.0, 2.0]], (a, b) => a < b)
+  expect written.position_of([F64.nan()], (a, b) => a < b) == 1
+  expect written.position_of([3.0], (a, b) => a > b) is none
+}
