@@ -163,6 +163,25 @@ These limits apply to all of it:
 
 **In your own proofs,** a function can claim that these calls end or never panic, as far as that's promised above. Stet then proves what that claim relies on for your types, and no more. But a program that says `must not panic` can't use a cursor, and one that says `must terminate` can't use partitions, because Stet can't show those lines from the package's claims.
 
+Each call ends, but **Stet can't prove that a `for` over a cursor ends,** nor a call that loops for you, such as `list()`. For a cursor of lists, write a `while` that says how many arrangements are left:
+
+```stet
+fn count_sorted(take cursor: combinatorics.Cursor<Int>) -> Int {
+  claim terminates
+
+  var count = 0
+  while cursor.next() is some(list) {
+    decreases cursor.exact_end() - cursor.exact_position()
+
+    if list.is_sorted() { count += 1 }
+  }
+
+  count
+}
+```
+
+`exact_end()` and `exact_position()` are only for proofs. They cost nothing at run time and never overflow, so this works on any `Cursor`, whole or narrowed. A `PartitionCursor` doesn't have them. The loop's body has to end too, and Stet doesn't prove that of one that may wait, as printing can.
+
 ## What's checked at run time
 - Every partition jump, range or share checks that it found a partition that stepping also gives, and panics otherwise.
 - A negative combination size panics.
@@ -175,4 +194,4 @@ The tests compare each step, position, total and jump with brute force, for ever
 
 Every range of up to four items is compared with brute force, and so are shares of up to five. Lookups are compared with it for every short list over up to four items, present or not, and for every partition of up to seven, shuffled.
 
-They also check totals, positions and lookups on both sides of the overflow, that steps, jumps and lookups agree at random positions up to 2^63 - 1, and every sequence under `<=` and under comparisons that contradict themselves. test/large.stet runs each sequence on a million items. test/readme.sh runs this page's examples, with the replay on every kind of sequence. test/importer.sh releases a program that imports the package, and test/importer_claims.sh and slow/importer_claims.sh each prove one whose claims rest on it.
+They also check totals, positions and lookups on both sides of the overflow, that steps, jumps and lookups agree at random positions up to 2^63 - 1, and every sequence under `<=` and under comparisons that contradict themselves. test/large.stet runs each sequence on a million items. test/readme.sh makes a program of this page's examples, proves its claims and runs it, with the replay on every kind of sequence. test/importer.sh releases a program that imports the package, and test/importer_claims.sh and slow/importer_claims.sh each prove one whose claims rest on it.

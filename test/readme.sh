@@ -48,6 +48,8 @@ pub proof fn nan_last_orders_all_floats(items: [F64], a: F64, b: F64) {
   claim if a.is_nan() { not nan_last(a, b) and nan_last(b, a) == not b.is_nan() }
   claim if not a.is_nan() and not b.is_nan() { nan_last(a, b) == (a < b) }
 }
+
+$(example 'claim terminates')
 END
 
 cat > src/main.tests <<'END'
@@ -170,6 +172,13 @@ test "with nan_last, NaN is one more value, whatever its bits" {
   expect "{product([values], nan_last).list()}" == "[[1], [2], [3], [NaN]]"
   expect permutations(values, nan_last).total() == 60
   expect product_as_written([[3.0, 1.0, 2.0]], nan_last).position_of([nan], nan_last) is none
+}
+
+test "the loop that's proved to end goes through a cursor's bounds, even if its total overflows" {
+  expect count_sorted(product([[1, 2, 3], [1, 2, 3]], (a, b) => a < b)) == 6
+
+  subsets = power_set(List.filled_by(70, i => i), (a, b) => a < b)
+  expect count_sorted(subsets.range(Int.max_value() - 5, Int.max_value())) == 5
 }
 END
 
