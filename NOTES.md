@@ -27,6 +27,7 @@ None.
 - A comparison that contradicts itself isn't refused. It gives an unspecified order and unspecified ties, so a product or a combination may never offer some item, and rules 11 and 12 don't apply. Each permutation and partition still has every item, and totals, positions, jumps, ranges and shares still agree with the steps.
 - A lookup needs the comparison that the cursor was made with, and that has to be consistent over what's looked up too. Any other isn't refused, but its answer is unspecified, and rules 9 and 13 don't apply.
 - The comparison is only called while a cursor is made, and during a lookup.
+- A range or a jump near the start of the partitions may cost a count, even where stepping there would be quick.
 - An arrangement that the sequence doesn't have is absent, even if it starts as one whose position overflows does.
 - `==` tells a narrowed cursor from one that was never narrowed, even if its range is the whole sequence. It also tells a product in written order from a sorted one, even if the lists were written sorted.
 - Every refused jump, on a narrowed cursor or a whole one, says "position 5 is outside the cursor's bounds", with its own position.

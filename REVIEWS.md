@@ -1,4 +1,5 @@
 # Reviews
+The owner has since settled all six questions below, and README.md and NOTES.md have the answers.
 
 ## 2027-01-06, at 6843da5
 **No bug found.** I tried these from programs that import the package, against models written for this review:
