@@ -1,4 +1,4 @@
-// What every kind of cursor has to do.
+// What every kind of cursor has to do, and the items and comparisons that the tests share.
 
 import combinatorics { Cursor, OutOfRange, PartitionCursor }
 
@@ -7,7 +7,12 @@ pub const last_position = Int.max_value()
 // A position that has another after it.
 pub type Position = Int where 0 <= it < last_position
 
+// How many times an item repeats, in a hand whose partitions are quick to count.
+pub type Copies = Int where 0 <= it <= 5
+
 pub fn numbers(count: Int) -> List<Int> { List.filled_by(count, i => i) }
+
+pub fn from_one_to(last: Int) -> List<Int> { numbers(last).map(n => n + 1) }
 
 // Returns `copies[0]` zeros, `copies[1]` ones, and so on.
 pub fn repeated(copies: [Int]) -> List<Int> {
@@ -15,6 +20,13 @@ pub fn repeated(copies: [Int]) -> List<Int> {
 }
 
 pub fn ascending(a: Int, b: Int) -> Bool { a < b }
+
+pub fn ignoring_case(a: Str, b: Str) -> Bool { a.lower_ascii() < b.lower_ascii() }
+
+// Looks up the arrangement that's written on this line, in a cursor that ignores case.
+pub fn find(cursor: Cursor<Str>, line: Str) -> Int? {
+  cursor.position_of(line.words().list(), ignoring_case)
+}
 
 // Checks a new cursor's steps, positions and total, and a jump to each position, against the whole
 // sequence.

@@ -3,7 +3,7 @@ import combinatorics {
 }
 import random
 import ./brute_force { Card, by_rank, cards, hands_in_every_order }
-import ./checks { ascending, expect_partitions, expect_sequence, numbers }
+import ./checks { ascending, expect_partitions, expect_sequence, ignoring_case, numbers }
 
 // Checks all six sequences of a hand. `before` has to order the cards by rank.
 fn expect_brute_force(hand: List<Card>, before: fn(Card, Card) -> Bool) {
@@ -42,13 +42,11 @@ test "equal items keep their order in a long hand, with < or <=" (seed: u64) {
   expect permutations(hand, (a, b) => a.rank <= b.rank) == permutations(hand, by_rank)
 }
 
-fn ignoring_case(a: Text, b: Text) -> Bool { a.lower_ascii() < b.lower_ascii() }
-
 test "equal items are used in the order that they were given" {
   words: List<Text> = ["b", "A", "a"]
   expect permutations(words, ignoring_case).map(list => list.join("")) == ["Aab", "Aba", "bAa"]
   expect combinations(words, 2, ignoring_case).map(list => list.join("")) == ["Aa", "Ab"]
-  expect product([words], ignoring_case).map(list => list.join("")) == ["A", "b"]
+  expect product<Text>([words], ignoring_case).map(list => list.join("")) == ["A", "b"]
 }
 
 test "the comparison sets the order" {

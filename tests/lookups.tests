@@ -1,13 +1,9 @@
 import combinatorics {
-  Cursor, Overflow, combinations, permutations, power_set, product, product_as_written,
+  Overflow, combinations, permutations, power_set, product, product_as_written,
 }
 import ./brute_force { Card, by_rank, cards, hands }
-import ./checks { Position, arrangement_at, ascending, last_position, numbers }
-
-fn ignoring_case(a: Str, b: Str) -> Bool { a.lower_ascii() < b.lower_ascii() }
-
-fn find(cursor: Cursor<Str>, letters: Str) -> Int? {
-  cursor.position_of(letters.words().list(), ignoring_case)
+import ./checks {
+  Position, arrangement_at, ascending, find, from_one_to, ignoring_case, last_position, numbers,
 }
 
 test "a permutation is found by items that are equal to its own" {
@@ -80,8 +76,6 @@ test "any short list is where a search of brute force finds it, or else is absen
 test "a lookup with <= is the same as one with <" {
   for hand in hands(3) { expect_lookups(hand, (a, b) => a.rank <= b.rank) }
 }
-
-fn from_one_to(last: Int) -> List<Int> { numbers(last).map(n => n + 1) }
 
 test "a position that overflows can be told from an absent arrangement" {
   subsets = power_set(from_one_to(64), ascending)

@@ -1,26 +1,31 @@
 import combinatorics { Overflow, PartitionCursor, partitions }
 import random
 import ./brute_force { Card, by_rank, cards, hands, hands_in_every_order }
-import ./checks { Position, ascending, last_position, numbers, repeated }
+import ./checks { Copies, Position, ascending, from_one_to, last_position, numbers, repeated }
 
 // Blocks are separated by `|`.
-fn find(cursor: PartitionCursor<Char>, blocks: Str) -> Int? {
+fn find_partition(cursor: PartitionCursor<Char>, blocks: Str) -> Int? {
   cursor.position_of(blocks.split('|').map(block => block.char_list()), (a, b) => a < b)
 }
 
 test "a partition's blocks, and the items within them, may be in any order" {
   cursor = partitions("aab".char_list(), (a, b) => a < b)
-  expect find(cursor, "a|ab") == 1 and find(cursor, "aa|b") == 2 and find(cursor, "a|b|a") == 3
-  expect find(cursor.range(1, 2), "aba") == 0 and find(cursor.range(1, 2), "a|a|b") == 3
+  expect find_partition(cursor, "a|ab") == 1
+    and find_partition(cursor, "aa|b") == 2
+    and find_partition(cursor, "a|b|a") == 3
+  expect find_partition(cursor.range(1, 2), "aba") == 0
+    and find_partition(cursor.range(1, 2), "a|a|b") == 3
 
   letters = partitions("mississippi".char_list(), (a, b) => a < b)
-  expect letters.total() == 6033 and find(letters, "miss|iss|ippi") == 2230
+  expect letters.total() == 6033 and find_partition(letters, "miss|iss|ippi") == 2230
 }
 
 test "other blocks are absent" {
   cursor = partitions("aab".char_list(), (a, b) => a < b)
-  expect find(cursor, each("ab", "aab|", "|aab", "", "aab|a", "ab|b", "aa|c", "bb|c", "aaa"))
-    is none
+  expect find_partition(
+    cursor,
+    each("ab", "aab|", "|aab", "", "aab|a", "ab|b", "aa|c", "bb|c", "aaa"),
+  ) is none
   expect cursor.position_of([], (a, b) => a < b) is none
 }
 
@@ -66,7 +71,7 @@ test "a partition is found just when it has the cursor's ranks, with < or <=" {
 fn all_alone(items: [Int]) -> List<List<Int>> { items.map(item => [item].list()) }
 
 test "a partition whose position overflows can be told from an absent one" {
-  items = numbers(30).map(n => n + 1)
+  items = from_one_to(30)
   cursor = partitions(items, ascending)
   expect cursor.position_of([[30], copy items[..29]], ascending) == 1
   expect cursor.position_of(all_alone(items), ascending) fails Overflow {}
@@ -82,8 +87,6 @@ test "the first partition that overflows is one past the largest Int" {
   beyond = cursor.next() else panic("the total overflows")
   expect cursor.position_of(beyond, ascending) fails Overflow {}
 }
-
-type Copies = Int where 0 <= it <= 5
 
 test "far into a long sequence, a lookup undoes a jump" (a: Copies, b: Copies, position: Position) {
   var cursor = partitions(numbers(30) + repeated([a, b]), ascending)

@@ -1,6 +1,6 @@
 import combinatorics { OutOfRange, Overflow, partitions }
 import ./brute_force { by_rank, cards, hands }
-import ./checks { Position, ascending, expect_partitions, last_position, numbers, repeated }
+import ./checks { Copies, Position, ascending, expect_partitions, last_position, numbers, repeated }
 
 test "partitions go from one block to a block for each item" {
   expect partitions([3, 1, 2], ascending).list()
@@ -115,8 +115,6 @@ fn count_by_blocks(copies: [Int]) -> Int {
 
   ways[amounts[amounts.size - 1]]
 }
-
-type Copies = Int where 0 <= it <= 5
 
 test "totals too large for brute force match a count by blocks" (
   a: Copies,

@@ -1,8 +1,8 @@
 import combinatorics { Overflow, partitions, power_set, product }
-import ./checks { ascending, last_position, numbers }
+import ./checks { ascending, from_one_to, last_position, numbers }
 
 test "a position overflows after the largest Int, and stepping goes on" {
-  var cursor = power_set(numbers(64).map(n => n + 1), ascending)
+  var cursor = power_set(from_one_to(64), ascending)
   cursor.jump_to(last_position)
   expect cursor.position() == last_position
   expect cursor.next() == [1, 63, 64]

@@ -1,21 +1,17 @@
 import combinatorics { Bounds, Cursor, OutOfRange, Overflow, product, product_as_written }
 import random
 import ./brute_force { by_rank, cards, hands_in_every_order }
-import ./checks { arrangement_at, ascending, expect_sequence, last_position, numbers }
+import ./checks {
+  arrangement_at, ascending, expect_sequence, find, ignoring_case, last_position, numbers,
+}
 
 const options = ["linux macos freebsd", "release debug", "ipv6 ipv4"]
-
-fn ignoring_case(a: Str, b: Str) -> Bool { a.lower_ascii() < b.lower_ascii() }
 
 fn lists_of(lines: [Str]) -> List<List<Str>> { lines.map(line => line.words().list()) }
 
 fn written(lines: [Str]) -> Cursor<Str> { product_as_written(lists_of(lines), ignoring_case) }
 
 fn lines_of(take cursor: Cursor<Str>) -> List<Text> { (take cursor).map(list => list.join(" ")) }
-
-fn find(cursor: Cursor<Str>, line: Str) -> Int? {
-  cursor.position_of(line.words().list(), ignoring_case)
-}
 
 test "each list goes from first to last, and the last list changes fastest" {
   lines = lines_of(written(options))

@@ -4,7 +4,7 @@ import combinatorics {
 }
 import tasks
 import ./brute_force { Card, by_rank, hands }
-import ./checks { Position, ascending, last_position, numbers }
+import ./checks { Position, ascending, from_one_to, last_position, numbers }
 
 fn noon() -> Cursor<Char> { permutations("noon".char_list(), (a, b) => a < b) }
 
@@ -63,7 +63,7 @@ test "a share of a long sequence can be shared again" {
 }
 
 test "when the total overflows, only a range can be shared" {
-  whole = permutations(numbers(21).map(n => n + 1), ascending)
+  whole = permutations(from_one_to(21), ascending)
   expect whole.bounds() fails Overflow {}
   expect whole.share(0, 2) fails Overflow {}
 
