@@ -147,7 +147,7 @@ test "the recipe replays any position of a sequence whose total overflows" (draw
   }
 }
 
-test "the recipe does the same for partitions" (drawn: Position) {
+test "the recipe replays any partition when the total overflows, or says that it's absent" (drawn: Position) {
   var moved = partitions(names(30), ascending)
   for position in [Int.max_value() - drawn, drawn] {
     moved.jump_to(position)

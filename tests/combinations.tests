@@ -31,7 +31,7 @@ test "a negative size panics" {
   }
 }
 
-test "the total is exact up to the last one that fits" {
+test "a total of combinations is exact up to the last one that fits" {
   expect combinations(numbers(66), 33, ascending).total() == 7_219_428_434_016_265_740
   expect combinations(numbers(67), 33, ascending).total() fails Overflow {}
 
@@ -48,14 +48,14 @@ test "the total is exact up to the last one that fits" {
   }
 }
 
-test "steps and jumps work when the total overflows" {
+test "steps and jumps among combinations work when the total overflows" {
   var cursor = combinations(numbers(1000), 10, ascending)
   cursor.jump_to(last_position)
   expect cursor.next() == [0, 1, 61, 114, 248, 351, 500, 627, 694, 865]
   expect cursor.next() == [0, 1, 61, 114, 248, 351, 500, 627, 694, 866]
 }
 
-test "far into a long sequence, a step matches a jump" (
+test "far into the combinations, a step matches a jump" (
   extra: List<u8>,
   more: u8,
   position: Position,

@@ -101,7 +101,7 @@ test "a position is exact when the total overflows" {
     == 2_432_902_008_176_640_000
 }
 
-test "far into a long sequence, a lookup undoes a jump" (extra: List<u8>, position: Position) {
+test "far into a sequence of lists, a lookup undoes a jump" (extra: List<u8>, position: Position) {
   items = numbers(80).map(n => n % 70) + extra.map(n => Int(n % 90))
   for cursor in [
     permutations(items, ascending),

@@ -20,7 +20,7 @@ test "a partition's blocks, and the items within them, may be in any order" {
   expect letters.total() == 6033 and find_partition(letters, "miss|iss|ippi") == 2230
 }
 
-test "other blocks are absent" {
+test "blocks that aren't a partition of the cursor's items are absent" {
   cursor = partitions("aab".char_list(), (a, b) => a < b)
   expect find_partition(
     cursor,
@@ -88,7 +88,7 @@ test "the first partition that overflows is one past the largest Int" {
   expect cursor.position_of(beyond, ascending) fails Overflow {}
 }
 
-test "far into a long sequence, a lookup undoes a jump" (a: Copies, b: Copies, position: Position) {
+test "far into the partitions, a lookup undoes a jump" (a: Copies, b: Copies, position: Position) {
   var cursor = partitions(numbers(30) + repeated([a, b]), ascending)
   cursor.jump_to(position)
   expect cursor.next() is some(blocks)

@@ -18,7 +18,7 @@ test "partitions match brute force" {
   }
 }
 
-test "a refused jump leaves the cursor where it was" {
+test "a refused jump leaves a partition cursor where it was" {
   var cursor = partitions([1, 2, 3], ascending)
   cursor.jump_to(3)
   position = each(-1, 6, last_position)
@@ -38,7 +38,7 @@ test "removing duplicates early doesn't change what brute force gives" {
   }
 }
 
-test "hands of 9 to 30 items match brute force" {
+test "the partitions of 9 to 30 items match brute force" {
   shapes: List<List<Int>> = [
     [30],
     [20, 1],
@@ -69,7 +69,7 @@ test "hands of 9 to 30 items match brute force" {
   }
 }
 
-test "the total is exact up to the last one that fits" {
+test "a total of partitions is exact up to the last one that fits" {
   // These are the Bell number B(25), the partition number p(405), and term 14 of OEIS A020555.
   expect partitions(numbers(25), ascending).total() == 4_638_590_332_229_999_353
   expect partitions(repeated([405]), ascending).total() == 9_147_679_068_859_117_602
@@ -80,7 +80,7 @@ test "the total is exact up to the last one that fits" {
   expect partitions(repeated(List.filled(15, 2)), ascending).total() fails Overflow {}
 }
 
-test "the total is exact up to the longest run that fits after a few rare items" {
+test "a total of partitions is exact up to the longest run that fits after a few rare items" {
   // These were worked out separately, by the method of count_by_blocks.
   expect partitions(repeated([1, 361]), ascending).total() == 8_949_418_236_434_085_683
   expect partitions(repeated([2, 329]), ascending).total() == 8_841_947_236_245_318_561
@@ -91,7 +91,7 @@ test "the total is exact up to the longest run that fits after a few rare items"
   expect partitions(repeated([1, 1, 322]), ascending).total() fails Overflow {}
 }
 
-test "an overflow is found without a long search" {
+test "a total of partitions that overflows is found without a long search" {
   for items in [numbers(5000), repeated([5000]), repeated([2000, 1, 2000])] {
     expect partitions(items, ascending).total() fails Overflow {}
   }
@@ -152,7 +152,7 @@ test "the last partition has a block for each item" {
   expect cursor.next() is none
 }
 
-test "steps and jumps work when the total overflows" {
+test "steps and jumps among partitions work when the total overflows" {
   var cursor = partitions(numbers(30), ascending)
   cursor.jump_to(last_position)
   expect cursor.next() == [
@@ -204,6 +204,6 @@ test "anywhere among repeated items, steps match a jump" (
   expect_steps_match_jump(items, position, min(200, total - position))
 }
 
-test "far into a long sequence, a step matches a jump" (a: Copies, b: Copies, position: Position) {
+test "far into the partitions, a step matches a jump" (a: Copies, b: Copies, position: Position) {
   expect_steps_match_jump(numbers(30) + repeated([a, b]), position, 1)
 }

@@ -37,7 +37,7 @@ test "a finished cursor stays finished" {
   expect cursor.next() is none and cursor.next() is none
 }
 
-test "the total is exact up to the last one that fits" {
+test "a total of permutations is exact up to the last one that fits" {
   expect permutations(numbers(20), ascending).total() == 2_432_902_008_176_640_000
   expect permutations(numbers(21), ascending).total() fails Overflow {}
 
@@ -47,7 +47,7 @@ test "the total is exact up to the last one that fits" {
   expect permutations(List.filled(1000, 0) + [1], ascending).total() == 1001
 }
 
-test "steps and jumps work when the total overflows" {
+test "steps and jumps among permutations work when the total overflows" {
   var cursor = permutations(numbers(22), ascending)
   cursor.jump_to(last_position)
   expect cursor.next()
@@ -62,7 +62,7 @@ test "the last permutation is the items in reverse" {
   expect arrangement_at(cursor, cursor.total()) is none
 }
 
-test "far into a long sequence, a step matches a jump" (extra: List<u8>, position: Position) {
+test "far into the permutations, a step matches a jump" (extra: List<u8>, position: Position) {
   items = numbers(70).map(n => n % 2) + extra.map(n => Int(n % 8))
   expect_step_matches_jump(permutations(items, ascending), position)
 }

@@ -14,7 +14,7 @@ test "a position overflows after the largest Int, and stepping goes on" {
   expect cursor.position() == 5
 }
 
-test "a partition's position overflows in the same way" {
+test "a partition's position overflows after the largest Int, and stepping goes on" {
   var cursor = partitions(numbers(30), ascending)
   cursor.jump_to(last_position - 1)
   expect cursor.next() is not none and cursor.position() == last_position

@@ -14,7 +14,7 @@ test "power sets match brute force" {
   }
 }
 
-test "the total is exact up to the last one that fits" {
+test "a total of subsets is exact up to the last one that fits" {
   expect power_set(numbers(62), ascending).total() == 1 << 62
   expect power_set(numbers(63), ascending).total() fails Overflow {}
   expect power_set(numbers(78).map(n => n / 2), ascending).total() == 4_052_555_153_018_976_267
@@ -22,7 +22,7 @@ test "the total is exact up to the last one that fits" {
   expect power_set(numbers(80).map(n => n / 2), ascending).total() fails Overflow {}
 }
 
-test "steps and jumps work when the total overflows" {
+test "steps and jumps among subsets work when the total overflows" {
   // After the empty subset come the 2^63 that have the first item.
   var cursor = power_set(numbers(64), ascending)
   cursor.jump_to(last_position)
@@ -31,7 +31,7 @@ test "steps and jumps work when the total overflows" {
   expect cursor.next() == [1]
 }
 
-test "far into a long sequence, a step matches a jump" (extra: List<u8>, position: Position) {
+test "far into the subsets, a step matches a jump" (extra: List<u8>, position: Position) {
   items = numbers(63) + extra.map(n => Int(n % 70))
   expect_step_matches_jump(power_set(items, ascending), position)
 }

@@ -34,7 +34,7 @@ test "a total of exactly the largest Int fits, and its end can be reached" {
   expect cursor.next() is none
 }
 
-test "a total of one more overflows, and its last tuple can be reached" {
+test "a total of one more than the largest Int overflows, and its last tuple can be reached" {
   var cursor = product(List.filled(63, numbers(2)), ascending)
   expect cursor.total() fails Overflow {}
   cursor.jump_to(last_position)
@@ -42,14 +42,14 @@ test "a total of one more overflows, and its last tuple can be reached" {
   expect cursor.next() is none
 }
 
-test "stepping goes on beyond the last position" {
+test "stepping through a product goes on beyond the last position that fits" {
   var cursor = product(List.filled(64, numbers(2)), ascending)
   cursor.jump_to(last_position)
   expect cursor.next() == [0] + List.filled(63, 1)
   expect cursor.next() == [1] + List.filled(63, 0)
 }
 
-test "far into a long sequence, a step matches a jump" (sizes: List<u8>, position: Position) {
+test "far into a product, a step matches a jump" (sizes: List<u8>, position: Position) {
   lists = List.filled(63, numbers(2)) + sizes.map(size => numbers(Int(size % 5) + 1))
   expect_step_matches_jump(product(lists, ascending), position)
 }

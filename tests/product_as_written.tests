@@ -84,7 +84,7 @@ test "jumps, steps and lookups in written order work when the total overflows" {
 
 const built_early = product_as_written([[2, 1]], ascending)
 
-test "it can be a constant, as a sorted product can" { expect_sequence(built_early, [[2], [1]]) }
+test "a product in written order can be a constant" { expect_sequence(built_early, [[2], [1]]) }
 
 test "products in written order match nested loops" {
   for a in hands_in_every_order(3) {

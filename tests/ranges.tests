@@ -109,7 +109,7 @@ test "ranges work up to the largest Int when the total overflows" {
   expect range.position() == last_position
 }
 
-test "so do ranges of partitions" {
+test "ranges of partitions work up to the largest Int when the total overflows" {
   var whole = partitions(numbers(30), ascending)
   expect whole.bounds() fails Overflow {}
   expect whole.range(-1, 0) fails BadRange { .. }

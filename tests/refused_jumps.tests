@@ -17,13 +17,13 @@ test "a share doesn't say that another share's position is outside the sequence"
   expect share.next() == [1, 3, 2]
 }
 
-test "a whole cursor refuses in the same words" {
+test "a whole cursor says that a refused jump is outside its bounds" {
   var whole = permutations([1, 2, 3], ascending)
   expect refusal(() => whole.jump_to(7)) == "position 7 is outside the cursor's bounds"
   expect refusal(() => whole.jump_to(-1)) == "position -1 is outside the cursor's bounds"
 }
 
-test "so does a range of partitions" {
+test "a range of partitions says that a refused jump is outside its bounds" {
   var range = partitions(["a", "a", "b"], (a, b) => a < b).range(1, 3)
   expect range.next() == [["b", "a"], ["a"]]
   expect refusal(() => range.jump_to(0)) == "position 0 is outside the cursor's bounds"
