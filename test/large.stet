@@ -2,8 +2,9 @@
 // Anything that took quadratic time, or recursed once for each item, would never get through.
 
 import combinatorics {
-  Cursor, combinations, partitions, permutations, power_set, product, product_as_written,
+  Cursor, Overflow, combinations, partitions, permutations, power_set, product, product_as_written,
 }
+import ../tests/any_cursor { AnyCursor }
 
 const million = 1_000_000
 const far = Int.max_value() - 1
@@ -19,7 +20,14 @@ fn ascending(a: Int, b: Int) -> Bool { a < b }
 // Returns `count` items, which take `kinds` values in turn.
 fn items(count: Int, kinds: Int) -> List<Int> { List.filled_by(count, i => i % kinds) }
 
-fn check_lists(name: Str, take cursor: Cursor<Int>, expected_total: Int?) {
+// Checks the total, and a jump, a step, a lookup and a share far into the sequence.
+fn check_cursor<C: AnyCursor of Copy + Equal>(
+  name: Str,
+  take cursor: C,
+  expected_total: Int?,
+  position_of: fn(C, C.Item) -> Int? fails Overflow,
+  tries_a_share: Bool = true,
+) {
   start = Clock.monotonic()
   total: Int? = cursor.total() catch _ { none }
   check(total == expected_total, "the total of {name}")
@@ -30,35 +38,29 @@ fn check_lists(name: Str, take cursor: Cursor<Int>, expected_total: Int?) {
   cursor.jump_to(position)
   found = cursor.next() else fail Mismatch { what: "a step in {name}" }
   check(cursor == jumped and cursor.position() == position + 1, "a jump in {name}")
-  check(cursor.position_of(found, ascending) == position, "a lookup in {name}")
+  check(position_of(cursor, found) == position, "a lookup in {name}")
 
-  share = jumped.range(0, position + 1).share(position, position + 1)
-  check(share.list() == [found], "a share of {name}")
-  Console.print("{name}: {Clock.monotonic() - start}")
-}
-
-fn check_partitions(count: Int, kinds: Int, expected_total: Int?) {
-  name = "partitions of {count} items of {kinds} kinds"
-  start = Clock.monotonic()
-  var cursor = partitions(items(count, kinds), ascending)
-  total: Int? = cursor.total() catch _ { none }
-  check(total == expected_total, "the total of {name}")
-
-  position = if total is some(known) { known / 3 } else { far }
-  var jumped = copy cursor
-  jumped.jump_to(position + 1)
-  cursor.jump_to(position)
-  found = cursor.next() else fail Mismatch { what: "a step in {name}" }
-  check(cursor == jumped and cursor.position() == position + 1, "a jump in {name}")
-  check(cursor.position_of(found, ascending) == position, "a lookup in {name}")
-
-  // For the small hands, this would only repeat the same slow counts three more times.
-  if count == million {
+  if tries_a_share {
     share = jumped.range(0, position + 1).share(position, position + 1)
     check(share.list() == [found], "a share of {name}")
   }
 
   Console.print("{name}: {Clock.monotonic() - start}")
+}
+
+fn check_lists(name: Str, take cursor: Cursor<Int>, expected_total: Int?) {
+  check_cursor(name, cursor, expected_total, (moved, list) => moved.position_of(list, ascending))
+}
+
+fn check_partitions(count: Int, kinds: Int, expected_total: Int?) {
+  check_cursor(
+    "partitions of {count} items of {kinds} kinds",
+    partitions(items(count, kinds), ascending),
+    expected_total,
+    (moved, blocks) => moved.position_of(blocks, ascending),
+    // For the small hands, a share would only repeat the same slow counts three more times.
+    tries_a_share: count == million,
+  )
 }
 
 // The last arrangements are the farthest from sorted, and a lookup has to see that they overflow.

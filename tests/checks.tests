@@ -1,6 +1,7 @@
 // What every kind of cursor has to do, and the items and comparisons that the tests share.
 
-import combinatorics { Cursor, OutOfRange, PartitionCursor }
+import combinatorics { Cursor, OutOfRange }
+import ./any_cursor { AnyCursor }
 
 pub const last_position = Int.max_value()
 
@@ -30,35 +31,13 @@ pub fn find(cursor: Cursor<Str>, line: Str) -> Int? {
 
 // Checks a new cursor's steps, positions and total, and a jump to each position, against the whole
 // sequence.
-pub fn expect_sequence<T: Copy + Equal>(start: Cursor<T>, expected: [List<T>]) {
-  var stepped = copy start, jumped = copy start
-  for position in 0..=expected.size {
-    jumped.jump_to(position)
-    expect jumped == stepped and stepped.position() == position
-    expect stepped.total() == expected.size
-
-    for refused in [-1, expected.size + 1, last_position] {
-      expect jumped.jump_to(refused) fails OutOfRange { position: refused }
-      expect jumped == stepped
-    }
-
-    expect stepped.next() == expected.get(position)
-  }
-
-  expect stepped.position() == expected.size
-  jumped.jump_to(0)
-  expect jumped == start
-}
-
-// The same checks, for the other type of cursor.
-pub fn expect_partitions<T: Copy + Equal>(start: PartitionCursor<T>, expected: [List<List<T>>]) {
+pub fn expect_sequence<C: AnyCursor of Copy + Equal>(start: C, expected: [C.Item]) {
   var stepped = copy start, jumped = copy start
   for position in 0..=expected.size {
     jumped.jump_to(position)
     expect jumped == stepped and stepped.position() == position
 
-    // Each of these calls counts the partitions afresh, so they aren't made at every position.
-    if [0, expected.size / 2, expected.size].has(position) {
+    if not C.is_slow_to_count or [0, expected.size / 2, expected.size].has(position) {
       expect stepped.total() == expected.size
       for refused in [Int.min_value(), -1, expected.size + 1, last_position] {
         expect jumped.jump_to(refused) fails OutOfRange { position: refused }

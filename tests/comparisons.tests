@@ -3,7 +3,7 @@ import combinatorics {
 }
 import random
 import ./brute_force { Card, by_rank, cards, hands_in_every_order }
-import ./checks { ascending, expect_partitions, expect_sequence, ignoring_case, numbers }
+import ./checks { ascending, expect_sequence, ignoring_case, numbers }
 
 // Checks all six sequences of a hand. `before` has to order the cards by rank.
 fn expect_brute_force(hand: List<Card>, before: fn(Card, Card) -> Bool) {
@@ -16,7 +16,7 @@ fn expect_brute_force(hand: List<Card>, before: fn(Card, Card) -> Bool) {
   expect_sequence(product(lists, before), brute_force.product(lists))
   expect_sequence(product_as_written(lists, before), brute_force.product_as_written(lists))
   expect_sequence(power_set(hand, before), brute_force.power_set(hand))
-  expect_partitions(partitions(hand, before), brute_force.partitions(hand))
+  expect_sequence(partitions(hand, before), brute_force.partitions(hand))
 }
 
 test "up to five items match brute force, whatever order they come in" {
@@ -86,7 +86,7 @@ test "a comparison that contradicts itself loses no items, and jumps still work"
   splits = partitions(items, (a, b) => is_before(answers, a, b))
   expect (copy splits).all(blocks => blocks.flat_map(block => copy block).sorted() == items)
   expect (copy splits).count() > 0
-  expect_partitions(splits, (copy splits).list())
+  expect_sequence(splits, (copy splits).list())
 }
 
 // Its answer is unspecified, but it mustn't panic, or give a position that the sequence lacks.

@@ -1,6 +1,6 @@
 import combinatorics { OutOfRange, Overflow, partitions }
 import ./brute_force { by_rank, cards, hands }
-import ./checks { Copies, Position, ascending, expect_partitions, last_position, numbers, repeated }
+import ./checks { Copies, Position, ascending, expect_sequence, last_position, numbers, repeated }
 
 test "partitions go from one block to a block for each item" {
   expect partitions([3, 1, 2], ascending).list()
@@ -14,7 +14,7 @@ test "the rarest items are dealt first" {
 
 test "partitions match brute force" {
   for hand in hands(7) {
-    expect_partitions(partitions(hand, by_rank), brute_force.partitions(hand))
+    expect_sequence(partitions(hand, by_rank), brute_force.partitions(hand))
   }
 }
 

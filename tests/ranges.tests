@@ -1,8 +1,9 @@
 import combinatorics {
-  BadRange, Bounds, Cursor, OutOfRange, Overflow, PartitionCursor, combinations, partitions,
-  permutations, power_set, product, product_as_written,
+  BadRange, Bounds, OutOfRange, Overflow, combinations, partitions, permutations, power_set,
+  product, product_as_written,
 }
-import ./brute_force { Card, by_rank, hands }
+import ./any_cursor { AnyCursor }
+import ./brute_force { by_rank, hands }
 import ./checks { ascending, last_position, numbers }
 
 // Every range of a sequence, including the empty ones.
@@ -11,42 +12,13 @@ fn all_bounds(total: Int) -> List<Bounds> {
 }
 
 // Checks each range's steps, jumps and own ranges against that part of the whole sequence.
-fn expect_ranges(take original: Cursor<Card>, expected: [List<Card>]) {
+fn expect_ranges<C: AnyCursor of Copy + Equal>(take original: C, expected: [C.Item]) {
   expect original.bounds() == Bounds { start: 0, end: expected.size }
   expect original.range(0, expected.size + 1) fails BadRange { .. }
 
   for bounds in all_bounds(expected.size) {
     Bounds { start, end } = bounds
     _ = original.next()  // It makes no difference where the original stands.
-    var stepped = original.range(start, end), jumped = copy stepped
-    for position in start..=end {
-      jumped.jump_to(position)
-      for refused in [start - 1, end + 1] {
-        expect jumped.jump_to(refused) fails OutOfRange { position: refused }
-      }
-
-      expect jumped == stepped and stepped.position() == position
-      expect stepped.range(start, position) == original.range(start, position)
-      expect stepped.next() == expected[..end].get(position)
-    }
-
-    expect stepped.position() == end and stepped.bounds() == bounds
-    expect stepped.total() == expected.size
-    expect stepped.range(start - 1, end) fails BadRange { .. }
-    expect stepped.range(start, end + 1) fails BadRange { .. }
-    stepped.jump_to(start)
-    expect (take stepped).list() == expected[start..end]
-  }
-}
-
-// The same checks, for the other type of cursor.
-fn expect_partition_ranges(take original: PartitionCursor<Card>, expected: [List<List<Card>>]) {
-  expect original.bounds() == Bounds { start: 0, end: expected.size }
-  expect original.range(0, expected.size + 1) fails BadRange { .. }
-
-  for bounds in all_bounds(expected.size) {
-    Bounds { start, end } = bounds
-    _ = original.next()
     var stepped = original.range(start, end), jumped = copy stepped
     for position in start..=end {
       jumped.jump_to(position)
@@ -77,7 +49,7 @@ test "every range of up to four items matches that part of brute force" {
 
     expect_ranges(product([hand, hand], by_rank), brute_force.product([hand, hand]))
     expect_ranges(power_set(hand, by_rank), brute_force.power_set(hand))
-    expect_partition_ranges(partitions(hand, by_rank), brute_force.partitions(hand))
+    expect_ranges(partitions(hand, by_rank), brute_force.partitions(hand))
 
     lists = [hand, hand.reversed()]
     expect_ranges(product_as_written(lists, by_rank), brute_force.product_as_written(lists))

@@ -3,7 +3,8 @@ import combinatorics {
   power_set, product, product_as_written,
 }
 import tasks
-import ./brute_force { Card, by_rank, hands }
+import ./any_cursor { AnyCursor }
+import ./brute_force { by_rank, hands }
 import ./checks { Position, ascending, from_one_to, last_position, numbers }
 
 fn noon() -> Cursor<Char> { permutations("noon".char_list(), (a, b) => a < b) }
@@ -102,7 +103,7 @@ test "neighboring shares meet, and the earlier is the same size or one larger" (
 
 fn size_of(range: Bounds) -> Int { range.end - range.start }
 
-fn expect_shares(whole: Cursor<Card>, count: Int, expected: [List<Card>]) {
+fn expect_shares<C: AnyCursor of Copy + Equal>(whole: C, count: Int, expected: [C.Item]) {
   expect numbers(count).flat_map(i => whole.share(i, count).list()) == expected
   for i in 0..count {
     share = whole.share(i, count)
@@ -117,14 +118,10 @@ test "taken in order, the shares give what brute force does" {
     expect_shares(combinations(hand, 2, by_rank), count, brute_force.combinations(hand, 2))
     expect_shares(product([hand, hand], by_rank), count, brute_force.product([hand, hand]))
     expect_shares(power_set(hand, by_rank), count, brute_force.power_set(hand))
+    expect_shares(partitions(hand, by_rank), count, brute_force.partitions(hand))
 
     lists = [hand, hand.reversed()]
     expect_shares(product_as_written(lists, by_rank), count, brute_force.product_as_written(lists))
-
-    shares = numbers(count).map(i => partitions(hand, by_rank).share(i, count))
-    expect shares.flat_map(share => (copy share).list()) == brute_force.partitions(hand)
-    expect shares.flat_map(share => numbers(3).flat_map(j => share.share(j, 3).list()))
-      == brute_force.partitions(hand)
   }
 }
 
