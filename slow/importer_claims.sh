@@ -3,15 +3,7 @@
 # minutes, so the gate leaves it out. Run it from the package's top.
 set -eu
 
-package=$(pwd)
-scratch=$(mktemp -d)
-trap 'rm -rf "$scratch"' EXIT
-
-cd "$scratch"
-stet new user tool empty
-cd user
-rm -f src/*.tests
-stet add "$package" local/combinatorics
+. test/importer/setup.sh
 
 cat > src/main.stet <<'END'
 import local/combinatorics {

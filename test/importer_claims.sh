@@ -3,15 +3,7 @@
 # importer's prover reads the package's code, and doesn't get all of the package's invariants.
 set -eu
 
-package=$(pwd)
-scratch=$(mktemp -d)
-trap 'rm -rf "$scratch"' EXIT
-
-cd "$scratch"
-stet new user tool empty
-cd user
-rm -f src/*.tests
-stet add "$package" local/combinatorics
+. test/importer/setup.sh
 
 cat > src/main.stet <<'END'
 import local/combinatorics { Cursor, combinations, partitions, permutations, power_set, product }
