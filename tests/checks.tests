@@ -22,6 +22,8 @@ pub fn repeated(copies: [Int]) -> List<Int> {
 
 pub fn ascending(a: Int, b: Int) -> Bool { a < b }
 
+pub fn descending(a: Int, b: Int) -> Bool { a > b }
+
 pub fn ignoring_case(a: Str, b: Str) -> Bool { a.lower_ascii() < b.lower_ascii() }
 
 // Looks up the arrangement that's written on this line, in a cursor that ignores case.

@@ -53,6 +53,15 @@ test "the comparison sets the order" {
   expect power_set([1, 2], (a, b) => a > b).list() == [[], [2], [2, 1], [1]]
 }
 
+fn is_shorter(a: List<Int>, b: List<Int>) -> Bool { a.size < b.size }
+
+test "the items may be lists that are compared by their lengths" {
+  items: List<List<Int>> = [[1, 2], [], [3, 4], [5]]
+  pairs = combinations(items, 2, is_shorter)
+  expect_sequence(pairs, [[[], [5]], [[], [1, 2]], [[5], [1, 2]], [[1, 2], [3, 4]]])
+  expect pairs.position_of([[8, 9], [7]], is_shorter) == 2
+}
+
 // Each bit of `answers` says whether one of five items is before another.
 fn is_before(answers: u32, a: Int, b: Int) -> Bool { ((answers >> (5 * a + b)) & 1) == 1 }
 

@@ -2,7 +2,8 @@ import combinatorics { Bounds, Cursor, OutOfRange, Overflow, product, product_as
 import random
 import ./brute_force { by_rank, cards, hands_in_every_order }
 import ./checks {
-  arrangement_at, ascending, expect_sequence, find, ignoring_case, last_position, numbers,
+  arrangement_at, ascending, descending, expect_sequence, find, ignoring_case, last_position,
+  numbers,
 }
 
 const options = ["linux macos freebsd", "release debug", "ipv6 ipv4"]
@@ -44,6 +45,25 @@ test "each list has its own order, even if they have equal items" {
   cursor = written(["b A", "a B"])
   expect lines_of(cursor) == ["b a", "b B", "A a", "A B"]
   expect find(cursor, "a A") == 2
+}
+
+test "the two products of sorted lists give the same tuples, but their cursors aren't equal" {
+  lists: List<List<Int>> = [[1, 2], [3, 4]]
+  expect_sequence(product(lists, ascending), [[1, 3], [1, 4], [2, 3], [2, 4]])
+  expect_sequence(product_as_written(lists, ascending), [[1, 3], [1, 4], [2, 3], [2, 4]])
+  expect product(lists, ascending) != product_as_written(lists, ascending)
+  expect product(lists[..0], ascending) != product_as_written(lists[..0], ascending)
+}
+
+test "a descending comparison reverses the sorted product, and leaves the written one" {
+  lists: List<List<Int>> = [[2, 3, 1, 3], [4, 5]]
+  as_written = product_as_written(lists, descending)
+  expect_sequence(as_written, [[2, 4], [2, 5], [3, 4], [3, 5], [1, 4], [1, 5]])
+  expect as_written.position_of([1, 4], descending) == 4
+
+  sorted = product(lists, descending)
+  expect_sequence(sorted, [[3, 5], [3, 4], [2, 5], [2, 4], [1, 5], [1, 4]])
+  expect sorted.position_of([1, 4], descending) == 5
 }
 
 test "a repeated item stays where it was first written" {

@@ -4,7 +4,7 @@ import combinatorics {
 }
 import ./any_cursor { AnyCursor }
 import ./brute_force { by_rank, hands }
-import ./checks { ascending, last_position, numbers }
+import ./checks { ascending, descending, from_one_to, last_position, numbers }
 
 // Every range of a sequence, including the empty ones.
 fn all_bounds(total: Int) -> List<Bounds> {
@@ -92,4 +92,48 @@ test "ranges of partitions work up to the largest Int when the total overflows" 
   whole.jump_to(last_position - 1)
   expect range.next() == whole.next() and range.next() is none
   expect range.position() == last_position
+}
+
+test "a range of the whole sequence equals its one share, but not the new cursor" {
+  orderings = permutations([1, 2, 3], ascending)
+  expect orderings.range(0, 6) != orderings and orderings.range(0, 6) == orderings.share(0, 1)
+
+  splits = partitions([1, 2, 3], ascending)
+  expect splits.range(0, 5) != splits and splits.range(0, 5) == splits.share(0, 1)
+}
+
+test "a range and a lookup of partitions go by the cursor's comparison" {
+  cursor = partitions([1, 1, 2, 3], descending)
+  expect cursor.total() == 11
+  expect cursor.range(4, 7).list() == [[[3, 1, 1], [2]], [[3, 1], [2, 1]], [[3, 1], [2], [1]]]
+  expect cursor.position_of([[1, 2], [1, 3]], descending) == 5
+}
+
+fn step_past_last_position<C: AnyCursor>(edit cursor: C) {
+  cursor.jump_to(last_position)
+  expect cursor.next() is not none
+  expect cursor.position() fails Overflow {}
+}
+
+fn expect_empty_last_range<C: AnyCursor>(cursor: C) {
+  var range = cursor.range(last_position, last_position)
+  expect range.position() == last_position and range.next() is none
+  expect range.share(1, 3).bounds() == Bounds { start: last_position, end: last_position }
+}
+
+test "a cursor of subsets still gives ranges once its position has overflowed" {
+  var original = power_set(from_one_to(64), ascending)
+  step_past_last_position(edit original)
+  expect original.range(2, 4).position() == 2
+  expect original.range(2, 4).list() == [[1, 2], [1, 2, 3]]
+  expect_empty_last_range(original)
+  expect original.next() == [1, 64]
+}
+
+test "a cursor of partitions still gives ranges once its position has overflowed" {
+  var original = partitions(from_one_to(30), ascending)
+  step_past_last_position(edit original)
+  expect original.range(1, 2).position() == 1
+  expect original.range(1, 2).list() == [[from_one_to(29), [30]]]
+  expect_empty_last_range(original)
 }

@@ -122,6 +122,18 @@ test "with nan_last, NaN is one more value, whatever its bits" {
   expect product_as_written([[3.0, 1.0, 2.0]], nan_last).position_of([nan], nan_last) is none
 }
 
+test "with nan_last, the two zeros are equal, and both products keep the first of them" {
+  values: List<F64> = [1.0, -0.0, 0.0]
+  sorted = product([values], nan_last)
+  written = product_as_written([values], nan_last)
+
+  // Dividing by a zero shows its sign, which == doesn't.
+  expect (copy sorted).map(tuple => 1.0 / tuple[0]) == [-F64.infinity(), 1.0]
+  expect (copy written).map(tuple => 1.0 / tuple[0]) == [1.0, -F64.infinity()]
+  expect sorted.position_of([0.0], nan_last) == 0 and written.position_of([0.0], nan_last) == 1
+  expect permutations(values, nan_last).total() == 3
+}
+
 test "the loop that's proved to end goes through a cursor's bounds, even if its total overflows" {
   expect count_sorted(product([[1, 2, 3], [1, 2, 3]], (a, b) => a < b)) == 6
 
