@@ -7,6 +7,9 @@
 pub module
 
 import ./orders/bounds as positions { allows, ends_at, widest }
+import ./orders/comparison {
+  fewer_items_stay_consistent, has_only_items_of, is_consistent, precedes,
+}
 import ./orders/counts { stands_for }
 import ./orders/family { Family, positions_follow_the_order }
 import ./orders/matching { find_blocks }
@@ -14,10 +17,10 @@ import ./orders/partition_counts
 import ./orders/partitions { Deal, is_dealt_into, is_first, is_last, is_next, renumbered }
 import ./orders/product { the_first_size_is_ignored }
 import ./orders/runs {
-  Runs, Span, fewer_items_stay_consistent, has_only_items_of, is_consistent, is_distinct_of,
-  is_rarest_first, is_sorted_into, precedes, rarest_first, reordering_keeps_every_item,
+  Runs, is_distinct_of, is_rarest_first, is_sorted_into, rarest_first, reordering_keeps_every_item,
   shared_length, sort_distinct, sort_into_runs,
 }
+import ./orders/span { Span }
 import ./orders/written {
   is_kept_of, is_written_before, keep_distinct, kept_items_stay_in_order, more_items_come_last,
 }

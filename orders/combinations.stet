@@ -4,9 +4,8 @@
 part proofs/combinations
 
 import ./counts { is_within, lands_in, stands_for }
-import ./runs {
-  Runs, Span, boundary, has_lower_indexes, lowest_pick, shared_length, subsets_are_distinct,
-}
+import ./runs { Runs, has_lower_indexes, lowest_pick, shared_length, subsets_are_distinct }
+import ./span { Span, boundary }
 
 pub fn first(runs: Runs, size: Size) -> List<Int>? {
   claim if result is some(picks) {

@@ -2,12 +2,14 @@
 // are indexes of the cursor's items.
 
 import ./combinations
+import ./comparison { is_ascending, is_consistent }
 import ./counts { stands_for }
 import ./matching { find_ordering, find_subset, find_tuple, matches, matches_in_any_order }
 import ./permutations
 import ./power_set
 import ./product
-import ./runs { Runs, Span, has_lower_indexes, is_ascending, is_consistent }
+import ./runs { Runs, has_lower_indexes }
+import ./span { Span }
 import ./written { are_indexes, find_written_tuple, sorts_each_slot }
 
 pub type Family =

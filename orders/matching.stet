@@ -3,12 +3,13 @@
 
 part proofs/matching
 
+import ./comparison {
+  are_equal, is_ascending, is_consistent, is_equal, is_strictly_before, precedes,
+}
 import ./permutations { is_ordering }
 import ./product { is_tuple }
-import ./runs {
-  Runs, Span, is_ascending, is_consistent, is_strictly_before, lowest_pick, precedes, rarest_first,
-  reordering_keeps_every_item, sort_into_runs,
-}
+import ./runs { Runs, lowest_pick, rarest_first, reordering_keeps_every_item, sort_into_runs }
+import ./span { Span }
 
 // Returns the permutation that has an equal item in each slot.
 pub fn find_ordering<T: Copy>(
@@ -219,13 +220,6 @@ pub fn find_blocks<T: Copy>(
   }
 
   block_of
-}
-
-// Under `<`, neither of two equal items is before the other. Under `<=`, both are.
-fn is_equal<T>(a: T, b: T, before: fn(T, T) -> Bool) -> Bool { before(a, b) == before(b, a) }
-
-pub spec fn are_equal<T: Exact>(a: T, b: T, before: fn(T, T) -> Bool) -> Bool {
-  not precedes(a, b, before) and not precedes(b, a, before)
 }
 
 // Whether each pick's item equals the one that's given in its slot.

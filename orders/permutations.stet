@@ -4,7 +4,8 @@
 part proofs/permutations, proofs/permutation_counts
 
 import ./counts { stands_for }
-import ./runs { Runs, Span, boundary, shared_length }
+import ./runs { Runs, shared_length }
+import ./span { Span, boundary }
 
 pub fn first(runs: Runs) -> List<Int> {
   claim is_ordering(runs, result) and position_of(runs, result) == 0

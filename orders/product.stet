@@ -2,7 +2,8 @@
 // which are equal, so `picks` counts up as an odometer does.
 
 import ./counts { stands_for }
-import ./runs { Span, has_lower_indexes }
+import ./runs { has_lower_indexes }
+import ./span { Span }
 
 pub fn first(slots: [Span]) -> List<Int>? {
   claim if result is some(picks) {

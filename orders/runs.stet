@@ -1,7 +1,11 @@
-// Sorts the user's items and finds the runs of equal ones. Only this, matching.stet and
-// written.stet call the user's comparison. Everywhere else, an item is just its index.
+// Sorts the user's items and finds the runs of equal ones.
 
 part proofs/runs
+
+import ./comparison {
+  are_equal, has_equal, is_ascending, is_consistent, is_strictly_before, precedes,
+}
+import ./span { Span, boundary }
 
 // For each item, `ends` has the index just past the last item that's equal to it. So two items
 // compare as their ends do, and an item's end is also the first item that's greater.
@@ -76,9 +80,7 @@ pub spec fn Runs.ranks<T: Exact>(self, items: [T], before: fn(T, T) -> Bool) -> 
 // Whether two items share a run exactly when neither sorts before the other.
 pub spec fn Runs.groups<T: Exact>(self, items: [T], before: fn(T, T) -> Bool) -> Bool {
   @ends.size == items.size and every i, a in items {
-    every j, b in items {
-      (@ends[i] == @ends[j]) == (not precedes(a, b, before) and not precedes(b, a, before))
-    }
+    every j, b in items { (@ends[i] == @ends[j]) == are_equal(a, b, before) }
   }
 }
 
@@ -99,8 +101,7 @@ pub fn sort_distinct<T: Copy>(items: [T], before: fn(T, T) -> Bool) -> List<T> {
 
       prove every i in 0..sorted.size { has_equal(distinct, sorted[i], before) } by {
         if spans.find_where(run => run.start <= i < run.end) is some(k) {
-          prove not precedes(distinct[k], sorted[i], before)
-            and not precedes(sorted[i], distinct[k], before)
+          prove are_equal(distinct[k], sorted[i], before)
         }
       }
     }
@@ -126,37 +127,6 @@ spec fn is_first_of_equals<T: Exact>(items: [T], item: T, before: fn(T, T) -> Bo
   any i in 0..items.size {
     identical(items[i], item) and not has_equal(items[..i], item, before)
   }
-}
-
-pub spec fn is_ascending<T: Exact>(items: [T], before: fn(T, T) -> Bool) -> Bool {
-  every j in 0..items.size {
-    every i in 0..j { precedes(items[i], items[j], before) }
-  }
-}
-
-pub spec fn has_equal<T: Exact>(items: [T], item: T, before: fn(T, T) -> Bool) -> Bool {
-  any other in items {
-    not precedes(other, item, before) and not precedes(item, other, before)
-  }
-}
-
-pub spec fn is_consistent<T: Exact>(items: [T], before: fn(T, T) -> Bool) -> Bool {
-  is_strict_weak_order(items, (a, b) => precedes(a, b, before))
-}
-
-pub spec fn has_only_items_of<T: Exact>(items: [T], all: [T]) -> Bool {
-  every item in items {
-    any other in all { identical(other, item) }
-  }
-}
-
-pub proof fn fewer_items_stay_consistent<T: Exact>(items: [T], all: [T], before: fn(T, T) -> Bool) {
-  require has_only_items_of(items, all), is_consistent(all, before)
-  claim is_consistent(items, before)
-}
-
-pub spec fn precedes<T: Exact>(a: T, b: T, before: fn(T, T) -> Bool) -> Bool {
-  before(a, b) and not before(b, a)
 }
 
 // Lines up the items so that shorter runs come first, and runs of one length stay in order. Returns
@@ -244,17 +214,6 @@ pub proof fn reordering_keeps_every_item<T: Exact>(items: [T], sources: [Int], r
   }
 }
 
-// Asking both ways makes `<=` mean the same as `<`. Otherwise it would hide every tie, and the
-// user would get duplicates.
-pub fn is_strictly_before<T>(a: T, b: T, before: fn(T, T) -> Bool) -> Bool {
-  before(a, b) and not before(b, a)
-}
-
-// A range of indexes.
-pub data Span { start: Int, end: Int } where 0 <= start <= end
-
-pub fn Span.size(self) -> Int { @end - @start }
-
 // Returns the runs of the items from `first` on, the first of which may be only part of one.
 pub fn Runs.list(self, first: Int = 0) -> List<Span> {
   claim if 0 <= first <= @ends.size { @is_listed_by(result, first) }
@@ -283,11 +242,6 @@ pub spec fn Runs.is_listed_by(self, spans: [Span], first: Int) -> Bool {
       and run.start < @ends.size
       and run.end == @ends[run.start]
   }
-}
-
-// Where the first `count` spans end, in a list of them that starts at `first`.
-pub spec fn boundary(spans: [Span], first: Int, count: Int) -> Int {
-  if 0 < count <= spans.size { spans[count - 1].end } else { first }
 }
 
 // Whether the picks are in range and ascending, so that no item is used twice.

@@ -1,9 +1,12 @@
 // What a product in written order needs beyond product.stet. Its items stay as they were written,
 // so a lookup searches them through a list of their indexes in sorted order.
 
-import ./matching { are_equal, matches, sorted_slots }
+import ./comparison {
+  are_equal, has_equal, has_only_items_of, is_consistent, is_strictly_before, precedes,
+}
+import ./matching { matches, sorted_slots }
 import ./product { is_tuple }
-import ./runs { Span, has_equal, has_only_items_of, is_consistent, is_strictly_before, precedes }
+import ./span { Span }
 
 // Keeps only the first of the items that are equal, and leaves them in the order that they were
 // given. Also returns their new indexes in sorted order, to search them by.
