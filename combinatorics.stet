@@ -11,14 +11,16 @@ import ./orders/comparison {
   fewer_items_stay_consistent, has_only_items_of, is_consistent, precedes,
 }
 import ./orders/counts { stands_for }
+import ./orders/dictionary_order { shared_length }
 import ./orders/family { Family, positions_follow_the_order }
 import ./orders/matching { find_blocks }
 import ./orders/partition_counts
 import ./orders/partitions { Deal, is_dealt_into, is_first, is_last, is_next, renumbered }
 import ./orders/product { the_first_size_is_ignored }
+import ./orders/proofs/reordering { reordering_keeps_every_item }
 import ./orders/runs {
-  Runs, is_distinct_of, is_rarest_first, is_sorted_into, rarest_first, reordering_keeps_every_item,
-  shared_length, sort_distinct, sort_into_runs,
+  Runs, is_distinct_of, is_rarest_first, is_sorted_into, rarest_first, sort_distinct,
+  sort_into_runs,
 }
 import ./orders/span { Span }
 import ./orders/written {

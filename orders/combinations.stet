@@ -4,8 +4,10 @@
 part proofs/combinations
 
 import ./counts { is_within, lands_in, stands_for }
-import ./runs { Runs, has_lower_indexes, lowest_pick, shared_length, subsets_are_distinct }
+import ./dictionary_order { has_lower_indexes, is_later, shared_length }
+import ./runs { Runs }
 import ./span { Span, boundary }
+import ./subsets { is_selection, is_subset, lowest_pick, subsets_are_distinct }
 
 pub fn first(runs: Runs, size: Size) -> List<Int>? {
   claim if result is some(picks) {
@@ -28,12 +30,12 @@ pub fn advance(runs: Runs, edit picks: [Int]) -> Bool {
     is_combination(runs, size, picks) and position_of(runs, size, picks) == next
   }
 
-  claim if runs.is_selection(old picks) { runs.is_selection(picks) }
-  claim if result { runs.is_later(old picks, picks) }
+  claim if is_selection(runs, old picks) { is_selection(runs, picks) }
+  claim if result { is_later(runs, old picks, picks) }
 
   // No combination is skipped.
   claim every other: List<Int> {
-    if other.size == picks.size and runs.is_selection(other) and runs.is_later(old picks, other) {
+    if other.size == picks.size and is_selection(runs, other) and is_later(runs, old picks, other) {
       result and not has_lower_indexes(other, picks)
     }
   }
@@ -106,7 +108,7 @@ pub fn at(runs: Runs, size: Size, position: Int) -> List<Int>? {
     spec start = boundary(all_runs, 0, i)
 
     invariant stack.size == all_runs.size - i and is_stack_of(stack, runs, all_runs, needed)
-    invariant runs.is_subset(picks) and picks.size <= lowest_pick(picks, picks.size) <= start
+    invariant is_subset(runs, picks) and picks.size <= lowest_pick(picks, picks.size) <= start
     invariant position_with(runs, size, picks, start) + to_skip == position
     invariant 0 <= to_skip < count_from(runs, start, size - picks.size)
 
@@ -148,7 +150,7 @@ pub fn at(runs: Runs, size: Size, position: Int) -> List<Int>? {
 // Returns the position of a combination, or none if it overflows.
 pub fn locate(runs: Runs, picks: [Int]) -> Int? {
   require picks.size <= runs.ends.size
-  claim if runs.is_subset(picks) { stands_for(result, position_of(runs, picks.size, picks)) }
+  claim if is_subset(runs, picks) { stands_for(result, position_of(runs, picks.size, picks)) }
 
   // Going from the last item to the first needs only one run's choices at a time.
   needed = min(picks.size, runs.ends.size - picks.size)
@@ -156,7 +158,7 @@ pub fn locate(runs: Runs, picks: [Int]) -> Int? {
   for item, end in reverse runs.ends {
     invariant later_runs.describes(runs, if item == 0 { 0 } else { runs.ends[item - 1] }, needed)
     invariant 0 <= slot <= picks.size and position >= 0
-    invariant if runs.is_subset(picks) {
+    invariant if is_subset(runs, picks) {
       lowest_pick(picks, slot) <= item
         and position_with(runs, picks.size, picks[..slot], item) + position
           == position_of(runs, picks.size, picks)
@@ -165,7 +167,7 @@ pub fn locate(runs: Runs, picks: [Int]) -> Int? {
     if slot > 0 and picks[slot - 1] == item {
       slot -= 1
     } else {
-      proof if runs.is_subset(picks) {
+      proof if is_subset(runs, picks) {
         earlier_picks_take_nothing_away(runs, picks, slot, item)
         split_by_whole_run(runs, item, picks.size - slot)
         counts_are_right(later_runs, runs, end, needed, picks.size - slot - (end - item))
@@ -236,7 +238,7 @@ spec fn Choices.describes(self, runs: Runs, first: Int, needed: Int) -> Bool {
 }
 
 pub spec fn is_combination(runs: Runs, size: Int, picks: [Int]) -> Bool {
-  picks.size == size and runs.is_subset(picks)
+  picks.size == size and is_subset(runs, picks)
 }
 
 pub spec fn exact_total(runs: Runs, size: Int) -> Int { count_from(runs, 0, size) }
@@ -266,7 +268,7 @@ pub spec fn position_of(runs: Runs, size: Int, picks: [Int]) -> Int {
 pub proof fn positions_follow_the_order(runs: Runs, size: Int, a: [Int], b: [Int]) {
   require is_combination(runs, size, a), is_combination(runs, size, b)
   claim 0 <= position_of(runs, size, a) < exact_total(runs, size)
-  claim (position_of(runs, size, a) < position_of(runs, size, b)) == runs.is_later(a, b)
+  claim (position_of(runs, size, a) < position_of(runs, size, b)) == is_later(runs, a, b)
   claim if position_of(runs, size, a) == position_of(runs, size, b) { a == b }
 
   stays_in_group(runs, size, a, 0)

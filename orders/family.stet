@@ -4,12 +4,14 @@
 import ./combinations
 import ./comparison { is_ascending, is_consistent }
 import ./counts { stands_for }
+import ./dictionary_order { has_lower_indexes, is_later }
 import ./matching { find_ordering, find_subset, find_tuple, matches, matches_in_any_order }
 import ./permutations
 import ./power_set
 import ./product
-import ./runs { Runs, has_lower_indexes }
+import ./runs { Runs }
 import ./span { Span }
+import ./subsets { is_subset }
 import ./written { are_indexes, find_written_tuple, sorts_each_slot }
 
 pub type Family =
@@ -120,7 +122,7 @@ pub spec fn Family.has(self, picks: [Int]) -> Bool {
     :permutations(runs) => permutations.is_ordering(runs, picks)
     :combinations(runs, size) => combinations.is_combination(runs, size, picks)
     :product(slots) | :written_product(slots, _) => product.is_tuple(slots, picks)
-    :power_set(runs) => runs.is_subset(picks)
+    :power_set(runs) => is_subset(runs, picks)
   }
 }
 
@@ -183,7 +185,7 @@ pub spec fn Family.exact_total(self) -> Int {
 // Whether `b` is later than `a` in dictionary order.
 pub spec fn Family.is_later(self, a: [Int], b: [Int]) -> Bool {
   match self {
-    :permutations(runs) | :combinations(runs, _) | :power_set(runs) => runs.is_later(a, b)
+    :permutations(runs) | :combinations(runs, _) | :power_set(runs) => is_later(runs, a, b)
     :product(_) | :written_product(_, _) => has_lower_indexes(a, b)
   }
 }

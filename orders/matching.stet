@@ -8,8 +8,10 @@ import ./comparison {
 }
 import ./permutations { is_ordering }
 import ./product { is_tuple }
-import ./runs { Runs, lowest_pick, rarest_first, reordering_keeps_every_item, sort_into_runs }
+import ./proofs/reordering { reordering_keeps_every_item }
+import ./runs { Runs, rarest_first, sort_into_runs }
 import ./span { Span }
+import ./subsets { is_subset, lowest_pick }
 
 // Returns the permutation that has an equal item in each slot.
 pub fn find_ordering<T: Copy>(
@@ -73,11 +75,11 @@ pub fn find_subset<T: Copy>(
 
   spec is_fair = runs.ranks(items, before) and is_consistent(items + given, before)
   claim if result is some(picks) {
-    runs.is_subset(picks) and matches_in_any_order(items, picks, given, before)
+    is_subset(runs, picks) and matches_in_any_order(items, picks, given, before)
   }
 
   claim every wanted: List<Int> {
-    if is_fair and runs.is_subset(wanted) and matches_in_any_order(items, wanted, given, before) {
+    if is_fair and is_subset(runs, wanted) and matches_in_any_order(items, wanted, given, before) {
       result == wanted
     }
   }
@@ -86,7 +88,7 @@ pub fn find_subset<T: Copy>(
   spec sorted = slots.map(slot => given[slot])
   proof reordering_keeps_every_item(given, slots, sorted)
   prove every wanted: List<Int> {
-    if is_fair and runs.is_subset(wanted) and matches_in_any_order(items, wanted, given, before) {
+    if is_fair and is_subset(runs, wanted) and matches_in_any_order(items, wanted, given, before) {
       matches(items, wanted, sorted, before)
     }
   } by {
@@ -95,10 +97,12 @@ pub fn find_subset<T: Copy>(
 
   var picks = List<Int>(), candidate = 0
   for done, slot in slots {
-    invariant runs.is_subset(picks) and candidate == lowest_pick(picks, picks.size)
+    invariant is_subset(runs, picks) and candidate == lowest_pick(picks, picks.size)
     invariant matches(items, picks, sorted[..done], before)
     invariant every wanted: List<Int> {
-      if is_fair and runs.is_subset(wanted) and matches_in_any_order(items, wanted, given, before) {
+      if is_fair
+          and is_subset(runs, wanted)
+          and matches_in_any_order(items, wanted, given, before) {
         picks.is_prefix_of(wanted)
       }
     }
@@ -108,7 +112,7 @@ pub fn find_subset<T: Copy>(
       invariant candidate == lowest_pick(picks, done) or runs.ends[candidate - 1] == candidate
       invariant every wanted: List<Int> {
         if is_fair
-            and runs.is_subset(wanted)
+            and is_subset(runs, wanted)
             and matches_in_any_order(items, wanted, given, before) {
           candidate <= wanted[done]
         }

@@ -4,7 +4,8 @@
 
 part proofs/partitions, proofs/partition_duplicates
 
-import ./runs { Runs, has_lower_indexes, shared_length }
+import ./dictionary_order { has_lower_indexes, shared_length }
+import ./runs { Runs }
 
 // The items that have been dealt so far.
 pub type Deal {

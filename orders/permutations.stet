@@ -4,7 +4,8 @@
 part proofs/permutations, proofs/permutation_counts
 
 import ./counts { stands_for }
-import ./runs { Runs, shared_length }
+import ./dictionary_order { is_later, is_later_at, shared_length }
+import ./runs { Runs }
 import ./span { Span, boundary }
 
 pub fn first(runs: Runs) -> List<Int> {
@@ -25,7 +26,7 @@ pub fn advance(runs: Runs, edit picks: [Int]) -> Bool {
   }
 
   claim is_permutation(picks, old picks)
-  claim if result { runs.is_later(old picks, picks) }
+  claim if result { is_later(runs, old picks, picks) }
 
   // It only stops once no item has a greater one after it.
   claim if not result {
@@ -255,7 +256,7 @@ pub spec fn position_of(runs: Runs, picks: [Int]) -> Int {
 pub proof fn positions_follow_the_order(runs: Runs, a: [Int], b: [Int]) {
   require is_ordering(runs, a), is_ordering(runs, b)
   claim 0 <= position_of(runs, a) < exact_total(runs)
-  claim (position_of(runs, a) < position_of(runs, b)) == runs.is_later(a, b)
+  claim (position_of(runs, a) < position_of(runs, b)) == is_later(runs, a, b)
   claim if position_of(runs, a) == position_of(runs, b) { a == b }
 
   orderings_are_whole_prefixes(runs, a)

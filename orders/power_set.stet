@@ -4,21 +4,23 @@
 part proofs/power_set
 
 import ./counts { is_within, lands_in, stands_for }
-import ./runs { Runs, has_lower_indexes, lowest_pick, shared_length, subsets_are_distinct }
+import ./dictionary_order { has_lower_indexes, is_later, shared_length }
+import ./runs { Runs }
+import ./subsets { is_selection, is_subset, lowest_pick, subsets_are_distinct }
 
 // Changes `picks` to the next subset, or returns false if it's the last.
 pub fn advance(runs: Runs, edit picks: List<Int>) -> Bool {
-  spec was_subset = runs.is_subset(old picks)
+  spec was_subset = is_subset(runs, old picks)
   spec next = position_of(runs, old picks) + 1
 
   claim if was_subset { result == (next < exact_total(runs)) }
-  claim if was_subset and result { runs.is_subset(picks) and position_of(runs, picks) == next }
-  claim if runs.is_selection(old picks) { runs.is_selection(picks) }
-  claim if result { runs.is_later(old picks, picks) }
+  claim if was_subset and result { is_subset(runs, picks) and position_of(runs, picks) == next }
+  claim if is_selection(runs, old picks) { is_selection(runs, picks) }
+  claim if result { is_later(runs, old picks, picks) }
 
   // No subset is skipped.
   claim every other: List<Int> {
-    if runs.is_selection(other) and runs.is_later(old picks, other) {
+    if is_selection(runs, other) and is_later(runs, old picks, other) {
       result and not has_lower_indexes(other, picks)
     }
   }
@@ -55,7 +57,7 @@ pub fn total(runs: Runs) -> Int? {
 pub fn at(runs: Runs, position: Int) -> List<Int>? {
   require position >= 0
   claim if result is some(picks) {
-    runs.is_subset(picks) and position_of(runs, picks) == position
+    is_subset(runs, picks) and position_of(runs, picks) == position
   } else {
     position >= exact_total(runs)
   }
@@ -65,13 +67,13 @@ pub fn at(runs: Runs, position: Int) -> List<Int>? {
 
   var picks = List<Int>(), to_skip = position, candidate = 0
   while to_skip > 0 {
-    invariant runs.is_subset(picks) and candidate == lowest_pick(picks, picks.size)
+    invariant is_subset(runs, picks) and candidate == lowest_pick(picks, picks.size)
     invariant position_of(runs, picks) + to_skip == position
     invariant 0 <= to_skip < count_from(runs, candidate)
 
     to_skip -= 1  // This skips `picks` itself.
     while not lands_in(edit to_skip, subsets_from[candidate + 1]) {
-      invariant runs.is_subset(picks + [candidate])
+      invariant is_subset(runs, picks + [candidate])
       invariant position_with(runs, picks, candidate) + to_skip == position
       invariant 0 <= to_skip < count_from(runs, candidate) - 1
 
@@ -87,24 +89,24 @@ pub fn at(runs: Runs, position: Int) -> List<Int>? {
 
 // Returns the position of a subset, or none if it overflows.
 pub fn locate(runs: Runs, picks: [Int]) -> Int? {
-  claim if runs.is_subset(picks) { stands_for(result, position_of(runs, picks)) }
+  claim if is_subset(runs, picks) { stands_for(result, position_of(runs, picks)) }
 
   subsets_from = subsets_from_each(runs)
   var position = 0, candidate = 0
   for slot, pick in picks {
-    invariant if runs.is_subset(picks) {
+    invariant if is_subset(runs, picks) {
       candidate == lowest_pick(picks, slot) and position == position_of(runs, picks[..slot])
     }
 
-    proof if runs.is_subset(picks) { skipping_stays_before(runs, picks, slot, candidate) }
+    proof if is_subset(runs, picks) { skipping_stays_before(runs, picks, slot, candidate) }
     position = try position.checked_add(1)  // The earlier picks are a subset too.
     while candidate < pick {
-      invariant if runs.is_subset(picks) {
+      invariant if is_subset(runs, picks) {
         lowest_pick(picks, slot) <= candidate <= pick
           and position == position_with(runs, picks[..slot], candidate)
       }
 
-      proof if runs.is_subset(picks) {
+      proof if is_subset(runs, picks) {
         skipping_stays_before(runs, picks, slot, runs.ends[candidate])
       }
 
@@ -157,9 +159,9 @@ pub spec fn position_of(runs: Runs, picks: [Int]) -> Int {
 
 // Positions number the subsets in dictionary order, and no two share one.
 pub proof fn positions_follow_the_order(runs: Runs, a: [Int], b: [Int]) {
-  require runs.is_subset(a), runs.is_subset(b)
+  require is_subset(runs, a), is_subset(runs, b)
   claim 0 <= position_of(runs, a) < exact_total(runs)
-  claim (position_of(runs, a) < position_of(runs, b)) == runs.is_later(a, b)
+  claim (position_of(runs, a) < position_of(runs, b)) == is_later(runs, a, b)
   claim if position_of(runs, a) == position_of(runs, b) { a == b }
 
   stays_in_group(runs, a, 0)

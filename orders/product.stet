@@ -2,7 +2,7 @@
 // which are equal, so `picks` counts up as an odometer does.
 
 import ./counts { stands_for }
-import ./runs { has_lower_indexes }
+import ./dictionary_order { has_lower_indexes }
 import ./span { Span }
 
 pub fn first(slots: [Span]) -> List<Int>? {

@@ -1,6 +1,6 @@
 // Sorts the user's items and finds the runs of equal ones.
 
-part proofs/runs
+part dealing_order, proofs/runs, proofs/dealing_order
 
 import ./comparison {
   are_equal, has_equal, is_ascending, is_consistent, is_strictly_before, precedes,
@@ -129,91 +129,6 @@ spec fn is_first_of_equals<T: Exact>(items: [T], item: T, before: fn(T, T) -> Bo
   }
 }
 
-// Lines up the items so that shorter runs come first, and runs of one length stay in order. Returns
-// their old indexes in the new order, and the new runs.
-pub fn rarest_first(runs: Runs) -> (List<Int>, Runs) {
-  claim is_rarest_first(runs, result.0, result.1)
-
-  var by_size = runs.list()
-  spec spans = by_size
-  by_size.sort_by(run => run.size())
-  proof {
-    spans_cover_in_order(runs, spans, spans.size)
-    prove every i, run in spans { runs.has_run(run) } by { listed_runs_are_whole(runs, spans, i) }
-
-    // The sort is stable, so runs of one length stay in order.
-    prove every j, run in by_size {
-      every i in 0..j { is_rarer(by_size[i], run) }
-    }
-  }
-
-  var sources = List<Int>(), ends = List<Int>()
-  for done, run in by_size {
-    invariant sources == indexes_in(by_size[..done])
-
-    // The items so far are in order, and go before every run that's left.
-    invariant is_lined_up(runs, sources, ends) and every source in sources {
-      every later in done..by_size.size { goes_before(runs, source, by_size[later]) }
-    }
-
-    spec earlier = sources
-    for source in run.start..run.end {
-      invariant sources == earlier + range_list(run.start, source)
-
-      sources.push(source)
-    }
-
-    spec earlier_ends = ends
-    ends.grow_to(sources.size, sources.size)
-    proof lining_up_a_run(runs, earlier, earlier_ends, run, ends)
-  }
-
-  proof every_index_is_kept(runs, spans, by_size)
-  (sources, Runs { ends })
-}
-
-// Whether `sources` has every item once, in the order that partitions deal them.
-pub spec fn is_rarest_first(runs: Runs, sources: [Int], new_runs: Runs) -> Bool {
-  is_permutation(sources, range_list(0, runs.ends.size))
-    and is_lined_up(runs, sources, new_runs.ends)
-}
-
-// Items share a run just when they did before, and go by their number of copies and then by index.
-spec fn is_lined_up(runs: Runs, sources: [Int], ends: [Int]) -> Bool {
-  ends.size == sources.size
-    and (every source in sources { 0 <= source < runs.ends.size })
-    and every j, later in sources {
-      every i in 0..j {
-        (ends[i] == ends[j]) == (runs.ends[sources[i]] == runs.ends[later])
-          and runs.copies_of(sources[i]) <= runs.copies_of(later)
-          and if runs.copies_of(sources[i]) == runs.copies_of(later) { sources[i] < later }
-      }
-    }
-}
-
-spec fn Runs.copies_of(self, item: Int) -> Int {
-  opaque
-
-  if @ends.get(item) is some(end) { @ends.count_of(end) } else { 0 }
-}
-
-pub proof fn reordering_keeps_every_item<T: Exact>(items: [T], sources: [Int], reordered: [T]) {
-  require is_permutation(sources, range_list(0, items.size)), reordered.size == sources.size
-  require every i, source in sources {
-    0 <= source < items.size and identical(reordered[i], items[source])
-  }
-
-  claim is_permutation(reordered, items)
-
-  if items.size > 0 {
-    prove identical(reordered, sources.map(i => items[max(0, min(i, items.size - 1))]))
-    prove identical(
-      items,
-      range_list(0, items.size).map(i => items[max(0, min(i, items.size - 1))]),
-    )
-  }
-}
-
 // Returns the runs of the items from `first` on, the first of which may be only part of one.
 pub fn Runs.list(self, first: Int = 0) -> List<Span> {
   claim if 0 <= first <= @ends.size { @is_listed_by(result, first) }
@@ -244,60 +159,9 @@ pub spec fn Runs.is_listed_by(self, spans: [Span], first: Int) -> Bool {
   }
 }
 
-// Whether the picks are in range and ascending, so that no item is used twice.
-pub spec fn Runs.is_selection(self, picks: [Int]) -> Bool {
-  (every pick in picks { 0 <= pick < @ends.size })
-    and every slot in 1..picks.size { picks[slot - 1] < picks[slot] }
-}
+// How many items are equal to this one, itself included.
+spec fn Runs.copies_of(self, item: Int) -> Int {
+  opaque
 
-// Whether the picks are a selection that takes equal items from the start of their run. It stands
-// for all the selections that differ from it only by equal items.
-pub spec fn Runs.is_subset(self, picks: [Int]) -> Bool {
-  every slot, pick in picks {
-    0 <= lowest_pick(picks, slot) <= pick < @ends.size
-      and (pick == lowest_pick(picks, slot) or @ends[pick - 1] == pick)
-  }
-}
-
-// The first item that a selection could have at `slot`, given its earlier picks.
-pub spec fn lowest_pick(picks: [Int], slot: Int) -> Int {
-  if 0 < slot <= picks.size { picks[slot - 1] + 1 } else { 0 }
-}
-
-// Two different subsets differ by more than equal items.
-pub proof fn subsets_are_distinct(runs: Runs, a: [Int], b: [Int]) {
-  require runs.is_subset(a), runs.is_subset(b)
-  claim a == b or runs.is_later(a, b) or runs.is_later(b, a)
-
-  slot = shared_length(a, b)
-  prove a == b or runs.is_later_at(a, b, slot) or runs.is_later_at(b, a, slot)
-}
-
-// How many picks two lists share before they differ.
-pub spec fn shared_length(a: [Int], b: [Int]) -> Int {
-  claim 0 <= result <= min(a.size, b.size) and a[..result] == b[..result]
-  claim result == a.size or result == b.size or a[result] != b[result]
-
-  if a.size == 0 or b.size == 0 or a[0] != b[0] { 0 } else { 1 + shared_length(a[1..], b[1..]) }
-}
-
-// Whether `b` is later than `a` in dictionary order, and not just by a swap of equal items.
-pub spec fn Runs.is_later(self, a: [Int], b: [Int]) -> Bool {
-  any slot in 0..b.size { @is_later_at(a, b, slot) }
-}
-
-// The two agree before `slot`, and there `a` has ended or `b` has a greater item.
-pub spec fn Runs.is_later_at(self, a: [Int], b: [Int], slot: Int) -> Bool {
-  0 <= slot <= a.size
-    and slot < b.size
-    and a[..slot] == b[..slot]
-    and (slot == a.size or (0 <= a[slot] < @ends.size and b[slot] >= @ends[a[slot]]))
-}
-
-// Dictionary order on the indexes themselves. Unlike `is_later`, it puts the first of two equal
-// items first, since choosing the second would skip the arrangements that have both.
-pub spec fn has_lower_indexes(a: [Int], b: [Int]) -> Bool {
-  any slot in 0..min(a.size + 1, b.size) {
-    a[..slot] == b[..slot] and (slot == a.size or a[slot] < b[slot])
-  }
+  if @ends.get(item) is some(end) { @ends.count_of(end) } else { 0 }
 }

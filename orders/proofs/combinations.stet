@@ -145,9 +145,9 @@ proof fn fewer_items_have_fewer(runs: Runs, first: Int, later: Int, size: Int) {
 
 proof fn later_has_higher_position(runs: Runs, size: Int, a: [Int], b: [Int]) {
   require is_combination(runs, size, a), is_combination(runs, size, b)
-  claim if runs.is_later(a, b) { position_of(runs, size, a) < position_of(runs, size, b) }
+  claim if is_later(runs, a, b) { position_of(runs, size, a) < position_of(runs, size, b) }
 
-  if runs.is_later(a, b) {
+  if is_later(runs, a, b) {
     slot = shared_length(a, b)
     stays_in_group(runs, size, a, slot + 1)
     stays_in_group(runs, size, b, slot + 1)
@@ -157,7 +157,7 @@ proof fn later_has_higher_position(runs: Runs, size: Int, a: [Int], b: [Int]) {
 
 // So if a lookup's sum over the later items overflows, the combination's position does too.
 proof fn earlier_picks_take_nothing_away(runs: Runs, picks: [Int], slot: Int, item: Int) {
-  require runs.is_subset(picks), 0 <= slot <= picks.size
+  require is_subset(runs, picks), 0 <= slot <= picks.size
   require lowest_pick(picks, slot) <= item <= runs.ends.size
   decreases slot
   claim slot <= item and position_with(runs, picks.size, picks[..slot], item) >= 0

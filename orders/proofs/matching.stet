@@ -100,7 +100,7 @@ proof fn sorting_finds_the_order<T: Copy>(
   picks: [Int],
 ) {
   require runs.ranks(items, before), is_consistent(items + given, before)
-  require runs.is_subset(picks), matches_in_any_order(items, picks, given, before)
+  require is_subset(runs, picks), matches_in_any_order(items, picks, given, before)
   require is_permutation(sorted, given), is_in_order(sorted, before)
   claim matches(items, picks, sorted, before)
 
@@ -126,7 +126,7 @@ proof fn sorted_lists_agree<T: Exact>(
   picks: [Int],
   slot: Int,
 ) {
-  require runs.ranks(items, before), runs.is_subset(picks), matches(items, picks, matched, before)
+  require runs.ranks(items, before), is_subset(runs, picks), matches(items, picks, matched, before)
   require is_consistent(items + matched, before), is_consistent(items + sorted, before)
   require is_permutation(sorted, matched), is_in_order(sorted, before), 0 <= slot < picks.size
   claim are_equal(items[picks[slot]], sorted[slot], before)

@@ -120,7 +120,7 @@ proof fn stays_in_group(runs: Runs, picks: [Int], shared: Int) {
 proof fn later_has_higher_position(runs: Runs, a: [Int], b: [Int], slot: Int) {
   require is_prefix(runs, a), is_prefix(runs, b), a.size == runs.ends.size, b.size == a.size
   require 0 <= slot < a.size, a[..slot] == b[..slot], a[slot] < b[slot]
-  claim position_of(runs, a) < position_of(runs, b) and runs.is_later_at(a, b, slot)
+  claim position_of(runs, a) < position_of(runs, b) and is_later_at(runs, a, b, slot)
 
   prefix_of_a_prefix(runs, b, slot)
   stays_in_group(runs, a, slot + 1)

@@ -28,7 +28,7 @@ proof fn fewer_items_have_fewer(runs: Runs, first: Int, later: Int) {
 
 // The subsets that start with the same picks form a group of positions, and these groups nest.
 proof fn stays_in_group(runs: Runs, picks: [Int], shared: Int) {
-  require runs.is_subset(picks), 0 <= shared <= picks.size
+  require is_subset(runs, picks), 0 <= shared <= picks.size
   decreases picks.size - shared
   claim position_of(runs, picks[..shared]) <= position_of(runs, picks)
   claim position_of(runs, picks)
@@ -38,10 +38,10 @@ proof fn stays_in_group(runs: Runs, picks: [Int], shared: Int) {
 }
 
 proof fn later_has_higher_position(runs: Runs, a: [Int], b: [Int]) {
-  require runs.is_subset(a), runs.is_subset(b)
-  claim if runs.is_later(a, b) { position_of(runs, a) < position_of(runs, b) }
+  require is_subset(runs, a), is_subset(runs, b)
+  claim if is_later(runs, a, b) { position_of(runs, a) < position_of(runs, b) }
 
-  if runs.is_later(a, b) {
+  if is_later(runs, a, b) {
     slot = shared_length(a, b)
     stays_in_group(runs, b, slot + 1)
     if slot < a.size {
@@ -55,7 +55,7 @@ proof fn later_has_higher_position(runs: Runs, a: [Int], b: [Int]) {
 
 // So if a lookup's sum overflows on the way to a pick, the subset's position does too.
 proof fn skipping_stays_before(runs: Runs, picks: [Int], slot: Int, candidate: Int) {
-  require runs.is_subset(picks), 0 <= slot < picks.size
+  require is_subset(runs, picks), 0 <= slot < picks.size
   require lowest_pick(picks, slot) <= candidate <= picks[slot]
   claim 0 <= position_with(runs, picks[..slot], candidate) <= position_of(runs, picks)
 
