@@ -117,11 +117,11 @@ pub fn product<T: Copy>(lists: [List<T>], before: fn(T, T) -> Bool) -> Cursor<T>
   claim never panics
   claim terminates
   claim result.is_new()
-  claim result.family is :product(slots) and has_choices_of(lists, before, result.items, slots)
+  claim result.family is :product(spans) and has_choices_of(lists, before, result.items, spans)
   claim if every list in lists { is_consistent(list, before) } { result.follows(before) }
   claim if is_consistent(lists.flat_map(list => list), before) { result.can_look_up([], before) }
 
-  var items = List<T>(), slots = List<Span>()
+  var items = List<T>(), spans = List<Span>()
   spec all = lists.flat_map(list => list)
   for list in lists {
     invariant has_only_items_of(items, all)
@@ -129,11 +129,11 @@ pub fn product<T: Copy>(lists: [List<T>], before: fn(T, T) -> Bool) -> Cursor<T>
     start = items.size
     prove has_only_items_of(list, all)
     items.append(sort_distinct(list, before))
-    slots.push(Span { start, end: items.size })
+    spans.push(Span { start, end: items.size })
   }
 
   proof if is_consistent(all, before) { fewer_items_stay_consistent(items, all, before) }
-  cursor_at_start(items, :product(slots))
+  cursor_at_start(items, :product(spans))
 }
 
 // Returns a cursor over the same arrangements as `product`, but goes through each list from first
@@ -147,7 +147,7 @@ pub fn product_as_written<T: Copy>(lists: [List<T>], before: fn(T, T) -> Bool) -
   claim result.is_new() and result.is_as_written(lists, before)
   claim if is_consistent(lists.flat_map(list => list), before) { result.can_look_up([], before) }
 
-  var items = List<T>(), slots = List<Span>(), offsets = List<Int>()
+  var items = List<T>(), spans = List<Span>(), offsets = List<Int>()
   spec all = lists.flat_map(list => list)
   for list in lists {
     invariant has_only_items_of(items, all)
@@ -157,11 +157,11 @@ pub fn product_as_written<T: Copy>(lists: [List<T>], before: fn(T, T) -> Bool) -
     (choices, order) = keep_distinct(list, before)
     items.append(choices)
     offsets.append(order)
-    slots.push(Span { start, end: items.size })
+    spans.push(Span { start, end: items.size })
   }
 
   proof if is_consistent(all, before) { fewer_items_stay_consistent(items, all, before) }
-  cursor_at_start(items, :written_product(slots, offsets))
+  cursor_at_start(items, :written_product(spans, offsets))
 }
 
 // Returns a cursor over the distinct subsets of the items. Each is sorted, and they come in
@@ -184,27 +184,27 @@ spec fn has_choices_of<T: Exact>(
   lists: [List<T>],
   before: fn(T, T) -> Bool,
   items: [T],
-  slots: [Span],
+  spans: [Span],
 ) -> Bool {
-  slots.size == lists.size and every i, slot in slots {
-    slot.end <= items.size and is_distinct_of(lists[i], before, items[slot.start..slot.end])
+  spans.size == lists.size and every i, span in spans {
+    span.end <= items.size and is_distinct_of(lists[i], before, items[span.start..span.end])
   }
 }
 
 // Whether it's a product whose slots each choose among a list's distinct items, in the list's
 // order.
 pub spec fn Cursor.is_as_written(self, lists: [List<T>], before: fn(T, T) -> Bool) -> Bool {
-  @family is :written_product(slots, _) and has_written_choices_of(lists, before, @items, slots)
+  @family is :written_product(spans, _) and has_written_choices_of(lists, before, @items, spans)
 }
 
 spec fn has_written_choices_of<T: Exact>(
   lists: [List<T>],
   before: fn(T, T) -> Bool,
   items: [T],
-  slots: [Span],
+  spans: [Span],
 ) -> Bool {
-  slots.size == lists.size and every i, slot in slots {
-    slot.end <= items.size and is_kept_of(lists[i], before, items[slot.start..slot.end])
+  spans.size == lists.size and every i, span in spans {
+    span.end <= items.size and is_kept_of(lists[i], before, items[span.start..span.end])
   }
 }
 
@@ -344,7 +344,7 @@ pub fn Cursor.position_of(self, arrangement: [T], before: fn(T, T) -> Bool) -> I
   claim if fails {
     any picks: List<Int> {
       @family.has_match(@items, picks, arrangement, before)
-        and @family.position_of(picks) > Int.max_value()
+        and @family.exact_position(picks) > Int.max_value()
     }
   }
 
@@ -352,10 +352,10 @@ pub fn Cursor.position_of(self, arrangement: [T], before: fn(T, T) -> Bool) -> I
   claim if @can_look_up(arrangement, before) {
     every picks: List<Int> {
       if @family.has_match(@items, picks, arrangement, before) {
-        if @family.position_of(picks) > Int.max_value() {
+        if @family.exact_position(picks) > Int.max_value() {
           fails Overflow
         } else {
-          succeeds and result is some(position) and position == @family.position_of(picks)
+          succeeds and result is some(position) and position == @family.exact_position(picks)
         }
       }
     }
@@ -368,7 +368,7 @@ pub fn Cursor.position_of(self, arrangement: [T], before: fn(T, T) -> Bool) -> I
 
 // How many steps a new cursor would take to get here, however many that is.
 pub spec fn Cursor.exact_position(self) -> Int {
-  if @upcoming is some(picks) { @family.position_of(picks) } else { @exact_end() }
+  if @upcoming is some(picks) { @family.exact_position(picks) } else { @exact_end() }
 }
 
 pub spec fn Cursor.exact_start(self) -> Int {
@@ -404,7 +404,7 @@ pub spec fn Cursor.has_at(self, position: Int, list: [T]) -> Bool {
 // a combination or a subset.
 pub spec fn Cursor.has_match_at(self, position: Int, given: [T], before: fn(T, T) -> Bool) -> Bool {
   any picks: List<Int> {
-    @family.has_match(@items, picks, given, before) and @family.position_of(picks) == position
+    @family.has_match(@items, picks, given, before) and @family.exact_position(picks) == position
   }
 }
 
@@ -495,8 +495,8 @@ pub proof fn earlier_tuples_were_written_first<T: Copy>(
   } by {
     positions_follow_the_order(cursor.family, a_picks, b_picks)
     slot = shared_length(a_picks, b_picks)
-    if cursor.family is :written_product(slots, _) {
-      start = slots[slot].start
+    if cursor.family is :written_product(spans, _) {
+      start = spans[slot].start
       kept_items_stay_in_order(lists[slot], before, a_picks[slot] - start, b_picks[slot] - start)
     }
   }
@@ -533,14 +533,14 @@ pub proof fn a_longer_first_list_moves_nothing<T: Copy>(
 
   fewer_items_stay_consistent(lists[0], longer_lists[0], before)
   more_items_come_last(lists[0], longer_lists[0], before)
-  if cursor.family is :written_product(slots, _)
-      and longer.family is :written_product(longer_slots, _) {
-    prove every i, slot in slots {
-      slot.size() <= longer_slots[i].size()
-        and (i == 0 or slot.size() == longer_slots[i].size())
+  if cursor.family is :written_product(spans, _)
+      and longer.family is :written_product(longer_spans, _) {
+    prove every i, span in spans {
+      span.size() <= longer_spans[i].size()
+        and (i == 0 or span.size() == longer_spans[i].size())
         and identical(
-          cursor.items[slot.start..slot.end],
-          longer.items[longer_slots[i].start..longer_slots[i].start + slot.size()],
+          cursor.items[span.start..span.end],
+          longer.items[longer_spans[i].start..longer_spans[i].start + span.size()],
         )
     }
 
@@ -549,8 +549,8 @@ pub proof fn a_longer_first_list_moves_nothing<T: Copy>(
         longer.has_at(position, tuple)
       }
     } by {
-      moved = range_list(0, slots.size).map(i => picks[i] - slots[i].start + longer_slots[i].start)
-      the_first_size_is_ignored(slots, picks, longer_slots, moved)
+      moved = range_list(0, spans.size).map(i => picks[i] - spans[i].start + longer_spans[i].start)
+      the_first_size_is_ignored(spans, picks, longer_spans, moved)
       prove longer.family.has_at(position, moved) and is_picked(longer.items, moved, tuple)
     }
   }
@@ -604,7 +604,9 @@ pub proof fn matches_are_in_the_sequence<T: Copy>(
   claim 0 <= position < cursor.exact_total()
 
   prove every picks: List<Int> {
-    if cursor.family.has(picks) { 0 <= cursor.family.position_of(picks) < cursor.exact_total() }
+    if cursor.family.has(picks) {
+      0 <= cursor.family.exact_position(picks) < cursor.exact_total()
+    }
   } by {
     positions_follow_the_order(cursor.family, picks, picks)
   }

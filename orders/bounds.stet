@@ -52,7 +52,7 @@ pub spec fn size_of_shares(size: Int, count: Int, shares: Int) -> Int {
 }
 
 // No position is left out or shared twice, and the work is even.
-pub proof fn shares_are_fair(whole: Bounds, count: Int, earlier: Int, later: Int) {
+pub proof fn shares_are_even(whole: Bounds, count: Int, earlier: Int, later: Int) {
   require 0 <= earlier < later < count
 
   spec a = whole.share(earlier, count)

@@ -11,7 +11,7 @@ import ./subsets { is_selection, is_subset, lowest_pick, subsets_are_distinct }
 
 pub fn first(runs: Runs, size: Size) -> List<Int>? {
   claim if result is some(picks) {
-    is_combination(runs, size, picks) and position_of(runs, size, picks) == 0
+    is_combination(runs, size, picks) and exact_position(runs, size, picks) == 0
   } else {
     exact_total(runs, size) == 0
   }
@@ -23,11 +23,11 @@ pub fn first(runs: Runs, size: Size) -> List<Int>? {
 pub fn advance(runs: Runs, edit picks: [Int]) -> Bool {
   spec size = (old picks).size
   spec was_combination = is_combination(runs, size, old picks)
-  spec next = position_of(runs, size, old picks) + 1
+  spec next = exact_position(runs, size, old picks) + 1
 
   claim if was_combination { result == (next < exact_total(runs, size)) }
   claim if was_combination and result {
-    is_combination(runs, size, picks) and position_of(runs, size, picks) == next
+    is_combination(runs, size, picks) and exact_position(runs, size, picks) == next
   }
 
   claim if is_selection(runs, old picks) { is_selection(runs, picks) }
@@ -82,7 +82,7 @@ pub fn total(runs: Runs, size: Size) -> Int? {
 pub fn at(runs: Runs, size: Size, position: Int) -> List<Int>? {
   require position >= 0
   claim if result is some(picks) {
-    is_combination(runs, size, picks) and position_of(runs, size, picks) == position
+    is_combination(runs, size, picks) and exact_position(runs, size, picks) == position
   } else {
     position >= exact_total(runs, size)
   }
@@ -150,7 +150,7 @@ pub fn at(runs: Runs, size: Size, position: Int) -> List<Int>? {
 // Returns the position of a combination, or none if it overflows.
 pub fn locate(runs: Runs, picks: [Int]) -> Int? {
   require picks.size <= runs.ends.size
-  claim if is_subset(runs, picks) { stands_for(result, position_of(runs, picks.size, picks)) }
+  claim if is_subset(runs, picks) { stands_for(result, exact_position(runs, picks.size, picks)) }
 
   // Going from the last item to the first needs only one run's choices at a time.
   needed = min(picks.size, runs.ends.size - picks.size)
@@ -161,7 +161,7 @@ pub fn locate(runs: Runs, picks: [Int]) -> Int? {
     invariant if is_subset(runs, picks) {
       lowest_pick(picks, slot) <= item
         and position_with(runs, picks.size, picks[..slot], item) + position
-          == position_of(runs, picks.size, picks)
+          == exact_position(runs, picks.size, picks)
     }
 
     if slot > 0 and picks[slot - 1] == item {
@@ -255,11 +255,11 @@ spec fn count_from(runs: Runs, first: Int, size: Int) -> Int {
 }
 
 // How many combinations come before the first one that starts with these picks.
-pub spec fn position_of(runs: Runs, size: Int, picks: [Int]) -> Int {
+pub spec fn exact_position(runs: Runs, size: Int, picks: [Int]) -> Int {
   last = picks.last() else return 0
   earlier = picks[..picks.size - 1]
   wanted = size - earlier.size
-  position_of(runs, size, earlier)
+  exact_position(runs, size, earlier)
     + count_from(runs, lowest_pick(earlier, earlier.size), wanted)
     - count_from(runs, last, wanted)
 }
@@ -267,9 +267,9 @@ pub spec fn position_of(runs: Runs, size: Int, picks: [Int]) -> Int {
 // Positions number the combinations in dictionary order, and no two share one.
 pub proof fn positions_follow_the_order(runs: Runs, size: Int, a: [Int], b: [Int]) {
   require is_combination(runs, size, a), is_combination(runs, size, b)
-  claim 0 <= position_of(runs, size, a) < exact_total(runs, size)
-  claim (position_of(runs, size, a) < position_of(runs, size, b)) == is_later(runs, a, b)
-  claim if position_of(runs, size, a) == position_of(runs, size, b) { a == b }
+  claim 0 <= exact_position(runs, size, a) < exact_total(runs, size)
+  claim (exact_position(runs, size, a) < exact_position(runs, size, b)) == is_later(runs, a, b)
+  claim if exact_position(runs, size, a) == exact_position(runs, size, b) { a == b }
 
   stays_in_group(runs, size, a, 0)
   subsets_are_distinct(runs, a, b)

@@ -30,14 +30,14 @@ pub fn Family.first(self) -> List<Int>? {
   match self {
     :permutations(runs) => permutations.first(runs)
     :combinations(runs, size) => combinations.first(runs, size)
-    :product(slots) | :written_product(slots, _) => product.first(slots)
+    :product(spans) | :written_product(spans, _) => product.first(spans)
     :power_set(_) => List<Int>()
   }
 }
 
 // Changes `picks` to the next arrangement, or returns false if it's the last.
 pub fn Family.advance(self, edit picks: List<Int>) -> Bool {
-  spec next = @position_of(old picks) + 1
+  spec next = @exact_position(old picks) + 1
 
   claim if @has(old picks) { result == (next < @exact_total()) }
   claim if @has(old picks) and result { @has_at(next, picks) }
@@ -45,7 +45,7 @@ pub fn Family.advance(self, edit picks: List<Int>) -> Bool {
   match self {
     :permutations(runs) => permutations.advance(runs, edit picks)
     :combinations(runs, _) => combinations.advance(runs, edit picks)
-    :product(slots) | :written_product(slots, _) => product.advance(slots, edit picks)
+    :product(spans) | :written_product(spans, _) => product.advance(spans, edit picks)
     :power_set(runs) => power_set.advance(runs, edit picks)
   }
 }
@@ -57,7 +57,7 @@ pub fn Family.total(self) -> Int? {
   match self {
     :permutations(runs) => permutations.total(runs)
     :combinations(runs, size) => combinations.total(runs, size)
-    :product(slots) | :written_product(slots, _) => product.total(slots)
+    :product(spans) | :written_product(spans, _) => product.total(spans)
     :power_set(runs) => power_set.total(runs)
   }
 }
@@ -70,7 +70,7 @@ pub fn Family.at(self, position: Int) -> List<Int>? {
   match self {
     :permutations(runs) => permutations.at(runs, position)
     :combinations(runs, size) => combinations.at(runs, size, position)
-    :product(slots) | :written_product(slots, _) => product.at(slots, position)
+    :product(spans) | :written_product(spans, _) => product.at(spans, position)
     :power_set(runs) => power_set.at(runs, position)
   }
 }
@@ -88,19 +88,19 @@ pub fn Family.find<T: Copy>(self, items: [T], given: [T], before: fn(T, T) -> Bo
     :permutations(runs) => find_ordering(items, runs, given, before)
     :combinations(_, size) if given.size != size => none
     :combinations(runs, _) | :power_set(runs) => find_subset(items, runs, given, before)
-    :product(slots) => find_tuple(items, slots, given, before)
-    :written_product(slots, offsets) => find_written_tuple(items, slots, offsets, given, before)
+    :product(spans) => find_tuple(items, spans, given, before)
+    :written_product(spans, offsets) => find_written_tuple(items, spans, offsets, given, before)
   }
 }
 
 // Returns the position of an arrangement, or none if it overflows.
 pub fn Family.locate(self, picks: [Int]) -> Int? {
-  claim if @has(picks) { stands_for(result, @position_of(picks)) }
+  claim if @has(picks) { stands_for(result, @exact_position(picks)) }
 
   match self {
     :permutations(runs) => permutations.locate(runs, picks)
     :combinations(runs, _) => combinations.locate(runs, picks)
-    :product(slots) | :written_product(slots, _) => product.locate(slots, picks)
+    :product(spans) | :written_product(spans, _) => product.locate(spans, picks)
     :power_set(runs) => power_set.locate(runs, picks)
   }
 }
@@ -109,9 +109,9 @@ pub fn Family.locate(self, picks: [Int]) -> Int? {
 pub spec fn Family.picks_among(self, items: Int) -> Bool {
   match self {
     :permutations(runs) | :combinations(runs, _) | :power_set(runs) => runs.ends.size == items
-    :product(slots) => every slot in slots { slot.end <= items }
-    :written_product(slots, offsets) => offsets.size == items and every slot in slots {
-      slot.end <= items and are_indexes(offsets[slot.start..slot.end], slot.end - slot.start)
+    :product(spans) => every span in spans { span.end <= items }
+    :written_product(spans, offsets) => offsets.size == items and every span in spans {
+      span.end <= items and are_indexes(offsets[span.start..span.end], span.end - span.start)
     }
   }
 }
@@ -121,13 +121,13 @@ pub spec fn Family.has(self, picks: [Int]) -> Bool {
   match self {
     :permutations(runs) => permutations.is_ordering(runs, picks)
     :combinations(runs, size) => combinations.is_combination(runs, size, picks)
-    :product(slots) | :written_product(slots, _) => product.is_tuple(slots, picks)
+    :product(spans) | :written_product(spans, _) => product.is_tuple(spans, picks)
     :power_set(runs) => is_subset(runs, picks)
   }
 }
 
 pub spec fn Family.has_at(self, position: Int, picks: [Int]) -> Bool {
-  @has(picks) and @position_of(picks) == position
+  @has(picks) and @exact_position(picks) == position
 }
 
 // Whether the picks are one of the arrangements, and the one that `given` stands for.
@@ -148,8 +148,8 @@ pub spec fn Family.has_match<T: Copy>(
 pub spec fn Family.follows<T: Exact>(self, items: [T], before: fn(T, T) -> Bool) -> Bool {
   match self {
     :permutations(runs) | :combinations(runs, _) | :power_set(runs) => runs.ranks(items, before)
-    :product(slots) | :written_product(slots, _) => every slot in slots {
-      slot.end <= items.size and is_ascending(items[slot.start..slot.end], before)
+    :product(spans) | :written_product(spans, _) => every span in spans {
+      span.end <= items.size and is_ascending(items[span.start..span.end], before)
     }
   }
 }
@@ -157,17 +157,18 @@ pub spec fn Family.follows<T: Exact>(self, items: [T], before: fn(T, T) -> Bool)
 // Whether `before` sorts the items as a lookup expects.
 pub spec fn Family.can_search<T: Exact>(self, items: [T], before: fn(T, T) -> Bool) -> Bool {
   match self {
-    :written_product(slots, offsets) => sorts_each_slot(offsets, items, slots, before)
+    :written_product(spans, offsets) => sorts_each_slot(offsets, items, spans, before)
     else => @follows(items, before)
   }
 }
 
-pub spec fn Family.position_of(self, picks: [Int]) -> Int {
+// How many arrangements come before this one, however many that is. `locate` is what runs.
+pub spec fn Family.exact_position(self, picks: [Int]) -> Int {
   match self {
-    :permutations(runs) => permutations.position_of(runs, picks)
-    :combinations(runs, size) => combinations.position_of(runs, size, picks)
-    :product(slots) | :written_product(slots, _) => product.position_of(slots, picks)
-    :power_set(runs) => power_set.position_of(runs, picks)
+    :permutations(runs) => permutations.exact_position(runs, picks)
+    :combinations(runs, size) => combinations.exact_position(runs, size, picks)
+    :product(spans) | :written_product(spans, _) => product.exact_position(spans, picks)
+    :power_set(runs) => power_set.exact_position(runs, picks)
   }
 }
 
@@ -177,7 +178,7 @@ pub spec fn Family.exact_total(self) -> Int {
   match self {
     :permutations(runs) => permutations.exact_total(runs)
     :combinations(runs, size) => combinations.exact_total(runs, size)
-    :product(slots) | :written_product(slots, _) => product.exact_total(slots)
+    :product(spans) | :written_product(spans, _) => product.exact_total(spans)
     :power_set(runs) => power_set.exact_total(runs)
   }
 }
@@ -193,9 +194,9 @@ pub spec fn Family.is_later(self, a: [Int], b: [Int]) -> Bool {
 // Every arrangement has a position of its own below the total, and they're in dictionary order.
 pub proof fn positions_follow_the_order(family: Family, a: [Int], b: [Int]) {
   require family.has(a), family.has(b)
-  claim 0 <= family.position_of(a) < family.exact_total()
-  claim (family.position_of(a) < family.position_of(b)) == family.is_later(a, b)
-  claim if family.position_of(a) == family.position_of(b) { a == b }
+  claim 0 <= family.exact_position(a) < family.exact_total()
+  claim (family.exact_position(a) < family.exact_position(b)) == family.is_later(a, b)
+  claim if family.exact_position(a) == family.exact_position(b) { a == b }
 
   if family is :permutations(runs) { permutations.positions_follow_the_order(runs, a, b) }
   if family is :combinations(runs, size) {
@@ -203,10 +204,10 @@ pub proof fn positions_follow_the_order(family: Family, a: [Int], b: [Int]) {
   }
 
   if family is :power_set(runs) { power_set.positions_follow_the_order(runs, a, b) }
-  if family is :product(slots) | :written_product(slots, _) {
-    product.positions_follow_the_order(slots, a, b)
-    if family.position_of(a) == family.position_of(b) {
-      product.each_position_has_one_tuple(slots, a, b)
+  if family is :product(spans) | :written_product(spans, _) {
+    product.positions_follow_the_order(spans, a, b)
+    if family.exact_position(a) == family.exact_position(b) {
+      product.each_position_has_one_tuple(spans, a, b)
     }
   }
 }

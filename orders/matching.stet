@@ -22,22 +22,22 @@ pub fn find_ordering<T: Copy>(
 ) -> List<Int>? {
   require runs.ends.size == items.size
 
-  spec is_fair = runs.ranks(items, before) and is_consistent(items + given, before)
+  spec is_searchable = runs.ranks(items, before) and is_consistent(items + given, before)
   claim if result is some(picks) {
     is_ordering(runs, picks) and matches(items, picks, given, before)
   }
 
   claim every wanted: List<Int> {
-    if is_fair and is_ordering(runs, wanted) and matches(items, wanted, given, before) {
+    if is_searchable and is_ordering(runs, wanted) and matches(items, wanted, given, before) {
       result == wanted
     }
   }
 
   if given.size != items.size { return none }
 
-  slots = sorted_slots(given, before)
+  slots = sorted_indexes(given, before)
   prove every wanted: List<Int> {
-    if is_fair and is_ordering(runs, wanted) and matches(items, wanted, given, before) {
+    if is_searchable and is_ordering(runs, wanted) and matches(items, wanted, given, before) {
       undoes(wanted, slots)
     }
   } by {
@@ -73,22 +73,26 @@ pub fn find_subset<T: Copy>(
 ) -> List<Int>? {
   require runs.ends.size == items.size
 
-  spec is_fair = runs.ranks(items, before) and is_consistent(items + given, before)
+  spec is_searchable = runs.ranks(items, before) and is_consistent(items + given, before)
   claim if result is some(picks) {
     is_subset(runs, picks) and matches_in_any_order(items, picks, given, before)
   }
 
   claim every wanted: List<Int> {
-    if is_fair and is_subset(runs, wanted) and matches_in_any_order(items, wanted, given, before) {
+    if is_searchable
+        and is_subset(runs, wanted)
+        and matches_in_any_order(items, wanted, given, before) {
       result == wanted
     }
   }
 
-  slots = sorted_slots(given, before)
+  slots = sorted_indexes(given, before)
   spec sorted = slots.map(slot => given[slot])
   proof reordering_keeps_every_item(given, slots, sorted)
   prove every wanted: List<Int> {
-    if is_fair and is_subset(runs, wanted) and matches_in_any_order(items, wanted, given, before) {
+    if is_searchable
+        and is_subset(runs, wanted)
+        and matches_in_any_order(items, wanted, given, before) {
       matches(items, wanted, sorted, before)
     }
   } by {
@@ -100,7 +104,7 @@ pub fn find_subset<T: Copy>(
     invariant is_subset(runs, picks) and candidate == lowest_pick(picks, picks.size)
     invariant matches(items, picks, sorted[..done], before)
     invariant every wanted: List<Int> {
-      if is_fair
+      if is_searchable
           and is_subset(runs, wanted)
           and matches_in_any_order(items, wanted, given, before) {
         picks.is_prefix_of(wanted)
@@ -111,7 +115,7 @@ pub fn find_subset<T: Copy>(
       invariant lowest_pick(picks, done) <= candidate <= items.size
       invariant candidate == lowest_pick(picks, done) or runs.ends[candidate - 1] == candidate
       invariant every wanted: List<Int> {
-        if is_fair
+        if is_searchable
             and is_subset(runs, wanted)
             and matches_in_any_order(items, wanted, given, before) {
           candidate <= wanted[done]
@@ -132,66 +136,66 @@ pub fn find_subset<T: Copy>(
   picks
 }
 
-// Returns the slots in the sorted order of their items.
-pub fn sorted_slots<T: Copy>(given: [T], before: fn(T, T) -> Bool) -> List<Int> {
-  claim is_permutation(result, range_list(0, given.size)) and is_shuffle(result, given.size)
-  claim if is_consistent(given, before) { sorts(result, given, before) }
+// Returns the indexes of the items, in the order that the items sort.
+pub fn sorted_indexes<T: Copy>(items: [T], before: fn(T, T) -> Bool) -> List<Int> {
+  claim is_permutation(result, range_list(0, items.size)) and is_shuffle(result, items.size)
+  claim if is_consistent(items, before) { sorts(result, items, before) }
 
-  var slots = List.filled_by(given.size, slot => slot)
-  slots.sort_with((a, b) => is_strictly_before(given[a], given[b], before))
-  slots
+  var indexes = List.filled_by(items.size, i => i)
+  indexes.sort_with((a, b) => is_strictly_before(items[a], items[b], before))
+  indexes
 }
 
 // Returns the tuple that has an equal item in each slot.
 pub fn find_tuple<T: Copy>(
   items: [T],
-  slots: [Span],
+  spans: [Span],
   given: [T],
   before: fn(T, T) -> Bool,
 ) -> List<Int>? {
-  spec is_fair = is_consistent(items + given, before) and every slot in slots {
-    slot.end <= items.size and is_ascending(items[slot.start..slot.end], before)
+  spec is_searchable = is_consistent(items + given, before) and every span in spans {
+    span.end <= items.size and is_ascending(items[span.start..span.end], before)
   }
 
   claim if result is some(picks) {
-    is_tuple(slots, picks) and matches(items, picks, given, before)
+    is_tuple(spans, picks) and matches(items, picks, given, before)
   }
 
   claim every wanted: List<Int> {
-    if is_fair and is_tuple(slots, wanted) and matches(items, wanted, given, before) {
+    if is_searchable and is_tuple(spans, wanted) and matches(items, wanted, given, before) {
       result == wanted
     }
   }
 
-  if given.size != slots.size { return none }
+  if given.size != spans.size { return none }
 
   var picks = List<Int>()
-  for i, slot in slots {
-    invariant is_tuple(slots[..i], picks) and matches(items, picks, given[..i], before)
+  for i, span in spans {
+    invariant is_tuple(spans[..i], picks) and matches(items, picks, given[..i], before)
     invariant every wanted: List<Int> {
-      if is_fair and is_tuple(slots, wanted) and matches(items, wanted, given, before) {
+      if is_searchable and is_tuple(spans, wanted) and matches(items, wanted, given, before) {
         picks.is_prefix_of(wanted)
       }
     }
 
-    choices = items[slot.start..slot.end]
+    choices = items[span.start..span.end]
     at = choices.partition_point(choice => is_strictly_before(choice, given[i], before))
-    prove every pick in slot.start..slot.end {
-      if is_fair and are_equal(items[pick], given[i], before) { pick == slot.start + at }
+    prove every pick in span.start..span.end {
+      if is_searchable and are_equal(items[pick], given[i], before) { pick == span.start + at }
     } by {
-      prove every other in slot.start..slot.end {
+      prove every other in span.start..span.end {
         precedes(items[other], given[i], before) == (other < pick)
       } by {
         equal_items_sort_alike(items, given, before, pick, i, other)
         prove other >= pick
-          or precedes(choices[other - slot.start], choices[pick - slot.start], before)
+          or precedes(choices[other - span.start], choices[pick - span.start], before)
         prove other <= pick
-          or precedes(choices[pick - slot.start], choices[other - slot.start], before)
+          or precedes(choices[pick - span.start], choices[other - span.start], before)
       }
     }
 
     if at == choices.size or is_strictly_before(given[i], choices[at], before) { return none }
-    picks.push(slot.start + at)
+    picks.push(span.start + at)
   }
 
   picks

@@ -34,7 +34,7 @@ pub fn at(runs: Runs, position: Int) -> List<Int>? {
   while not counter.is_done(stage) {
     // Every choice leads to a stage that can be counted, and that's nearer to the end.
     invariant counter.is_valid(stage)
-    decreases (counter.run_sizes.size - stage.run, stage.waiting.size, stage.share)
+    decreases (counter.run_sizes.size - stage.run, stage.waiting.size, stage.portion)
 
     var blocks = stage.most_blocks()
     while not lands_in(edit to_skip, counter.ways_to_finish(counter.after(stage, blocks))) {
@@ -45,7 +45,7 @@ pub fn at(runs: Runs, position: Int) -> List<Int>? {
     }
 
     first_block = stage.served.sum()
-    for block in first_block..first_block + blocks { block_of.grow_by(stage.share, block) }
+    for block in first_block..first_block + blocks { block_of.grow_by(stage.portion, block) }
     stage = counter.after(stage, blocks)
   }
 
@@ -60,12 +60,12 @@ pub fn locate(runs: Runs, block_of: [Int]) -> Int? {
   var counter = Counter.new(runs), stage = counter.start_run(0, []), dealt = 0, position = 0
   while not counter.is_done(stage) {
     invariant counter.is_valid(stage)
-    decreases (counter.run_sizes.size - stage.run, stage.waiting.size, stage.share)
+    decreases (counter.run_sizes.size - stage.run, stage.waiting.size, stage.portion)
 
-    // If fewer blocks than this got a full share, the items for those shares spill past them.
+    // If fewer blocks than this got a full portion, the items for those portions spill past them.
     first_block = stage.served.sum()
     var blocks = stage.most_blocks()
-    while blocks > 0 and block_of[dealt + blocks * stage.share - 1] >= first_block + blocks {
+    while blocks > 0 and block_of[dealt + blocks * stage.portion - 1] >= first_block + blocks {
       decreases blocks
 
       if blocks == stage.fewest_blocks() { panic("a deal makes one of each stage's choices") }
@@ -73,7 +73,7 @@ pub fn locate(runs: Runs, block_of: [Int]) -> Int? {
       blocks -= 1
     }
 
-    dealt += blocks * stage.share
+    dealt += blocks * stage.portion
     stage = counter.after(stage, blocks)
   }
 
@@ -82,12 +82,12 @@ pub fn locate(runs: Runs, block_of: [Int]) -> Int? {
 
 // A deal that's partway through one run. It has reached the first waiting group or, if there is
 // none, the endless group of empty blocks. The next choice is how many of that group's blocks get
-// exactly `share` items each, and its other blocks will get fewer.
+// exactly `portion` items each, and its other blocks will get fewer.
 data Stage {
   run: Int,
   // How many of the run's items are still to be dealt.
   left: Int,
-  share: Int,
+  portion: Int,
   // The sizes of the groups that have had their part of this run, and of those that haven't.
   served: List<Int>,
   waiting: List<Int>,
@@ -95,18 +95,19 @@ data Stage {
 
 // A deal that chooses more blocks comes earlier in the order.
 fn Stage.most_blocks(self) -> Int {
-  full_shares = @left / @share
-  if @waiting.first() is some(group) { min(full_shares, group) } else { full_shares }
+  full_portions = @left / @portion
+  if @waiting.first() is some(group) { min(full_portions, group) } else { full_portions }
 }
 
-// The empty blocks are the last group, and 1 is the last share, so no item may be left after those.
+// The empty blocks are the last group, and 1 is the last portion, so no item may be left after
+// those.
 fn Stage.fewest_blocks(self) -> Int {
-  if @waiting.is_empty() and @share == 1 { @left } else { 0 }
+  if @waiting.is_empty() and @portion == 1 { @left } else { 0 }
 }
 
 spec fn Stage.allows(self, blocks: Int) -> Bool {
   @fewest_blocks() <= blocks
-    and @share * blocks <= @left
+    and @portion * blocks <= @left
     and (@waiting.size == 0 or blocks <= @waiting[0])
 }
 
@@ -135,35 +136,35 @@ spec fn Counter.is_valid(self, stage: Stage) -> Bool {
     and (every group in stage.served { group >= 0 })
     and (every group in stage.waiting { group >= 0 })
     and 0 <= stage.run <= @run_sizes.size
-    and 0 <= stage.share <= stage.left
-    and if stage.run < @run_sizes.size { stage.share > 0 and stage.left <= @run_sizes[stage.run] }
+    and 0 <= stage.portion <= stage.left
+    and if stage.run < @run_sizes.size { stage.portion > 0 and stage.left <= @run_sizes[stage.run] }
 }
 
 fn Counter.start_run(self, run: Int, take groups: List<Int>) -> Stage {
   size = if run == @run_sizes.size { 0 } else { @run_sizes[run] }
-  Stage { run, left: size, share: size, served: [], waiting: groups }
+  Stage { run, left: size, portion: size, served: [], waiting: groups }
 }
 
-// Gives a share to each of the next `blocks` blocks, and returns the stage of the next choice.
+// Gives a portion to each of the next `blocks` blocks, and returns the stage of the next choice.
 fn Counter.after(self, take stage: Stage, blocks: Int) -> Stage {
   proved require @is_valid(stage), not @is_done(stage), stage.allows(blocks)
   claim @is_valid(result)
 
-  // Each choice ends a run or a group, or else lowers the share. That's why counting ends.
+  // Each choice ends a run or a group, or else lowers the portion. That's why counting ends.
   claim result.run > stage.run
     or (result.run == stage.run
-      and (result.waiting.size, result.share) < (stage.waiting.size, stage.share))
+      and (result.waiting.size, result.portion) < (stage.waiting.size, stage.portion))
 
-  stage.left -= stage.share * blocks
-  stage.share = min(stage.share - 1, stage.left)
+  stage.left -= stage.portion * blocks
+  stage.portion = min(stage.portion - 1, stage.left)
   if blocks > 0 { stage.served.push(blocks) }
 
   if not stage.waiting.is_empty() {
     stage.waiting[0] -= blocks
-    if stage.waiting[0] == 0 or stage.share == 0 {
+    if stage.waiting[0] == 0 or stage.portion == 0 {
       passed_over = stage.waiting.remove(0)
       if passed_over > 0 { stage.served.push(passed_over) }
-      stage.share = stage.left
+      stage.portion = stage.left
     }
   }
 
@@ -173,7 +174,7 @@ fn Counter.after(self, take stage: Stage, blocks: Int) -> Stage {
 // Returns the number of partitions that continue from this stage, or none if it overflows.
 fn Counter.ways_to_finish(edit self, take stage: Stage) -> Int? {
   proved require @is_valid(stage)
-  decreases (@run_sizes.size - stage.run, stage.waiting.size, stage.share, 1)
+  decreases (@run_sizes.size - stage.run, stage.waiting.size, stage.portion, 1)
   claim never panics except ["deep recursion"]
   claim terminates
   claim @run_sizes == old @run_sizes and @items_after == old @items_after
@@ -185,7 +186,7 @@ fn Counter.ways_to_finish(edit self, take stage: Stage) -> Int? {
   simple = simplified(stage, @items_after[stage.run])
   if @known.get(simple) is some(ways) { return ways }
 
-  ways = if @items_after[simple.run] == 0 and simple.share == simple.left {
+  ways = if @items_after[simple.run] == 0 and simple.portion == simple.left {
     ways_to_deal_last_run(simple.left, simple.waiting)
   } else {
     // allow(deep-input): the count overflows once a choice leaves 26 runs, or 406 items.
@@ -198,7 +199,7 @@ fn Counter.ways_to_finish(edit self, take stage: Stage) -> Int? {
 
 fn Counter.sum_over_choices(edit self, stage: Stage) -> Int? {
   proved require @is_valid(stage), not @is_done(stage)
-  decreases (@run_sizes.size - stage.run, stage.waiting.size, stage.share, 0)
+  decreases (@run_sizes.size - stage.run, stage.waiting.size, stage.portion, 0)
   claim never panics except ["deep recursion"]
   claim @run_sizes == old @run_sizes and @items_after == old @items_after
   claim is_count(result)
@@ -239,8 +240,8 @@ fn simplified(take stage: Stage, items_after: Int) -> Stage {
   for edit group in stage.waiting { group = min(group, stage.left + items_after) }
   stage.served.sort()
 
-  // A group that's down to a smaller share has to stay first.
-  fixed = if stage.share < stage.left { min(1, stage.waiting.size) } else { 0 }
+  // A group that's down to a smaller portion has to stay first.
+  fixed = if stage.portion < stage.left { min(1, stage.waiting.size) } else { 0 }
   stage.waiting[fixed..].sort()
   stage
 }

@@ -9,7 +9,7 @@ import ./runs { Runs }
 import ./span { Span, boundary }
 
 pub fn first(runs: Runs) -> List<Int> {
-  claim is_ordering(runs, result) and position_of(runs, result) == 0
+  claim is_ordering(runs, result) and exact_position(runs, result) == 0
 
   proof sorted_items_come_first(runs, runs.ends.size)
   List.filled_by(runs.ends.size, i => i)
@@ -18,11 +18,11 @@ pub fn first(runs: Runs) -> List<Int> {
 // Changes `picks` to the next permutation, or returns false if it's the last.
 pub fn advance(runs: Runs, edit picks: [Int]) -> Bool {
   spec was_ordering = is_ordering(runs, old picks)
-  spec next = position_of(runs, old picks) + 1
+  spec next = exact_position(runs, old picks) + 1
 
   claim if was_ordering { result == (next < exact_total(runs)) }
   claim if was_ordering and result {
-    is_ordering(runs, picks) and position_of(runs, picks) == next
+    is_ordering(runs, picks) and exact_position(runs, picks) == next
   }
 
   claim is_permutation(picks, old picks)
@@ -71,7 +71,7 @@ pub fn total(runs: Runs) -> Int? {
 pub fn at(runs: Runs, position: Int) -> List<Int>? {
   require position >= 0
   claim if result is some(picks) {
-    is_ordering(runs, picks) and position_of(runs, picks) == position
+    is_ordering(runs, picks) and exact_position(runs, picks) == position
   } else {
     position >= exact_total(runs)
   }
@@ -90,7 +90,7 @@ pub fn at(runs: Runs, position: Int) -> List<Int>? {
     // The picks start some permutation, and `unused` has all the other items.
     invariant is_prefix(runs, picks) and lists_unused(runs, picks, unused)
     invariant count == count_after(runs, picks) and 0 <= to_skip < count
-    invariant position_of(runs, picks) + to_skip == position
+    invariant exact_position(runs, picks) + to_skip == position
 
     slots_left = runs.ends.size - slot
     spec used = picks
@@ -100,20 +100,20 @@ pub fn at(runs: Runs, position: Int) -> List<Int>? {
 
       invariant picks == used and unused == spans and count == count_after(runs, used)
       invariant 0 <= to_skip < count - passed
-      invariant position_of(runs, used) + passed + to_skip == position
+      invariant exact_position(runs, used) + passed + to_skip == position
 
-      // Each of the unused items goes first in an equal share of the permutations.
-      proof share_of_a_run(runs, used, spans, i)
-      share = share_of(count, run.size(), slots_left)
-      if to_skip < share {
+      // Each of the unused items goes first in an equal fraction of the permutations.
+      proof group_of_a_run(runs, used, spans, i)
+      group_size = fraction_of(count, run.size(), slots_left)
+      if to_skip < group_size {
         picks.push(run.start)
         run.start += 1
-        count = share
+        count = group_size
         proof taking_from_a_run(runs, used, spans, i, unused)
         break
       }
 
-      to_skip -= share
+      to_skip -= group_size
     }
   }
 
@@ -123,7 +123,7 @@ pub fn at(runs: Runs, position: Int) -> List<Int>? {
 
 // Returns the position of a permutation, or none if it overflows.
 pub fn locate(runs: Runs, picks: [Int]) -> Int? {
-  claim if is_ordering(runs, picks) { stands_for(result, position_of(runs, picks)) }
+  claim if is_ordering(runs, picks) { stands_for(result, exact_position(runs, picks)) }
 
   // By the time an item before this tail moves, the position has overflowed.
   tail = shortest_tail(runs, Int.max_value())
@@ -140,7 +140,7 @@ pub fn locate(runs: Runs, picks: [Int]) -> Int? {
   proof a_tail_is_unused(runs, tail.start, unused)
   for slot in tail.start..runs.ends.size {
     invariant used.size == slot and is_prefix(runs, used) and lists_unused(runs, used, unused)
-    invariant count == count_after(runs, used) and position == position_of(runs, used)
+    invariant count == count_after(runs, used) and position == exact_position(runs, used)
     invariant 0 <= position <= tail.count - count
     invariant if is_ordering(runs, picks) { used == picks[..slot] }
 
@@ -154,16 +154,16 @@ pub fn locate(runs: Runs, picks: [Int]) -> Int? {
       invariant position == from + count_below(runs, used, boundary(spans, 0, run))
       decreases unused.size - run
 
-      proof share_of_a_run(runs, used, spans, run)
+      proof group_of_a_run(runs, used, spans, run)
       proof counts_between(runs, used, spans[run].end, runs.ends.size)
-      position += share_of(count, unused[run].size(), slots_left)
+      position += fraction_of(count, unused[run].size(), slots_left)
       run += 1
     }
 
-    proof share_of_a_run(runs, used, spans, run)
+    proof group_of_a_run(runs, used, spans, run)
     proof counts_between(runs, used, spans[run].end, runs.ends.size)
     proof if is_ordering(runs, picks) { pick_starts_its_span(runs, picks, slot, spans, run) }
-    count = share_of(count, unused[run].size(), slots_left)
+    count = fraction_of(count, unused[run].size(), slots_left)
     unused[run].start += 1
     proof taking_from_a_run(runs, used, spans, run, unused)
     spec used = used + [spans[run].start]
@@ -172,7 +172,7 @@ pub fn locate(runs: Runs, picks: [Int]) -> Int? {
   Int.of(position)
 }
 
-inline fn share_of(count: i128, part: Size, whole: Size) -> i128 {
+inline fn fraction_of(count: i128, part: Size, whole: Size) -> i128 {
   proved require count >= 0, whole > 0, count * part / whole <= count
   claim result == count * part / whole
   claim never panics
@@ -199,7 +199,7 @@ fn shortest_tail(runs: Runs, limit: Int) -> Tail {
 
     proof sorted_items_come_first(runs, start - 1)
     start -= 1
-    proof share_of_a_pick(runs, range_list(0, start), start)
+    proof group_of_a_pick(runs, range_list(0, start), start)
     count = count * (runs.ends.size - start) / (runs.ends[start] - start)
   }
 
@@ -246,18 +246,18 @@ spec fn count_below(runs: Runs, used: [Int], limit: Int) -> Int {
 }
 
 // How many permutations come before the first one that starts with these picks.
-pub spec fn position_of(runs: Runs, picks: [Int]) -> Int {
+pub spec fn exact_position(runs: Runs, picks: [Int]) -> Int {
   last = picks.last() else return 0
   earlier = picks[..picks.size - 1]
-  position_of(runs, earlier) + count_below(runs, earlier, last)
+  exact_position(runs, earlier) + count_below(runs, earlier, last)
 }
 
 // Positions number the permutations in dictionary order, and no two share one.
 pub proof fn positions_follow_the_order(runs: Runs, a: [Int], b: [Int]) {
   require is_ordering(runs, a), is_ordering(runs, b)
-  claim 0 <= position_of(runs, a) < exact_total(runs)
-  claim (position_of(runs, a) < position_of(runs, b)) == is_later(runs, a, b)
-  claim if position_of(runs, a) == position_of(runs, b) { a == b }
+  claim 0 <= exact_position(runs, a) < exact_total(runs)
+  claim (exact_position(runs, a) < exact_position(runs, b)) == is_later(runs, a, b)
+  claim if exact_position(runs, a) == exact_position(runs, b) { a == b }
 
   orderings_are_whole_prefixes(runs, a)
   orderings_are_whole_prefixes(runs, b)  // Either of the two may be the earlier one below.

@@ -11,10 +11,13 @@ import ./subsets { is_selection, is_subset, lowest_pick, subsets_are_distinct }
 // Changes `picks` to the next subset, or returns false if it's the last.
 pub fn advance(runs: Runs, edit picks: List<Int>) -> Bool {
   spec was_subset = is_subset(runs, old picks)
-  spec next = position_of(runs, old picks) + 1
+  spec next = exact_position(runs, old picks) + 1
 
   claim if was_subset { result == (next < exact_total(runs)) }
-  claim if was_subset and result { is_subset(runs, picks) and position_of(runs, picks) == next }
+  claim if was_subset and result {
+    is_subset(runs, picks) and exact_position(runs, picks) == next
+  }
+
   claim if is_selection(runs, old picks) { is_selection(runs, picks) }
   claim if result { is_later(runs, old picks, picks) }
 
@@ -57,7 +60,7 @@ pub fn total(runs: Runs) -> Int? {
 pub fn at(runs: Runs, position: Int) -> List<Int>? {
   require position >= 0
   claim if result is some(picks) {
-    is_subset(runs, picks) and position_of(runs, picks) == position
+    is_subset(runs, picks) and exact_position(runs, picks) == position
   } else {
     position >= exact_total(runs)
   }
@@ -68,7 +71,7 @@ pub fn at(runs: Runs, position: Int) -> List<Int>? {
   var picks = List<Int>(), to_skip = position, candidate = 0
   while to_skip > 0 {
     invariant is_subset(runs, picks) and candidate == lowest_pick(picks, picks.size)
-    invariant position_of(runs, picks) + to_skip == position
+    invariant exact_position(runs, picks) + to_skip == position
     invariant 0 <= to_skip < count_from(runs, candidate)
 
     to_skip -= 1  // This skips `picks` itself.
@@ -89,13 +92,13 @@ pub fn at(runs: Runs, position: Int) -> List<Int>? {
 
 // Returns the position of a subset, or none if it overflows.
 pub fn locate(runs: Runs, picks: [Int]) -> Int? {
-  claim if is_subset(runs, picks) { stands_for(result, position_of(runs, picks)) }
+  claim if is_subset(runs, picks) { stands_for(result, exact_position(runs, picks)) }
 
   subsets_from = subsets_from_each(runs)
   var position = 0, candidate = 0
   for slot, pick in picks {
     invariant if is_subset(runs, picks) {
-      candidate == lowest_pick(picks, slot) and position == position_of(runs, picks[..slot])
+      candidate == lowest_pick(picks, slot) and position == exact_position(runs, picks[..slot])
     }
 
     proof if is_subset(runs, picks) { skipping_stays_before(runs, picks, slot, candidate) }
@@ -148,10 +151,10 @@ spec fn count_from(runs: Runs, first: Int) -> Int {
 }
 
 // How many subsets come before this one in dictionary order.
-pub spec fn position_of(runs: Runs, picks: [Int]) -> Int {
+pub spec fn exact_position(runs: Runs, picks: [Int]) -> Int {
   last = picks.last() else return 0
   earlier = picks[..picks.size - 1]
-  position_of(runs, earlier)
+  exact_position(runs, earlier)
     + 1
     + count_from(runs, lowest_pick(earlier, earlier.size))
     - count_from(runs, last)
@@ -160,9 +163,9 @@ pub spec fn position_of(runs: Runs, picks: [Int]) -> Int {
 // Positions number the subsets in dictionary order, and no two share one.
 pub proof fn positions_follow_the_order(runs: Runs, a: [Int], b: [Int]) {
   require is_subset(runs, a), is_subset(runs, b)
-  claim 0 <= position_of(runs, a) < exact_total(runs)
-  claim (position_of(runs, a) < position_of(runs, b)) == is_later(runs, a, b)
-  claim if position_of(runs, a) == position_of(runs, b) { a == b }
+  claim 0 <= exact_position(runs, a) < exact_total(runs)
+  claim (exact_position(runs, a) < exact_position(runs, b)) == is_later(runs, a, b)
+  claim if exact_position(runs, a) == exact_position(runs, b) { a == b }
 
   stays_in_group(runs, a, 0)
   subsets_are_distinct(runs, a, b)

@@ -1,175 +1,177 @@
-// A Cartesian product in dictionary order. Each slot has a span of items to choose from, no two of
-// which are equal, so `picks` counts up as an odometer does.
+// A Cartesian product in dictionary order. Each slot of a tuple has a span of items to choose from,
+// no two of which are equal, so `picks` counts up as an odometer does.
 
 import ./counts { stands_for }
 import ./dictionary_order { has_lower_indexes }
 import ./span { Span }
 
-pub fn first(slots: [Span]) -> List<Int>? {
+pub fn first(spans: [Span]) -> List<Int>? {
   claim if result is some(picks) {
-    is_tuple(slots, picks) and position_of(slots, picks) == 0
+    is_tuple(spans, picks) and exact_position(spans, picks) == 0
   } else {
-    exact_total(slots) == 0
+    exact_total(spans) == 0
   }
 
-  if has_empty(slots) { none } else { slots.map(slot => slot.start) }
+  if has_empty(spans) { none } else { spans.map(span => span.start) }
 }
 
 // Changes `picks` to the next tuple, or returns false if it's the last.
-pub fn advance(slots: [Span], edit picks: [Int]) -> Bool {
-  spec was_tuple = is_tuple(slots, old picks)
-  spec from = position_of(slots, old picks)
+pub fn advance(spans: [Span], edit picks: [Int]) -> Bool {
+  spec was_tuple = is_tuple(spans, old picks)
+  spec from = exact_position(spans, old picks)
 
-  claim if was_tuple { result == (from + 1 < exact_total(slots)) }
+  claim if was_tuple { result == (from + 1 < exact_total(spans)) }
   claim if was_tuple and result {
-    is_tuple(slots, picks) and position_of(slots, picks) == from + 1
+    is_tuple(spans, picks) and exact_position(spans, picks) == from + 1
   }
 
-  for i, slot in reverse slots {
+  for i, span in reverse spans {
     invariant if was_tuple {
-      is_tuple(slots, picks)
+      is_tuple(spans, picks)
         and picks[..i] == (old picks)[..i]
-        and position_of(slots[i..], picks[i..]) == 0
-        and position_of(slots[i..], (old picks)[i..]) == exact_total(slots[i..]) - 1
+        and exact_position(spans[i..], picks[i..]) == 0
+        and exact_position(spans[i..], (old picks)[i..]) == exact_total(spans[i..]) - 1
     }
 
-    if picks[i] + 1 < slot.end {
+    if picks[i] + 1 < span.end {
       picks[i] += 1
-      proof if was_tuple { only_the_tails_differ(slots, old picks, picks, i) }
+      proof if was_tuple { only_the_tails_differ(spans, old picks, picks, i) }
       return true
     }
 
-    picks[i] = slot.start
+    picks[i] = span.start
   }
 
   false
 }
 
 // Returns the number of tuples, or none if it overflows.
-pub fn total(slots: [Span]) -> Int? {
+pub fn total(spans: [Span]) -> Int? {
   claim if result is some(count) {
-    count == exact_total(slots)
+    count == exact_total(spans)
   } else {
-    exact_total(slots) > Int.max_value()
+    exact_total(spans) > Int.max_value()
   }
 
-  // This comes first, since the slots before an empty one may overflow.
-  if has_empty(slots) { return 0 }
+  // This comes first, since the spans before an empty one may overflow.
+  if has_empty(spans) { return 0 }
 
   var count = 1
-  for i, slot in slots {
-    invariant count >= 1 and count * exact_total(slots[i..]) == exact_total(slots)
+  for i, span in spans {
+    invariant count >= 1 and count * exact_total(spans[i..]) == exact_total(spans)
 
-    count = try count.checked_mul(slot.size())
+    count = try count.checked_mul(span.size())
   }
 
   count
 }
 
 // Returns the tuple at `position`, or none if there are too few.
-pub fn at(slots: [Span], position: Int) -> List<Int>? {
+pub fn at(spans: [Span], position: Int) -> List<Int>? {
   require position >= 0
   claim if result is some(picks) {
-    is_tuple(slots, picks) and position_of(slots, picks) == position
+    is_tuple(spans, picks) and exact_position(spans, picks) == position
   } else {
-    position >= exact_total(slots)
+    position >= exact_total(spans)
   }
 
-  var picks = try first(slots), carry = position
-  for i, slot in reverse slots {
-    invariant is_tuple(slots, picks) and every j in 0..i { picks[j] == slots[j].start }
+  var picks = try first(spans), carry = position
+  for i, span in reverse spans {
+    invariant is_tuple(spans, picks) and every j in 0..i { picks[j] == spans[j].start }
     invariant carry >= 0
-      and position == carry * exact_total(slots[i..]) + position_of(slots[i..], picks[i..])
+      and position == carry * exact_total(spans[i..]) + exact_position(spans[i..], picks[i..])
 
-    picks[i] += carry % slot.size()
-    carry /= slot.size()
+    picks[i] += carry % span.size()
+    carry /= span.size()
   }
 
   if carry == 0 { picks } else { none }
 }
 
 // Returns the position of a tuple, or none if it overflows.
-pub fn locate(slots: [Span], picks: [Int]) -> Int? {
-  claim if is_tuple(slots, picks) { stands_for(result, position_of(slots, picks)) }
+pub fn locate(spans: [Span], picks: [Int]) -> Int? {
+  claim if is_tuple(spans, picks) { stands_for(result, exact_position(spans, picks)) }
 
   var position = 0
-  for i, slot in slots {
-    invariant if is_tuple(slots, picks) {
+  for i, span in spans {
+    invariant if is_tuple(spans, picks) {
       position >= 0
-        and position * exact_total(slots[i..]) + position_of(slots[i..], picks[i..])
-          == position_of(slots, picks)
+        and position * exact_total(spans[i..]) + exact_position(spans[i..], picks[i..])
+          == exact_position(spans, picks)
     }
 
-    position = try position.checked_mul(slot.size())?.checked_add(picks[i] - slot.start)
+    position = try position.checked_mul(span.size())?.checked_add(picks[i] - span.start)
   }
 
   position
 }
 
-fn has_empty(slots: [Span]) -> Bool { slots.any(slot => slot.size() == 0) }
+fn has_empty(spans: [Span]) -> Bool { spans.any(span => span.size() == 0) }
 
-pub spec fn is_tuple(slots: [Span], picks: [Int]) -> Bool {
-  picks.size == slots.size and every i, slot in slots { slot.start <= picks[i] < slot.end }
+pub spec fn is_tuple(spans: [Span], picks: [Int]) -> Bool {
+  picks.size == spans.size and every i, span in spans { span.start <= picks[i] < span.end }
 }
 
-pub spec fn exact_total(slots: [Span]) -> Int {
+pub spec fn exact_total(spans: [Span]) -> Int {
   claim result >= 0
-  claim (result == 0) == any slot in slots { slot.start == slot.end }
+  claim (result == 0) == any span in spans { span.start == span.end }
 
-  slot = slots.first() else return 1
-  (slot.end - slot.start) * exact_total(slots[1..])
+  span = spans.first() else return 1
+  (span.end - span.start) * exact_total(spans[1..])
 }
 
 // How many tuples come before this one in dictionary order.
-pub spec fn position_of(slots: [Span], picks: [Int]) -> Int {
-  claim if is_tuple(slots, picks) { 0 <= result < exact_total(slots) }
+pub spec fn exact_position(spans: [Span], picks: [Int]) -> Int {
+  claim if is_tuple(spans, picks) { 0 <= result < exact_total(spans) }
 
-  if slots.size == 0 or picks.size == 0 { return 0 }
-  (picks[0] - slots[0].start) * exact_total(slots[1..]) + position_of(slots[1..], picks[1..])
+  if spans.size == 0 or picks.size == 0 { return 0 }
+  (picks[0] - spans[0].start) * exact_total(spans[1..]) + exact_position(spans[1..], picks[1..])
 }
 
-proof fn only_the_tails_differ(slots: [Span], a: [Int], b: [Int], shared: Int) {
-  require 0 <= shared <= slots.size, a.size == slots.size, b.size == slots.size
+proof fn only_the_tails_differ(spans: [Span], a: [Int], b: [Int], shared: Int) {
+  require 0 <= shared <= spans.size, a.size == spans.size, b.size == spans.size
   require a[..shared] == b[..shared]
-  claim position_of(slots, b) - position_of(slots, a)
-    == position_of(slots[shared..], b[shared..]) - position_of(slots[shared..], a[shared..])
+  claim exact_position(spans, b) - exact_position(spans, a)
+    == exact_position(spans[shared..], b[shared..]) - exact_position(spans[shared..], a[shared..])
 
   if shared > 0 {
-    only_the_tails_differ(slots[1..], a[1..], b[1..], shared - 1)
+    only_the_tails_differ(spans[1..], a[1..], b[1..], shared - 1)
   }
 }
 
 // So a step and a jump that reach the same position reach the same tuple.
-pub proof fn each_position_has_one_tuple(slots: [Span], a: [Int], b: [Int]) {
-  require is_tuple(slots, a), is_tuple(slots, b), position_of(slots, a) == position_of(slots, b)
+pub proof fn each_position_has_one_tuple(spans: [Span], a: [Int], b: [Int]) {
+  require is_tuple(spans, a),
+    is_tuple(spans, b),
+    exact_position(spans, a) == exact_position(spans, b)
   claim a == b
 
-  if slots.size > 0 { each_position_has_one_tuple(slots[1..], a[1..], b[1..]) }
+  if spans.size > 0 { each_position_has_one_tuple(spans[1..], a[1..], b[1..]) }
 }
 
 // Positions number the tuples in dictionary order.
-pub proof fn positions_follow_the_order(slots: [Span], a: [Int], b: [Int]) {
-  require is_tuple(slots, a), is_tuple(slots, b)
-  claim (position_of(slots, a) < position_of(slots, b)) == has_lower_indexes(a, b)
+pub proof fn positions_follow_the_order(spans: [Span], a: [Int], b: [Int]) {
+  require is_tuple(spans, a), is_tuple(spans, b)
+  claim (exact_position(spans, a) < exact_position(spans, b)) == has_lower_indexes(a, b)
 }
 
-// A position depends only on how far each pick is into its slot, and on the later slots' sizes.
+// A position depends only on how far each pick is into its span, and on the later spans' sizes.
 pub proof fn the_first_size_is_ignored(
-  slots: [Span],
+  spans: [Span],
   picks: [Int],
-  other_slots: [Span],
+  other_spans: [Span],
   other_picks: [Int],
 ) {
-  require picks.size == slots.size, other_slots.size == slots.size, other_picks.size == slots.size
-  require every i, slot in slots {
-    picks[i] - slot.start == other_picks[i] - other_slots[i].start
+  require picks.size == spans.size, other_spans.size == spans.size, other_picks.size == spans.size
+  require every i, span in spans {
+    picks[i] - span.start == other_picks[i] - other_spans[i].start
   }
 
-  require every i in 1..slots.size { slots[i].size() == other_slots[i].size() }
-  claim position_of(slots, picks) == position_of(other_slots, other_picks)
-  claim if slots.size > 0 { exact_total(slots[1..]) == exact_total(other_slots[1..]) }
+  require every i in 1..spans.size { spans[i].size() == other_spans[i].size() }
+  claim exact_position(spans, picks) == exact_position(other_spans, other_picks)
+  claim if spans.size > 0 { exact_total(spans[1..]) == exact_total(other_spans[1..]) }
 
-  if slots.size > 0 {
-    the_first_size_is_ignored(slots[1..], picks[1..], other_slots[1..], other_picks[1..])
+  if spans.size > 0 {
+    the_first_size_is_ignored(spans[1..], picks[1..], other_spans[1..], other_picks[1..])
   }
 }

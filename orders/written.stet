@@ -4,7 +4,7 @@
 import ./comparison {
   are_equal, has_equal, has_only_items_of, is_consistent, is_strictly_before, precedes,
 }
-import ./matching { matches, sorted_slots }
+import ./matching { matches, sorted_indexes }
 import ./product { is_tuple }
 import ./span { Span }
 
@@ -65,7 +65,7 @@ fn sorted_firsts<T: Copy>(items: [T], before: fn(T, T) -> Bool) -> List<Int> {
       and every i, item in items { result.has(i) == not has_equal(items[..i], item, before) }
   }
 
-  sources = sorted_slots(items, before)
+  sources = sorted_indexes(items, before)
   var firsts = List<Int>()
   for done, source in sources {
     invariant has_no_twins(firsts)
@@ -88,37 +88,37 @@ fn sorted_firsts<T: Copy>(items: [T], before: fn(T, T) -> Bool) -> List<Int> {
 // items sort.
 pub fn find_written_tuple<T: Copy>(
   items: [T],
-  slots: [Span],
+  spans: [Span],
   offsets: [Int],
   given: [T],
   before: fn(T, T) -> Bool,
 ) -> List<Int>? {
-  spec is_fair =
-    is_consistent(items + given, before) and sorts_each_slot(offsets, items, slots, before)
+  spec is_searchable =
+    is_consistent(items + given, before) and sorts_each_slot(offsets, items, spans, before)
   claim if result is some(picks) {
-    is_tuple(slots, picks) and matches(items, picks, given, before)
+    is_tuple(spans, picks) and matches(items, picks, given, before)
   }
 
   claim every wanted: List<Int> {
-    if is_fair and is_tuple(slots, wanted) and matches(items, wanted, given, before) {
+    if is_searchable and is_tuple(spans, wanted) and matches(items, wanted, given, before) {
       result == wanted
     }
   }
 
-  if given.size != slots.size { return none }
+  if given.size != spans.size { return none }
 
   var picks = List<Int>()
-  for i, slot in slots {
-    invariant is_tuple(slots[..i], picks) and matches(items, picks, given[..i], before)
+  for i, span in spans {
+    invariant is_tuple(spans[..i], picks) and matches(items, picks, given[..i], before)
     invariant every wanted: List<Int> {
-      if is_fair and is_tuple(slots, wanted) and matches(items, wanted, given, before) {
+      if is_searchable and is_tuple(spans, wanted) and matches(items, wanted, given, before) {
         picks.is_prefix_of(wanted)
       }
     }
 
-    choices = items[slot.start..slot.end]
-    offset = try find_choice(choices, offsets[slot.start..slot.end], given[i], before)
-    picks.push(slot.start + offset)
+    choices = items[span.start..span.end]
+    offset = try find_choice(choices, offsets[span.start..span.end], given[i], before)
+    picks.push(span.start + offset)
   }
 
   picks
@@ -197,12 +197,12 @@ pub proof fn more_items_come_last<T: Exact>(items: [T], longer: [T], before: fn(
 pub spec fn sorts_each_slot<T: Exact>(
   offsets: [Int],
   items: [T],
-  slots: [Span],
+  spans: [Span],
   before: fn(T, T) -> Bool,
 ) -> Bool {
-  offsets.size == items.size and every slot in slots {
-    slot.end <= items.size
-      and is_sorted_order(offsets[slot.start..slot.end], items[slot.start..slot.end], before)
+  offsets.size == items.size and every span in spans {
+    span.end <= items.size
+      and is_sorted_order(offsets[span.start..span.end], items[span.start..span.end], before)
   }
 }
 

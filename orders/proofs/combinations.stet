@@ -3,7 +3,7 @@ part of combinations
 // The first position of the combinations that continue `picks` with this pick or a later one.
 spec fn position_with(runs: Runs, size: Int, picks: [Int], pick: Int) -> Int {
   wanted = size - picks.size
-  position_of(runs, size, picks)
+  exact_position(runs, size, picks)
     + count_from(runs, lowest_pick(picks, picks.size), wanted)
     - count_from(runs, pick, wanted)
 }
@@ -12,7 +12,7 @@ spec fn position_with(runs: Runs, size: Int, picks: [Int], pick: Int) -> Int {
 spec fn group_end(runs: Runs, size: Int, picks: [Int], shared: Int) -> Int {
   require 0 <= shared <= picks.size
 
-  position_of(runs, size, picks[..shared])
+  exact_position(runs, size, picks[..shared])
     + count_from(runs, lowest_pick(picks, shared), size - shared)
 }
 
@@ -113,7 +113,7 @@ proof fn lowest_picks_add_nothing(runs: Runs, size: Int, picks: [Int], shared: I
   require 0 <= shared <= picks.size
   require every slot in shared..picks.size { picks[slot] == lowest_pick(picks, slot) }
   decreases picks.size - shared
-  claim position_of(runs, size, picks) == position_of(runs, size, picks[..shared])
+  claim exact_position(runs, size, picks) == exact_position(runs, size, picks[..shared])
 
   if shared < picks.size { lowest_picks_add_nothing(runs, size, picks, shared + 1) }
 }
@@ -122,8 +122,8 @@ proof fn lowest_picks_add_nothing(runs: Runs, size: Int, picks: [Int], shared: I
 proof fn stays_in_group(runs: Runs, size: Int, picks: [Int], shared: Int) {
   require is_combination(runs, size, picks), 0 <= shared <= size
   decreases size - shared
-  claim position_of(runs, size, picks[..shared])
-    <= position_of(runs, size, picks)
+  claim exact_position(runs, size, picks[..shared])
+    <= exact_position(runs, size, picks)
     < group_end(runs, size, picks, shared)
 
   if shared < size {
@@ -145,7 +145,9 @@ proof fn fewer_items_have_fewer(runs: Runs, first: Int, later: Int, size: Int) {
 
 proof fn later_has_higher_position(runs: Runs, size: Int, a: [Int], b: [Int]) {
   require is_combination(runs, size, a), is_combination(runs, size, b)
-  claim if is_later(runs, a, b) { position_of(runs, size, a) < position_of(runs, size, b) }
+  claim if is_later(runs, a, b) {
+    exact_position(runs, size, a) < exact_position(runs, size, b)
+  }
 
   if is_later(runs, a, b) {
     slot = shared_length(a, b)

@@ -127,45 +127,45 @@ proof fn count_below_formula(runs: Runs, used: [Int], limit: Int) {
   }
 }
 
-proof fn share_of_a_pick(runs: Runs, used: [Int], pick: Int) {
+proof fn group_of_a_pick(runs: Runs, used: [Int], pick: Int) {
   require is_prefix(runs, used), may_follow(runs, used, pick), used.size < runs.ends.size
 
   spec whole = count_after(runs, used)
-  spec share = count_after(runs, used + [pick])
+  spec group_size = count_after(runs, used + [pick])
   spec copies = runs.ends[pick] - pick
   spec slots = runs.ends.size - used.size
-  claim share == whole * copies / slots and whole == share * slots / copies
+  claim group_size == whole * copies / slots and whole == group_size * slots / copies
 
   count_after_formula(runs, used)
   count_after_formula(runs, used + [pick])
   using_an_item(runs, used, pick, runs.ends.size)
   swaps = swaps_below(runs, used + [pick], runs.ends.size)
-  prove whole * copies * swaps == share * slots * swaps
-  prove whole * copies == share * slots
+  prove whole * copies * swaps == group_size * slots * swaps
+  prove whole * copies == group_size * slots
 }
 
-proof fn share_of_a_run(runs: Runs, used: [Int], spans: [Span], i: Int) {
+proof fn group_of_a_run(runs: Runs, used: [Int], spans: [Span], i: Int) {
   require is_prefix(runs, used),
     used.size < runs.ends.size,
     lists_unused(runs, used, spans),
     0 <= i < spans.size
 
   spec run = spans[i]
-  spec share = count_after(runs, used) * (run.end - run.start) / (runs.ends.size - used.size)
+  spec group_size = count_after(runs, used) * (run.end - run.start) / (runs.ends.size - used.size)
   claim count_below(runs, used, run.start) == count_below(runs, used, boundary(spans, 0, i))
-  claim count_below(runs, used, run.end) == count_below(runs, used, run.start) + share
+  claim count_below(runs, used, run.end) == count_below(runs, used, run.start) + group_size
   claim if run.start < run.end {
-    share == count_after(runs, used + [run.start])
+    group_size == count_after(runs, used + [run.start])
   } else {
-    share == 0
+    group_size == 0
   }
 
-  claim share <= count_after(runs, used)
+  claim group_size <= count_after(runs, used)
 
   counts_between(runs, used, run.end, runs.ends.size)
   counts_between(runs, used, boundary(spans, 0, i), run.start)
   if run.start < run.end {
-    share_of_a_pick(runs, used, run.start)
+    group_of_a_pick(runs, used, run.start)
     counts_past_a_run(runs, used, run.start)
   }
 }

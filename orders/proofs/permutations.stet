@@ -15,7 +15,7 @@ spec fn ascends_from(picks: [Int], first: Int) -> Bool {
 
 // The position that follows all the permutations that start with these picks.
 spec fn group_end(runs: Runs, picks: [Int]) -> Int {
-  position_of(runs, picks) + count_after(runs, picks)
+  exact_position(runs, picks) + count_after(runs, picks)
 }
 
 proof fn prefix_of_a_prefix(runs: Runs, picks: [Int], slot: Int) {
@@ -71,7 +71,7 @@ proof fn orderings_are_whole_prefixes(runs: Runs, picks: [Int]) {
 proof fn sorted_items_come_first(runs: Runs, size: Int) {
   require 0 <= size <= runs.ends.size
   decreases size
-  claim is_prefix(runs, range_list(0, size)) and position_of(runs, range_list(0, size)) == 0
+  claim is_prefix(runs, range_list(0, size)) and exact_position(runs, range_list(0, size)) == 0
 
   if size > 0 {
     sorted_items_come_first(runs, size - 1)
@@ -95,7 +95,7 @@ proof fn counts_between(runs: Runs, used: [Int], low: Int, high: Int) {
 proof fn counts_past_a_run(runs: Runs, used: [Int], pick: Int) {
   require is_prefix(runs, used), may_follow(runs, used, pick), used.size < runs.ends.size
   claim every item in pick + 1..runs.ends[pick] { not may_follow(runs, used, item) }
-  claim position_of(runs, used) + count_below(runs, used, runs.ends[pick])
+  claim exact_position(runs, used) + count_below(runs, used, runs.ends[pick])
     == group_end(runs, used + [pick])
 
   prove every item in pick + 1..runs.ends[pick] { not may_follow(runs, used, item) } by {
@@ -107,7 +107,7 @@ proof fn counts_past_a_run(runs: Runs, used: [Int], pick: Int) {
 proof fn stays_in_group(runs: Runs, picks: [Int], shared: Int) {
   require is_prefix(runs, picks), 0 <= shared <= picks.size <= runs.ends.size
   decreases picks.size - shared
-  claim position_of(runs, picks[..shared]) <= position_of(runs, picks)
+  claim exact_position(runs, picks[..shared]) <= exact_position(runs, picks)
   claim group_end(runs, picks) <= group_end(runs, picks[..shared])
 
   if shared < picks.size {
@@ -120,7 +120,7 @@ proof fn stays_in_group(runs: Runs, picks: [Int], shared: Int) {
 proof fn later_has_higher_position(runs: Runs, a: [Int], b: [Int], slot: Int) {
   require is_prefix(runs, a), is_prefix(runs, b), a.size == runs.ends.size, b.size == a.size
   require 0 <= slot < a.size, a[..slot] == b[..slot], a[slot] < b[slot]
-  claim position_of(runs, a) < position_of(runs, b) and is_later_at(runs, a, b, slot)
+  claim exact_position(runs, a) < exact_position(runs, b) and is_later_at(runs, a, b, slot)
 
   prefix_of_a_prefix(runs, b, slot)
   stays_in_group(runs, a, slot + 1)
@@ -131,7 +131,7 @@ proof fn later_has_higher_position(runs: Runs, a: [Int], b: [Int], slot: Int) {
 proof fn ascending_is_first(runs: Runs, picks: [Int], shared: Int) {
   require is_ordering(runs, picks), 0 <= shared <= picks.size, ascends_from(picks, shared)
   decreases picks.size - shared
-  claim position_of(runs, picks) == position_of(runs, picks[..shared])
+  claim exact_position(runs, picks) == exact_position(runs, picks[..shared])
 
   if shared < picks.size {
     ascending_is_first(runs, picks, shared + 1)
@@ -144,7 +144,7 @@ proof fn descending_is_last(runs: Runs, picks: [Int], shared: Int) {
   require every slot in shared + 1..picks.size { picks[slot] < runs.ends[picks[slot - 1]] }
   decreases picks.size - shared
   claim every slot in shared..picks.size { picks[slot] < runs.ends[picks[shared]] }
-  claim position_of(runs, picks) + 1 == group_end(runs, picks[..shared])
+  claim exact_position(runs, picks) + 1 == group_end(runs, picks[..shared])
 
   if shared < picks.size {
     descending_is_last(runs, picks, shared + 1)
@@ -170,8 +170,8 @@ proof fn step_adds_one(runs: Runs, a: [Int], b: [Int], slot: Int) {
   require b[slot] >= runs.ends[a[slot]], ascends_from(b, slot + 1)
   require every later in slot..b.size { not (runs.ends[a[slot]] <= b[later] < b[slot]) }
   claim is_ordering(runs, b)
-  claim position_of(runs, b) == position_of(runs, a) + 1
-    and position_of(runs, b) < exact_total(runs)
+  claim exact_position(runs, b) == exact_position(runs, a) + 1
+    and exact_position(runs, b) < exact_total(runs)
 
   step_keeps_equal_items_in_order(runs, a, b, slot)
   descending_is_last(runs, a, slot + 1)
@@ -196,7 +196,8 @@ proof fn step_keeps_equal_items_in_order(runs: Runs, a: [Int], b: [Int], slot: I
 proof fn moving_passes_the_tail(runs: Runs, picks: [Int], slot: Int, start: Int) {
   require is_ordering(runs, picks), 0 <= slot < start <= picks.size
   require picks[..slot] == range_list(0, slot)
-  claim picks[slot] == slot or position_of(runs, picks) >= count_after(runs, range_list(0, start))
+  claim picks[slot] == slot
+    or exact_position(runs, picks) >= count_after(runs, range_list(0, start))
 
   if picks[slot] != slot {
     orderings_are_whole_prefixes(runs, picks)

@@ -3,7 +3,7 @@ part of power_set
 // The position of `picks` with one more pick. If that's past the last item, this is the position
 // that follows all the subsets that extend `picks`.
 spec fn position_with(runs: Runs, picks: [Int], pick: Int) -> Int {
-  position_of(runs, picks)
+  exact_position(runs, picks)
     + 1
     + count_from(runs, lowest_pick(picks, picks.size))
     - count_from(runs, pick)
@@ -30,16 +30,16 @@ proof fn fewer_items_have_fewer(runs: Runs, first: Int, later: Int) {
 proof fn stays_in_group(runs: Runs, picks: [Int], shared: Int) {
   require is_subset(runs, picks), 0 <= shared <= picks.size
   decreases picks.size - shared
-  claim position_of(runs, picks[..shared]) <= position_of(runs, picks)
-  claim position_of(runs, picks)
-    < position_of(runs, picks[..shared]) + count_from(runs, lowest_pick(picks, shared))
+  claim exact_position(runs, picks[..shared]) <= exact_position(runs, picks)
+  claim exact_position(runs, picks)
+    < exact_position(runs, picks[..shared]) + count_from(runs, lowest_pick(picks, shared))
 
   if shared < picks.size { stays_in_group(runs, picks, shared + 1) }
 }
 
 proof fn later_has_higher_position(runs: Runs, a: [Int], b: [Int]) {
   require is_subset(runs, a), is_subset(runs, b)
-  claim if is_later(runs, a, b) { position_of(runs, a) < position_of(runs, b) }
+  claim if is_later(runs, a, b) { exact_position(runs, a) < exact_position(runs, b) }
 
   if is_later(runs, a, b) {
     slot = shared_length(a, b)
@@ -57,7 +57,7 @@ proof fn later_has_higher_position(runs: Runs, a: [Int], b: [Int]) {
 proof fn skipping_stays_before(runs: Runs, picks: [Int], slot: Int, candidate: Int) {
   require is_subset(runs, picks), 0 <= slot < picks.size
   require lowest_pick(picks, slot) <= candidate <= picks[slot]
-  claim 0 <= position_with(runs, picks[..slot], candidate) <= position_of(runs, picks)
+  claim 0 <= position_with(runs, picks[..slot], candidate) <= exact_position(runs, picks)
 
   stays_in_group(runs, picks[..slot], 0)
   fewer_items_have_fewer(runs, lowest_pick(picks, slot), candidate)
