@@ -7,9 +7,7 @@
 pub module
 
 import ./orders/bounds as positions { allows, ends_at, widest }
-import ./orders/comparison {
-  fewer_items_stay_consistent, has_only_items_of, is_consistent, precedes,
-}
+import ./orders/comparison { fewer_items_stay_consistent, is_consistent, precedes }
 import ./orders/counts { stands_for }
 import ./orders/dictionary_order { shared_length }
 import ./orders/family { Family, positions_follow_the_order }
@@ -17,15 +15,12 @@ import ./orders/matching { find_blocks }
 import ./orders/partition_counts
 import ./orders/partitions { Deal, is_dealt_into, is_first, is_last, is_next, renumbered }
 import ./orders/product { the_first_size_is_ignored }
-import ./orders/proofs/reordering { reordering_keeps_every_item }
-import ./orders/runs {
-  Runs, is_distinct_of, is_rarest_first, is_sorted_into, rarest_first, sort_distinct,
-  sort_into_runs,
+import ./orders/product_lists {
+  has_sorted_choices_of, has_written_choices_of, is_written_before, join_lists,
+  kept_items_stay_in_order, more_items_come_last,
 }
-import ./orders/span { Span }
-import ./orders/written {
-  is_kept_of, is_written_before, keep_distinct, kept_items_stay_in_order, more_items_come_last,
-}
+import ./orders/reordering { reordering_keeps_every_item }
+import ./orders/runs { Runs, is_rarest_first, is_sorted_into, rarest_first, sort_into_runs }
 
 // A total or a position is more than an Int can hold.
 pub data Overflow {}
@@ -117,23 +112,13 @@ pub fn product<T: Copy>(lists: [List<T>], before: fn(T, T) -> Bool) -> Cursor<T>
   claim never panics
   claim terminates
   claim result.is_new()
-  claim result.family is :product(spans) and has_choices_of(lists, before, result.items, spans)
+  claim result.family is :product(spans, :sorted)
+    and has_sorted_choices_of(lists, before, result.items, spans)
   claim if every list in lists { is_consistent(list, before) } { result.follows(before) }
   claim if is_consistent(lists.flat_map(list => list), before) { result.can_look_up([], before) }
 
-  var items = List<T>(), spans = List<Span>()
-  spec all = lists.flat_map(list => list)
-  for list in lists {
-    invariant has_only_items_of(items, all)
-
-    start = items.size
-    prove has_only_items_of(list, all)
-    items.append(sort_distinct(list, before))
-    spans.push(Span { start, end: items.size })
-  }
-
-  proof if is_consistent(all, before) { fewer_items_stay_consistent(items, all, before) }
-  cursor_at_start(items, :product(spans))
+  (items, spans, order) = join_lists(lists, before, is_as_written: false)
+  cursor_at_start(items, :product(spans, order))
 }
 
 // Returns a cursor over the same arrangements as `product`, but goes through each list from first
@@ -147,21 +132,8 @@ pub fn product_as_written<T: Copy>(lists: [List<T>], before: fn(T, T) -> Bool) -
   claim result.is_new() and result.is_as_written(lists, before)
   claim if is_consistent(lists.flat_map(list => list), before) { result.can_look_up([], before) }
 
-  var items = List<T>(), spans = List<Span>(), offsets = List<Int>()
-  spec all = lists.flat_map(list => list)
-  for list in lists {
-    invariant has_only_items_of(items, all)
-
-    start = items.size
-    prove has_only_items_of(list, all)
-    (choices, order) = keep_distinct(list, before)
-    items.append(choices)
-    offsets.append(order)
-    spans.push(Span { start, end: items.size })
-  }
-
-  proof if is_consistent(all, before) { fewer_items_stay_consistent(items, all, before) }
-  cursor_at_start(items, :written_product(spans, offsets))
+  (items, spans, order) = join_lists(lists, before, is_as_written: true)
+  cursor_at_start(items, :product(spans, order))
 }
 
 // Returns a cursor over the distinct subsets of the items. Each is sorted, and they come in
@@ -179,33 +151,10 @@ pub fn power_set<T: Copy>(items: [T], before: fn(T, T) -> Bool) -> Cursor<T> {
   cursor_at_start(sorted, :power_set(runs))
 }
 
-// Whether each slot chooses among the distinct items of its list.
-spec fn has_choices_of<T: Exact>(
-  lists: [List<T>],
-  before: fn(T, T) -> Bool,
-  items: [T],
-  spans: [Span],
-) -> Bool {
-  spans.size == lists.size and every i, span in spans {
-    span.end <= items.size and is_distinct_of(lists[i], before, items[span.start..span.end])
-  }
-}
-
 // Whether it's a product whose slots each choose among a list's distinct items, in the list's
 // order.
 pub spec fn Cursor.is_as_written(self, lists: [List<T>], before: fn(T, T) -> Bool) -> Bool {
-  @family is :written_product(spans, _) and has_written_choices_of(lists, before, @items, spans)
-}
-
-spec fn has_written_choices_of<T: Exact>(
-  lists: [List<T>],
-  before: fn(T, T) -> Bool,
-  items: [T],
-  spans: [Span],
-) -> Bool {
-  spans.size == lists.size and every i, span in spans {
-    span.end <= items.size and is_kept_of(lists[i], before, items[span.start..span.end])
-  }
+  @family is :product(spans, :written(_)) and has_written_choices_of(lists, before, @items, spans)
 }
 
 fn cursor_at_start<T: Copy>(take items: List<T>, take family: Family) -> Cursor<T> {
@@ -495,7 +444,7 @@ pub proof fn earlier_tuples_were_written_first<T: Copy>(
   } by {
     positions_follow_the_order(cursor.family, a_picks, b_picks)
     slot = shared_length(a_picks, b_picks)
-    if cursor.family is :written_product(spans, _) {
+    if cursor.family is :product(spans, :written(_)) {
       start = spans[slot].start
       kept_items_stay_in_order(lists[slot], before, a_picks[slot] - start, b_picks[slot] - start)
     }
@@ -533,8 +482,8 @@ pub proof fn a_longer_first_list_moves_nothing<T: Copy>(
 
   fewer_items_stay_consistent(lists[0], longer_lists[0], before)
   more_items_come_last(lists[0], longer_lists[0], before)
-  if cursor.family is :written_product(spans, _)
-      and longer.family is :written_product(longer_spans, _) {
+  if cursor.family is :product(spans, :written(_))
+      and longer.family is :product(longer_spans, :written(_)) {
     prove every i, span in spans {
       span.size() <= longer_spans[i].size()
         and (i == 0 or span.size() == longer_spans[i].size())

@@ -2,25 +2,22 @@
 // are indexes of the cursor's items.
 
 import ./combinations
-import ./comparison { is_ascending, is_consistent }
+import ./comparison { is_consistent }
 import ./counts { stands_for }
 import ./dictionary_order { has_lower_indexes, is_later }
 import ./matching { find_ordering, find_subset, find_tuple, matches, matches_in_any_order }
 import ./permutations
 import ./power_set
 import ./product
+import ./product_lists { ListOrder, each_span_ascends }
 import ./runs { Runs }
 import ./span { Span }
 import ./subsets { is_subset }
-import ./written { are_indexes, find_written_tuple, sorts_each_slot }
 
 pub type Family =
   | permutations(Runs)
   | combinations(Runs, Size)
-  | product(List<Span>)
-  // Its items aren't sorted, so each slot's span of the second list has their offsets in sorted
-  // order. Only lookups read that.
-  | written_product(List<Span>, List<Int>)
+  | product(List<Span>, ListOrder)
   | power_set(Runs)
 
 // Returns the first arrangement, or none if there aren't any.
@@ -30,7 +27,7 @@ pub fn Family.first(self) -> List<Int>? {
   match self {
     :permutations(runs) => permutations.first(runs)
     :combinations(runs, size) => combinations.first(runs, size)
-    :product(spans) | :written_product(spans, _) => product.first(spans)
+    :product(spans, _) => product.first(spans)
     :power_set(_) => List<Int>()
   }
 }
@@ -45,7 +42,7 @@ pub fn Family.advance(self, edit picks: List<Int>) -> Bool {
   match self {
     :permutations(runs) => permutations.advance(runs, edit picks)
     :combinations(runs, _) => combinations.advance(runs, edit picks)
-    :product(spans) | :written_product(spans, _) => product.advance(spans, edit picks)
+    :product(spans, _) => product.advance(spans, edit picks)
     :power_set(runs) => power_set.advance(runs, edit picks)
   }
 }
@@ -57,7 +54,7 @@ pub fn Family.total(self) -> Int? {
   match self {
     :permutations(runs) => permutations.total(runs)
     :combinations(runs, size) => combinations.total(runs, size)
-    :product(spans) | :written_product(spans, _) => product.total(spans)
+    :product(spans, _) => product.total(spans)
     :power_set(runs) => power_set.total(runs)
   }
 }
@@ -70,7 +67,7 @@ pub fn Family.at(self, position: Int) -> List<Int>? {
   match self {
     :permutations(runs) => permutations.at(runs, position)
     :combinations(runs, size) => combinations.at(runs, size, position)
-    :product(spans) | :written_product(spans, _) => product.at(spans, position)
+    :product(spans, _) => product.at(spans, position)
     :power_set(runs) => power_set.at(runs, position)
   }
 }
@@ -88,8 +85,7 @@ pub fn Family.find<T: Copy>(self, items: [T], given: [T], before: fn(T, T) -> Bo
     :permutations(runs) => find_ordering(items, runs, given, before)
     :combinations(_, size) if given.size != size => none
     :combinations(runs, _) | :power_set(runs) => find_subset(items, runs, given, before)
-    :product(spans) => find_tuple(items, spans, given, before)
-    :written_product(spans, offsets) => find_written_tuple(items, spans, offsets, given, before)
+    :product(spans, order) => find_tuple(items, spans, order, given, before)
   }
 }
 
@@ -100,7 +96,7 @@ pub fn Family.locate(self, picks: [Int]) -> Int? {
   match self {
     :permutations(runs) => permutations.locate(runs, picks)
     :combinations(runs, _) => combinations.locate(runs, picks)
-    :product(spans) | :written_product(spans, _) => product.locate(spans, picks)
+    :product(spans, _) => product.locate(spans, picks)
     :power_set(runs) => power_set.locate(runs, picks)
   }
 }
@@ -109,10 +105,7 @@ pub fn Family.locate(self, picks: [Int]) -> Int? {
 pub spec fn Family.picks_among(self, items: Int) -> Bool {
   match self {
     :permutations(runs) | :combinations(runs, _) | :power_set(runs) => runs.ends.size == items
-    :product(spans) => every span in spans { span.end <= items }
-    :written_product(spans, offsets) => offsets.size == items and every span in spans {
-      span.end <= items and are_indexes(offsets[span.start..span.end], span.end - span.start)
-    }
+    :product(spans, order) => order.fits(items, spans)
   }
 }
 
@@ -121,7 +114,7 @@ pub spec fn Family.has(self, picks: [Int]) -> Bool {
   match self {
     :permutations(runs) => permutations.is_ordering(runs, picks)
     :combinations(runs, size) => combinations.is_combination(runs, size, picks)
-    :product(spans) | :written_product(spans, _) => product.is_tuple(spans, picks)
+    :product(spans, _) => product.is_tuple(spans, picks)
     :power_set(runs) => is_subset(runs, picks)
   }
 }
@@ -139,7 +132,7 @@ pub spec fn Family.has_match<T: Copy>(
   before: fn(T, T) -> Bool,
 ) -> Bool {
   @has(picks) and match self {
-    :permutations(_) | :product(_) | :written_product(_, _) => matches(items, picks, given, before)
+    :permutations(_) | :product(_, _) => matches(items, picks, given, before)
     :combinations(_, _) | :power_set(_) => matches_in_any_order(items, picks, given, before)
   }
 }
@@ -148,16 +141,14 @@ pub spec fn Family.has_match<T: Copy>(
 pub spec fn Family.follows<T: Exact>(self, items: [T], before: fn(T, T) -> Bool) -> Bool {
   match self {
     :permutations(runs) | :combinations(runs, _) | :power_set(runs) => runs.ranks(items, before)
-    :product(spans) | :written_product(spans, _) => every span in spans {
-      span.end <= items.size and is_ascending(items[span.start..span.end], before)
-    }
+    :product(spans, _) => each_span_ascends(items, spans, before)
   }
 }
 
 // Whether `before` sorts the items as a lookup expects.
 pub spec fn Family.can_search<T: Exact>(self, items: [T], before: fn(T, T) -> Bool) -> Bool {
   match self {
-    :written_product(spans, offsets) => sorts_each_slot(offsets, items, spans, before)
+    :product(spans, order) => order.can_search(items, spans, before)
     else => @follows(items, before)
   }
 }
@@ -167,7 +158,7 @@ pub spec fn Family.exact_position(self, picks: [Int]) -> Int {
   match self {
     :permutations(runs) => permutations.exact_position(runs, picks)
     :combinations(runs, size) => combinations.exact_position(runs, size, picks)
-    :product(spans) | :written_product(spans, _) => product.exact_position(spans, picks)
+    :product(spans, _) => product.exact_position(spans, picks)
     :power_set(runs) => power_set.exact_position(runs, picks)
   }
 }
@@ -178,7 +169,7 @@ pub spec fn Family.exact_total(self) -> Int {
   match self {
     :permutations(runs) => permutations.exact_total(runs)
     :combinations(runs, size) => combinations.exact_total(runs, size)
-    :product(spans) | :written_product(spans, _) => product.exact_total(spans)
+    :product(spans, _) => product.exact_total(spans)
     :power_set(runs) => power_set.exact_total(runs)
   }
 }
@@ -187,7 +178,7 @@ pub spec fn Family.exact_total(self) -> Int {
 pub spec fn Family.is_later(self, a: [Int], b: [Int]) -> Bool {
   match self {
     :permutations(runs) | :combinations(runs, _) | :power_set(runs) => is_later(runs, a, b)
-    :product(_) | :written_product(_, _) => has_lower_indexes(a, b)
+    :product(_, _) => has_lower_indexes(a, b)
   }
 }
 
@@ -204,7 +195,7 @@ pub proof fn positions_follow_the_order(family: Family, a: [Int], b: [Int]) {
   }
 
   if family is :power_set(runs) { power_set.positions_follow_the_order(runs, a, b) }
-  if family is :product(spans) | :written_product(spans, _) {
+  if family is :product(spans, _) {
     product.positions_follow_the_order(spans, a, b)
     if family.exact_position(a) == family.exact_position(b) {
       product.each_position_has_one_tuple(spans, a, b)

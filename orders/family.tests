@@ -2,8 +2,8 @@ import ./runs { sort_into_runs }
 
 fn families_of(items: [Int], size: Size) -> List<Family> {
   (_, runs) = sort_into_runs(items, (a, b) => a < b)
-  slots = items.map(item => Span { start: item, end: item + item % 3 + 1 })
-  [:permutations(runs), :combinations(runs, size), :product(slots), :power_set(runs)]
+  spans = items.map(item => Span { start: item, end: item + item % 3 + 1 })
+  [:permutations(runs), :combinations(runs, size), :product(spans, :sorted), :power_set(runs)]
 }
 
 type Item = Int where 0 <= it <= 4

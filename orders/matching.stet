@@ -8,7 +8,8 @@ import ./comparison {
 }
 import ./permutations { is_ordering }
 import ./product { is_tuple }
-import ./proofs/reordering { reordering_keeps_every_item }
+import ./product_lists { ListOrder, is_sorted_order }
+import ./reordering { is_shuffle, reordering_keeps_every_item, sorted_indexes, sorts }
 import ./runs { Runs, rarest_first, sort_into_runs }
 import ./span { Span }
 import ./subsets { is_subset, lowest_pick }
@@ -136,27 +137,16 @@ pub fn find_subset<T: Copy>(
   picks
 }
 
-// Returns the indexes of the items, in the order that the items sort.
-pub fn sorted_indexes<T: Copy>(items: [T], before: fn(T, T) -> Bool) -> List<Int> {
-  claim is_permutation(result, range_list(0, items.size)) and is_shuffle(result, items.size)
-  claim if is_consistent(items, before) { sorts(result, items, before) }
-
-  var indexes = List.filled_by(items.size, i => i)
-  indexes.sort_with((a, b) => is_strictly_before(items[a], items[b], before))
-  indexes
-}
-
 // Returns the tuple that has an equal item in each slot.
 pub fn find_tuple<T: Copy>(
   items: [T],
   spans: [Span],
+  order: ListOrder,
   given: [T],
   before: fn(T, T) -> Bool,
 ) -> List<Int>? {
-  spec is_searchable = is_consistent(items + given, before) and every span in spans {
-    span.end <= items.size and is_ascending(items[span.start..span.end], before)
-  }
-
+  spec is_searchable =
+    is_consistent(items + given, before) and order.can_search(items, spans, before)
   claim if result is some(picks) {
     is_tuple(spans, picks) and matches(items, picks, given, before)
   }
@@ -179,26 +169,59 @@ pub fn find_tuple<T: Copy>(
     }
 
     choices = items[span.start..span.end]
-    at = choices.partition_point(choice => is_strictly_before(choice, given[i], before))
-    prove every pick in span.start..span.end {
-      if is_searchable and are_equal(items[pick], given[i], before) { pick == span.start + at }
-    } by {
-      prove every other in span.start..span.end {
-        precedes(items[other], given[i], before) == (other < pick)
-      } by {
-        equal_items_sort_alike(items, given, before, pick, i, other)
-        prove other >= pick
-          or precedes(choices[other - span.start], choices[pick - span.start], before)
-        prove other <= pick
-          or precedes(choices[pick - span.start], choices[other - span.start], before)
+    found = match order {
+      :sorted => find_sorted_choice(choices, given[i], before)
+      :written(offsets) => {
+        find_written_choice(choices, offsets[span.start..span.end], given[i], before)
       }
     }
 
-    if at == choices.size or is_strictly_before(given[i], choices[at], before) { return none }
-    picks.push(span.start + at)
+    offset = try found
+    picks.push(span.start + offset)
   }
 
   picks
+}
+
+// Returns the index of the choice that equals `item`. Sorted choices need no list of indexes to be
+// searched through, which makes this faster than `find_written_choice`.
+fn find_sorted_choice<T: Copy>(choices: [T], item: T, before: fn(T, T) -> Bool) -> Int? {
+  claim if result is some(at) {
+    0 <= at < choices.size and are_equal(choices[at], item, before)
+  }
+
+  claim if is_consistent(choices + [item], before) and is_ascending(choices, before) {
+    every at, choice in choices {
+      if are_equal(choice, item, before) { result == at }
+    }
+  }
+
+  found = choices.partition_point(choice => is_strictly_before(choice, item, before))
+  if found == choices.size or is_strictly_before(item, choices[found], before) { return none }
+  found
+}
+
+// Returns the index of the choice that equals `item`. `offsets` has their indexes in sorted
+// offsets.
+fn find_written_choice<T: Copy>(
+  choices: [T],
+  offsets: [Int],
+  item: T,
+  before: fn(T, T) -> Bool,
+) -> Int? {
+  claim if result is some(at) {
+    0 <= at < choices.size and are_equal(choices[at], item, before)
+  }
+
+  claim if is_consistent(choices + [item], before) and is_sorted_order(offsets, choices, before) {
+    every at, choice in choices {
+      if are_equal(choice, item, before) { result == at }
+    }
+  }
+
+  rank = offsets.partition_point(at => is_strictly_before(choices[at], item, before))
+  found = try offsets.get(rank)
+  if is_strictly_before(item, choices[found], before) { none } else { found }
 }
 
 // Returns which of the given blocks has each of the items, which are lined up for dealing. Returns

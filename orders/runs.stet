@@ -2,9 +2,7 @@
 
 part dealing_order, proofs/runs, proofs/dealing_order
 
-import ./comparison {
-  are_equal, has_equal, is_ascending, is_consistent, is_strictly_before, precedes,
-}
+import ./comparison { are_equal, is_consistent, is_strictly_before, precedes }
 import ./span { Span, boundary }
 
 // For each item, `ends` has the index just past the last item that's equal to it. So two items
@@ -81,51 +79,6 @@ pub spec fn Runs.ranks<T: Exact>(self, items: [T], before: fn(T, T) -> Bool) -> 
 pub spec fn Runs.groups<T: Exact>(self, items: [T], before: fn(T, T) -> Bool) -> Bool {
   @ends.size == items.size and every i, a in items {
     every j, b in items { (@ends[i] == @ends[j]) == are_equal(a, b, before) }
-  }
-}
-
-// Sorts the items, and keeps only the first of those that are equal.
-pub fn sort_distinct<T: Copy>(items: [T], before: fn(T, T) -> Bool) -> List<T> {
-  claim is_distinct_of(items, before, result)
-
-  (sorted, runs) = sort_into_runs(items, before)
-  spans = runs.list()
-  distinct = spans.map(run => sorted[run.start])
-  proof {
-    spans_cover_in_order(runs, spans, spans.size)
-    if is_consistent(items, before) {
-      prove every i, run in spans { is_first_of_equals(items, sorted[run.start], before) } by {
-        listed_runs_are_whole(runs, spans, i)
-        first_of_equals_stays_first(items, before, sorted, run.start)
-      }
-
-      prove every i in 0..sorted.size { has_equal(distinct, sorted[i], before) } by {
-        if spans.find_where(run => run.start <= i < run.end) is some(k) {
-          prove are_equal(distinct[k], sorted[i], before)
-        }
-      }
-    }
-  }
-
-  distinct
-}
-
-// No item is made up. If the comparison is consistent, none is missing or repeated either, and each
-// is the first of its equals.
-pub spec fn is_distinct_of<T: Exact>(items: [T], before: fn(T, T) -> Bool, distinct: [T]) -> Bool {
-  (every kept in distinct {
-    any item in items { identical(item, kept) }
-  })
-    and if is_consistent(items, before) {
-      is_ascending(distinct, before)
-        and (every item in items { has_equal(distinct, item, before) })
-        and every kept in distinct { is_first_of_equals(items, kept, before) }
-    }
-}
-
-spec fn is_first_of_equals<T: Exact>(items: [T], item: T, before: fn(T, T) -> Bool) -> Bool {
-  any i in 0..items.size {
-    identical(items[i], item) and not has_equal(items[..i], item, before)
   }
 }
 

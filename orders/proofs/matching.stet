@@ -1,22 +1,5 @@
 part of matching
 
-// Whether the list has each of `count` slots once.
-spec fn is_shuffle(slots: [Int], count: Int) -> Bool {
-  slots.size == count and (every slot in 0..count { slots.has(slot) }) and every j, slot in slots {
-    0 <= slot < count and every i in 0..j { slots[i] != slot }
-  }
-}
-
-// Whether the slots are in the order of their items, and otherwise in their own order.
-spec fn sorts<T: Exact>(slots: [Int], given: [T], before: fn(T, T) -> Bool) -> Bool {
-  (every slot in slots { 0 <= slot < given.size }) and every j, later in slots {
-    every i in 0..j {
-      not precedes(given[later], given[slots[i]], before)
-        and (precedes(given[slots[i]], given[later], before) or slots[i] < later)
-    }
-  }
-}
-
 spec fn undoes(picks: [Int], slots: [Int]) -> Bool {
   every pick, slot in slots { 0 <= slot < picks.size and picks[slot] == pick }
 }

@@ -20,18 +20,7 @@ proof fn neighbors_decide<T: Exact>(
   if j > i { neighbors_decide(sorted, before, runs, i, j - 1) }
 }
 
-proof fn first_of_equals_stays_first<T: Exact>(
-  items: [T],
-  before: fn(T, T) -> Bool,
-  sorted: [T],
-  at: Int,
-) {
-  require keeps_ties(sorted, items, (a, b) => precedes(a, b, before)), 0 <= at < sorted.size
-  require every i in 0..at { precedes(sorted[i], sorted[at], before) }
-  claim is_first_of_equals(items, sorted[at], before)
-}
-
-proof fn spans_cover_in_order(runs: Runs, spans: [Span], count: Int) {
+pub proof fn spans_cover_in_order(runs: Runs, spans: [Span], count: Int) {
   require runs.is_listed_by(spans, 0), 0 <= count <= spans.size
   decreases count
   claim every j in 0..count {
@@ -46,13 +35,13 @@ proof fn spans_cover_in_order(runs: Runs, spans: [Span], count: Int) {
 }
 
 // Whether the span is a whole run.
-spec fn Runs.has_run(self, run: Span) -> Bool {
+pub spec fn Runs.has_run(self, run: Span) -> Bool {
   run.start < run.end <= @ends.size
     and (every item, end in @ends { (end == run.end) == (run.start <= item < run.end) })
     and every item in run.start..run.end { @copies_of(item) == run.end - run.start }
 }
 
-proof fn listed_runs_are_whole(runs: Runs, spans: [Span], i: Int) {
+pub proof fn listed_runs_are_whole(runs: Runs, spans: [Span], i: Int) {
   require runs.is_listed_by(spans, 0), 0 <= i < spans.size
   claim runs.has_run(spans[i])
 
