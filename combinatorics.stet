@@ -3,8 +3,14 @@
 // Each function takes the items and `before`, which says whether one item sorts before another.
 // Two items that it doesn't tell apart are interchangeable, so swapping them never makes a new
 // arrangement.
+//
+// The six functions that make a cursor come first, then the calls on a Cursor and on a
+// PartitionCursor, and then their failures. A `claim` says what's proved of a call. The terms that
+// those use are in the two parts below, with lemmas for an importer's own proofs.
 
 pub module
+
+part orders/proofs/cursor_terms, orders/proofs/cursor_lemmas
 
 import ./orders/bounds as positions { allows, ends_at, widest }
 import ./orders/comparison { fewer_items_stay_consistent, is_consistent, precedes }
@@ -21,59 +27,6 @@ import ./orders/product_lists {
 }
 import ./orders/reordering { reordering_keeps_every_item }
 import ./orders/runs { Runs, is_rarest_first, is_sorted_into, rarest_first, sort_into_runs }
-
-// A total or a position is more than an Int can hold.
-pub data Overflow {}
-
-Overflow is Shown {
-  fn text(self) -> Text { "there are more than {Int.max_value()} arrangements" }
-}
-
-// A jump was to a position outside the cursor's bounds.
-pub data OutOfRange { position: Int }
-
-OutOfRange is Shown {
-  fn text(self) -> Text { "position {@position} is outside the cursor's bounds" }
-}
-
-// A range ended before it started, or wasn't within the cursor's bounds.
-pub data BadRange { start: Int, end: Int }
-
-BadRange is Shown {
-  fn text(self) -> Text {
-    "{@start} to {@end} isn't a range within the cursor's bounds"
-  }
-}
-
-// There were to be no shares, or `index` wasn't one of them.
-pub data BadShare { index: Int, count: Int }
-
-BadShare is Shown {
-  fn text(self) -> Text { "there is no share {@index} of {@count}, counting from 0" }
-}
-
-// The positions from `start` up to, but not including, `end`.
-pub type Bounds = positions.Bounds
-
-// A place in a sequence of lists. A copy of a cursor moves independently of the original.
-pub type Cursor<T: Copy> {
-  items: List<T>,
-  family: Family,
-  // The indexes in `items` of the arrangement that comes next, or none at the end.
-  upcoming: List<Int>?,
-  // How many arrangements come before that one, or none if that overflows.
-  passed: Int?,
-  narrowed_to: Bounds? = none,
-}
-  claim @family.picks_among(@items.size)
-  claim if @upcoming is some(picks) { @family.has(picks) }
-  claim stands_for(@passed, @exact_position())
-
-  // It's within its bounds, and so is whatever it gives next.
-  claim @exact_start() <= @exact_position() <= @exact_end() <= @exact_total()
-  claim (@upcoming is none) == (@exact_position() == @exact_end())
-
-Cursor is Equal
 
 // Returns a cursor over the distinct orderings of all the items, in dictionary order.
 pub fn permutations<T: Copy>(items: [T], before: fn(T, T) -> Bool) -> Cursor<T> {
@@ -151,20 +104,48 @@ pub fn power_set<T: Copy>(items: [T], before: fn(T, T) -> Bool) -> Cursor<T> {
   cursor_at_start(sorted, :power_set(runs))
 }
 
-// Whether it's a product whose slots each choose among a list's distinct items, in the list's
-// order.
-pub spec fn Cursor.is_as_written(self, lists: [List<T>], before: fn(T, T) -> Bool) -> Bool {
-  @family is :product(spans, :written(_)) and has_written_choices_of(lists, before, @items, spans)
+// Returns a cursor over the distinct ways to split the items into blocks that aren't empty.
+//
+// The items are lined up with the rarest first, and otherwise in sorted order. Blocks are numbered
+// by their first items, and partitions come in the dictionary order of the items' block numbers,
+// each at the first place where it appears. So the first has one block, and the last has a block
+// for each item.
+pub fn partitions<T: Copy>(items: [T], before: fn(T, T) -> Bool) -> PartitionCursor<T> {
+  claim never panics
+  claim terminates
+  claim result.upcoming is some(deal) and is_first(result.runs, deal.block_of)
+  claim result.passed == 0 and result.narrowed_to is none
+  claim is_permutation(result.items, items)
+  claim is_dealing_order(items, before, result.items, result.runs)
+  claim if is_consistent(items, before) { result.runs.groups(result.items, before) }
+
+  (sorted, sorted_runs) = sort_into_runs(items, before)
+  (sources, runs) = rarest_first(sorted_runs)
+  lined_up = sources.map(source => sorted[source])
+  proof reordering_keeps_every_item(sorted, sources, lined_up)
+  upcoming = Deal.first(runs)
+  PartitionCursor { items: lined_up, runs, upcoming, passed: 0 }
 }
 
-fn cursor_at_start<T: Copy>(take items: List<T>, take family: Family) -> Cursor<T> {
-  proved require family.picks_among(items.size)
-  claim identical(result.items, items) and result.family == family and result.is_new()
-
-  upcoming = family.first()
-  proof if upcoming is some(picks) { positions_follow_the_order(family, picks, picks) }
-  Cursor { items, family, upcoming, passed: 0 }
+// A place in a sequence of lists. A copy of a cursor moves independently of the original.
+pub type Cursor<T: Copy> {
+  items: List<T>,
+  family: Family,
+  // The indexes in `items` of the arrangement that comes next, or none at the end.
+  upcoming: List<Int>?,
+  // How many arrangements come before that one, or none if that overflows.
+  passed: Int?,
+  narrowed_to: Bounds? = none,
 }
+  claim @family.picks_among(@items.size)
+  claim if @upcoming is some(picks) { @family.has(picks) }
+  claim stands_for(@passed, @exact_position())
+
+  // It's within its bounds, and so is whatever it gives next.
+  claim @exact_start() <= @exact_position() <= @exact_end() <= @exact_total()
+  claim (@upcoming is none) == (@exact_position() == @exact_end())
+
+Cursor is Equal
 
 pub Cursor<T: Copy> is Iterator {
   // Returns the arrangement at the cursor and moves past it, or returns none at the end.
@@ -273,14 +254,6 @@ pub fn Cursor.share(self, index: Int, count: Int) -> Cursor<T> fails BadShare | 
   @narrowed(@bounds().share(index, count))
 }
 
-fn Cursor.narrowed(self, bounds: Bounds) -> Cursor<T> {
-  proved require bounds.end <= @exact_total()
-  claim result.is_range_of(self, bounds.start, bounds.end)
-
-  upcoming = if bounds.start < bounds.end { @family.at(bounds.start) } else { none }
-  Cursor { items: @items, family: @family, upcoming, passed: bounds.start, narrowed_to: bounds }
-}
-
 // Returns the position of an arrangement in the whole sequence, or none if it isn't there. A
 // combination or a subset may be in any order. `before` has to be the cursor's own comparison, and
 // consistent over the given items too, or the answer may be wrong.
@@ -315,252 +288,6 @@ pub fn Cursor.position_of(self, arrangement: [T], before: fn(T, T) -> Bool) -> I
   position
 }
 
-// How many steps a new cursor would take to get here, however many that is.
-pub spec fn Cursor.exact_position(self) -> Int {
-  if @upcoming is some(picks) { @family.exact_position(picks) } else { @exact_end() }
-}
-
-pub spec fn Cursor.exact_start(self) -> Int {
-  if @narrowed_to is some(bounds) { bounds.start } else { 0 }
-}
-
-pub spec fn Cursor.exact_end(self) -> Int {
-  if @narrowed_to is some(bounds) { bounds.end } else { @exact_total() }
-}
-
-// Whether it stands at 0, and has the whole sequence ahead of it.
-pub spec fn Cursor.is_new(self) -> Bool { @exact_position() == 0 and @narrowed_to is none }
-
-// Whether it's narrowed to this part of the other's sequence, and stands at the start of that.
-pub spec fn Cursor.is_range_of(self, other: Cursor<T>, start: Int, end: Int) -> Bool {
-  @has_sequence_of(other)
-    and @exact_start() == start
-    and @exact_end() == end
-    and @exact_position() == start
-}
-
-// The length of the whole sequence, however large it is.
-pub spec fn Cursor.exact_total(self) -> Int { @family.exact_total() }
-
-// Whether the sequence has this list at this position.
-pub spec fn Cursor.has_at(self, position: Int, list: [T]) -> Bool {
-  any picks: List<Int> {
-    @family.has_at(position, picks) and is_picked(@items, picks, list)
-  }
-}
-
-// Whether the list at this position has items equal to the given ones. They may be in any order in
-// a combination or a subset.
-pub spec fn Cursor.has_match_at(self, position: Int, given: [T], before: fn(T, T) -> Bool) -> Bool {
-  any picks: List<Int> {
-    @family.has_match(@items, picks, given, before) and @family.exact_position(picks) == position
-  }
-}
-
-// Whether this is the cursor's comparison, and it's consistent on the given items too.
-pub spec fn Cursor.can_look_up(self, given: [T], before: fn(T, T) -> Bool) -> Bool {
-  @family.can_search(@items, before) and is_consistent(@items + given, before)
-}
-
-pub spec fn Cursor.has_sequence_of(self, other: Cursor<T>) -> Bool {
-  identical(@items, other.items) and @family == other.family
-}
-
-pub spec fn Cursor.has_bounds_of(self, other: Cursor<T>) -> Bool {
-  @narrowed_to == other.narrowed_to
-}
-
-spec fn is_picked<T: Exact>(items: [T], picks: [Int], list: [T]) -> Bool {
-  list.size == picks.size and every slot, pick in picks {
-    0 <= pick < items.size and identical(list[slot], items[pick])
-  }
-}
-
-// Whether the order of the indexes is the order that `before` gives the items.
-pub spec fn Cursor.follows(self, before: fn(T, T) -> Bool) -> Bool {
-  @family.follows(@items, before)
-}
-
-// Nothing comes twice, or out of order. Judged by the user's own comparison, a list is strictly
-// before every later one in dictionary order.
-pub proof fn later_lists_are_greater<T: Copy>(
-  cursor: Cursor<T>,
-  before: fn(T, T) -> Bool,
-  a_position: Int,
-  a: [T],
-  b_position: Int,
-  b: [T],
-) {
-  require cursor.follows(before), a_position < b_position
-  require cursor.has_at(a_position, a), cursor.has_at(b_position, b)
-  claim is_dictionary_order(a, b, before)
-
-  prove every a_picks: List<Int> {
-    every b_picks: List<Int> {
-      if cursor.family.has_at(a_position, a_picks)
-          and is_picked(cursor.items, a_picks, a)
-          and cursor.family.has_at(b_position, b_picks)
-          and is_picked(cursor.items, b_picks, b) {
-        is_dictionary_order(a, b, before)
-      }
-    }
-  } by {
-    positions_follow_the_order(cursor.family, a_picks, b_picks)
-    slot = shared_length(a_picks, b_picks)
-    prove slot == a.size or precedes(a[slot], b[slot], before)
-  }
-}
-
-spec fn is_dictionary_order<T: Exact>(a: [T], b: [T], before: fn(T, T) -> Bool) -> Bool {
-  any slot in 0..min(a.size + 1, b.size) {
-    identical(a[..slot], b[..slot]) and (slot == a.size or precedes(a[slot], b[slot], before))
-  }
-}
-
-// In written order, the earlier of two tuples has the item that was written first, in the first
-// list where they differ.
-pub proof fn earlier_tuples_were_written_first<T: Copy>(
-  cursor: Cursor<T>,
-  lists: [List<T>],
-  before: fn(T, T) -> Bool,
-  a_position: Int,
-  a: [T],
-  b_position: Int,
-  b: [T],
-) {
-  require cursor.is_as_written(lists, before), every list in lists { is_consistent(list, before) }
-  require cursor.has_at(a_position, a), cursor.has_at(b_position, b), a_position < b_position
-  claim is_written_order(lists, a, b, before)
-
-  prove every a_picks: List<Int> {
-    every b_picks: List<Int> {
-      if cursor.family.has_at(a_position, a_picks)
-          and is_picked(cursor.items, a_picks, a)
-          and cursor.family.has_at(b_position, b_picks)
-          and is_picked(cursor.items, b_picks, b) {
-        is_written_order(lists, a, b, before)
-      }
-    }
-  } by {
-    positions_follow_the_order(cursor.family, a_picks, b_picks)
-    slot = shared_length(a_picks, b_picks)
-    if cursor.family is :product(spans, :written(_)) {
-      start = spans[slot].start
-      kept_items_stay_in_order(lists[slot], before, a_picks[slot] - start, b_picks[slot] - start)
-    }
-  }
-}
-
-spec fn is_written_order<T: Exact>(
-  lists: [List<T>],
-  a: [T],
-  b: [T],
-  before: fn(T, T) -> Bool,
-) -> Bool {
-  a.size == lists.size and b.size == lists.size and any slot in 0..lists.size {
-    identical(a[..slot], b[..slot]) and is_written_before(lists[slot], a[slot], b[slot], before)
-  }
-}
-
-// In written order, adding items to the end of the first list leaves each tuple at its position.
-pub proof fn a_longer_first_list_moves_nothing<T: Copy>(
-  cursor: Cursor<T>,
-  lists: [List<T>],
-  longer: Cursor<T>,
-  longer_lists: [List<T>],
-  before: fn(T, T) -> Bool,
-  position: Int,
-  tuple: [T],
-) {
-  require cursor.is_as_written(lists, before), longer.is_as_written(longer_lists, before)
-  require longer_lists.size == lists.size > 0, identical(lists[1..], longer_lists[1..])
-  require lists[0].size <= longer_lists[0].size,
-    identical(lists[0], longer_lists[0][..lists[0].size])
-  require every list in longer_lists { is_consistent(list, before) }
-  require cursor.has_at(position, tuple)
-  claim longer.has_at(position, tuple)
-
-  fewer_items_stay_consistent(lists[0], longer_lists[0], before)
-  more_items_come_last(lists[0], longer_lists[0], before)
-  if cursor.family is :product(spans, :written(_))
-      and longer.family is :product(longer_spans, :written(_)) {
-    prove every i, span in spans {
-      span.size() <= longer_spans[i].size()
-        and (i == 0 or span.size() == longer_spans[i].size())
-        and identical(
-          cursor.items[span.start..span.end],
-          longer.items[longer_spans[i].start..longer_spans[i].start + span.size()],
-        )
-    }
-
-    prove every picks: List<Int> {
-      if cursor.family.has_at(position, picks) and is_picked(cursor.items, picks, tuple) {
-        longer.has_at(position, tuple)
-      }
-    } by {
-      moved = range_list(0, spans.size).map(i => picks[i] - spans[i].start + longer_spans[i].start)
-      the_first_size_is_ignored(spans, picks, longer_spans, moved)
-      prove longer.family.has_at(position, moved) and is_picked(longer.items, moved, tuple)
-    }
-  }
-}
-
-// However two cursors got to a position, nothing can tell them apart.
-pub proof fn position_decides_the_cursor<T: Copy>(a: Cursor<T>, b: Cursor<T>) {
-  require a.has_sequence_of(b), a.has_bounds_of(b), a.exact_position() == b.exact_position()
-  claim identical(a, b)
-
-  if a.upcoming is some(picks) {
-    positions_follow_the_order(a.family, picks, b.upcoming else picks)
-  }
-}
-
-// A position has only one list.
-pub proof fn position_decides_the_list<T: Copy>(cursor: Cursor<T>, position: Int, a: [T], b: [T]) {
-  require cursor.has_at(position, a), cursor.has_at(position, b)
-  claim identical(a, b)
-
-  prove every a_picks: List<Int> {
-    every b_picks: List<Int> {
-      if cursor.family.has_at(position, a_picks) and cursor.family.has_at(position, b_picks) {
-        a_picks == b_picks
-      }
-    }
-  } by {
-    positions_follow_the_order(cursor.family, a_picks, b_picks)
-  }
-}
-
-// A list of the sequence is a match for itself, so a lookup can't miss it.
-pub proof fn own_lists_match<T: Copy>(
-  cursor: Cursor<T>,
-  position: Int,
-  list: [T],
-  before: fn(T, T) -> Bool,
-) {
-  require cursor.can_look_up([], before), cursor.has_at(position, list)
-  claim cursor.can_look_up(list, before) and cursor.has_match_at(position, list, before)
-}
-
-// The sequence has a list at each position that a lookup returns.
-pub proof fn matches_are_in_the_sequence<T: Copy>(
-  cursor: Cursor<T>,
-  position: Int,
-  given: [T],
-  before: fn(T, T) -> Bool,
-) {
-  require cursor.has_match_at(position, given, before)
-  claim 0 <= position < cursor.exact_total()
-
-  prove every picks: List<Int> {
-    if cursor.family.has(picks) {
-      0 <= cursor.family.exact_position(picks) < cursor.exact_total()
-    }
-  } by {
-    positions_follow_the_order(cursor.family, picks, picks)
-  }
-}
-
 // A place in a sequence of set partitions. It works as a Cursor does, but each arrangement is a
 // list of blocks.
 pub type PartitionCursor<T: Copy> {
@@ -583,45 +310,6 @@ pub type PartitionCursor<T: Copy> {
   }
 
 PartitionCursor is Equal
-
-// Returns a cursor over the distinct ways to split the items into blocks that aren't empty.
-//
-// The items are lined up with the rarest first, and otherwise in sorted order. Blocks are numbered
-// by their first items, and partitions come in the dictionary order of the items' block numbers,
-// each at the first place where it appears. So the first has one block, and the last has a block
-// for each item.
-pub fn partitions<T: Copy>(items: [T], before: fn(T, T) -> Bool) -> PartitionCursor<T> {
-  claim never panics
-  claim terminates
-  claim result.upcoming is some(deal) and is_first(result.runs, deal.block_of)
-  claim result.passed == 0 and result.narrowed_to is none
-  claim is_permutation(result.items, items)
-  claim is_dealing_order(items, before, result.items, result.runs)
-  claim if is_consistent(items, before) { result.runs.groups(result.items, before) }
-
-  (sorted, sorted_runs) = sort_into_runs(items, before)
-  (sources, runs) = rarest_first(sorted_runs)
-  lined_up = sources.map(source => sorted[source])
-  proof reordering_keeps_every_item(sorted, sources, lined_up)
-  upcoming = Deal.first(runs)
-  PartitionCursor { items: lined_up, runs, upcoming, passed: 0 }
-}
-
-// Whether `lined_up` has the items with the rarest first, and otherwise in sorted order.
-spec fn is_dealing_order<T: Copy>(
-  items: [T],
-  before: fn(T, T) -> Bool,
-  lined_up: [T],
-  runs: Runs,
-) -> Bool {
-  any sorted: List<T> {
-    any sorted_runs: Runs {
-      is_sorted_into(items, before, sorted, sorted_runs) and any sources: List<Int> {
-        is_rarest_first(sorted_runs, sources, runs) and is_picked(sorted, sources, lined_up)
-      }
-    }
-  }
-}
 
 pub PartitionCursor<T: Copy> is Iterator {
   // Returns the partition at the cursor and moves past it, or returns none at the end.
@@ -752,20 +440,6 @@ pub fn PartitionCursor.share(self, index: Int, count: Int) -> PartitionCursor<T>
   @narrowed(@bounds().share(index, count))
 }
 
-fn PartitionCursor.narrowed(self, bounds: Bounds) -> PartitionCursor<T> {
-  claim result.is_range_of(self, bounds.start, bounds.end)
-
-  target = if bounds.start < bounds.end { partition_counts.at(@runs, bounds.start) } else { none }
-  upcoming = target.map(block_of => Deal.of(@runs, block_of))
-  PartitionCursor {
-    items: @items,
-    runs: @runs,
-    upcoming,
-    passed: bounds.start,
-    narrowed_to: bounds,
-  }
-}
-
 // Returns the position of a partition in the whole sequence, or none if it isn't there. The blocks
 // and their items may be in any order. `before` has to be the cursor's own comparison, and
 // consistent over the given items too, or the answer may be wrong.
@@ -778,12 +452,66 @@ pub fn PartitionCursor.position_of(self, blocks: [List<T>], before: fn(T, T) -> 
   position
 }
 
-// Whether it's narrowed to this part of the other's sequence, and tells `start` as its position.
-spec fn PartitionCursor.is_range_of(self, other: PartitionCursor<T>, start: Int, end: Int) -> Bool {
-  identical(@items, other.items)
-    and @runs == other.runs
-    and @passed == start
-    and @narrowed_to is some(bounds)
-    and bounds.start == start
-    and bounds.end == end
+// The positions from `start` up to, but not including, `end`.
+pub type Bounds = positions.Bounds
+
+// A total or a position is more than an Int can hold.
+pub data Overflow {}
+
+Overflow is Shown {
+  fn text(self) -> Text { "there are more than {Int.max_value()} arrangements" }
+}
+
+// A jump was to a position outside the cursor's bounds.
+pub data OutOfRange { position: Int }
+
+OutOfRange is Shown {
+  fn text(self) -> Text { "position {@position} is outside the cursor's bounds" }
+}
+
+// A range ended before it started, or wasn't within the cursor's bounds.
+pub data BadRange { start: Int, end: Int }
+
+BadRange is Shown {
+  fn text(self) -> Text {
+    "{@start} to {@end} isn't a range within the cursor's bounds"
+  }
+}
+
+// There were to be no shares, or `index` wasn't one of them.
+pub data BadShare { index: Int, count: Int }
+
+BadShare is Shown {
+  fn text(self) -> Text { "there is no share {@index} of {@count}, counting from 0" }
+}
+
+fn cursor_at_start<T: Copy>(take items: List<T>, take family: Family) -> Cursor<T> {
+  proved require family.picks_among(items.size)
+  claim identical(result.items, items) and result.family == family and result.is_new()
+
+  upcoming = family.first()
+  proof if upcoming is some(picks) { positions_follow_the_order(family, picks, picks) }
+  Cursor { items, family, upcoming, passed: 0 }
+}
+
+fn Cursor.narrowed(self, bounds: Bounds) -> Cursor<T> {
+  proved require bounds.end <= @exact_total()
+  claim result.is_range_of(self, bounds.start, bounds.end)
+
+  upcoming = if bounds.start < bounds.end { @family.at(bounds.start) } else { none }
+  Cursor { items: @items, family: @family, upcoming, passed: bounds.start, narrowed_to: bounds }
+}
+
+fn PartitionCursor.narrowed(self, bounds: Bounds) -> PartitionCursor<T> {
+  claim result.is_range_of(self, bounds.start, bounds.end)
+
+  target = if bounds.start < bounds.end { partition_counts.at(@runs, bounds.start) } else { none }
+  upcoming = target.map(block_of => Deal.of(@runs, block_of))
+  PartitionCursor {
+    items: @items,
+    runs: @runs,
+    upcoming,
+    passed: bounds.start,
+    narrowed_to: bounds,
+  }
 }
