@@ -12,7 +12,7 @@ pub module
 
 part orders/proofs/cursor_terms, orders/proofs/cursor_lemmas
 
-import ./orders/bounds as positions { allows, ends_at, widest }
+import ./orders/bounds as positions
 import ./orders/comparison { fewer_items_stay_consistent, is_consistent, precedes }
 import ./orders/counts { stands_for }
 import ./orders/dictionary_order { shared_length }
@@ -25,6 +25,7 @@ import ./orders/product_lists {
   has_sorted_choices_of, has_written_choices_of, is_written_before, join_lists,
   kept_items_stay_in_order, more_items_come_last,
 }
+import ./orders/progress { Progress }
 import ./orders/reordering { reordering_keeps_every_item }
 import ./orders/runs { Runs, is_rarest_first, is_sorted_into, rarest_first, sort_into_runs }
 
@@ -114,7 +115,7 @@ pub fn partitions<T: Copy>(items: [T], before: fn(T, T) -> Bool) -> PartitionCur
   claim never panics
   claim terminates
   claim result.upcoming is some(deal) and is_first(result.runs, deal.block_of)
-  claim result.passed == 0 and result.narrowed_to is none
+  claim result.progress.passed == 0 and result.progress.narrowed_to is none
   claim is_permutation(result.items, items)
   claim is_dealing_order(items, before, result.items, result.runs)
   claim if is_consistent(items, before) { result.runs.groups(result.items, before) }
@@ -124,7 +125,7 @@ pub fn partitions<T: Copy>(items: [T], before: fn(T, T) -> Bool) -> PartitionCur
   lined_up = sources.map(source => sorted[source])
   proof reordering_keeps_every_item(sorted, sources, lined_up)
   upcoming = Deal.first(runs)
-  PartitionCursor { items: lined_up, runs, upcoming, passed: 0 }
+  PartitionCursor { items: lined_up, runs, upcoming, progress: Progress.new() }
 }
 
 // A place in a sequence of lists. A copy of a cursor moves independently of the original.
@@ -133,13 +134,11 @@ pub type Cursor<T: Copy> {
   family: Family,
   // The indexes in `items` of the arrangement that comes next, or none at the end.
   upcoming: List<Int>?,
-  // How many arrangements come before that one, or none if that overflows.
-  passed: Int?,
-  narrowed_to: Bounds? = none,
+  progress: Progress,
 }
   claim @family.picks_among(@items.size)
   claim if @upcoming is some(picks) { @family.has(picks) }
-  claim stands_for(@passed, @exact_position())
+  claim stands_for(@progress.passed, @exact_position())
 
   // It's within its bounds, and so is whatever it gives next.
   claim @exact_start() <= @exact_position() <= @exact_end() <= @exact_total()
@@ -164,8 +163,8 @@ pub Cursor<T: Copy> is Iterator {
     edit picks = try @upcoming
     proof positions_follow_the_order(@family, picks, picks)
     arrangement = picks.map(i => @items[i])
-    @passed = @passed?.checked_add(1)
-    if ends_at(@narrowed_to, @passed) or not @family.advance(edit picks) { @upcoming = none }
+    @progress.step()
+    if @progress.is_cut_off() or not @family.advance(edit picks) { @upcoming = none }
     arrangement
   }
 }
@@ -187,7 +186,7 @@ pub fn Cursor.position(self) -> Int fails Overflow {
   claim fails == (@exact_position() > Int.max_value())
   claim if succeeds { result == @exact_position() }
 
-  @passed else fail Overflow {}
+  @progress.position()
 }
 
 // Moves the cursor to where a new one would be after `position` steps, so a jump to the end of
@@ -200,12 +199,7 @@ pub fn Cursor.jump_to(edit self, position: Int) fails OutOfRange {
   claim if succeeds { @exact_position() == position }
   claim if fails { identical(self, old self) }
 
-  if not allows(@narrowed_to, position) { fail OutOfRange { position } }
-  target = @family.at(position)
-  proof if target is some(picks) { positions_follow_the_order(@family, picks, picks) }
-  if target is none and @family.total() != position { fail OutOfRange { position } }
-  @upcoming = if ends_at(@narrowed_to, position) { none } else { target }
-  @passed = position
+  @upcoming = @progress.jump_to(position, target => @family.at(target), () => @family.total())
 }
 
 // Returns the positions that the cursor keeps to, which are 0 and the total if it was never
@@ -218,7 +212,7 @@ pub fn Cursor.bounds(self) -> Bounds fails Overflow {
     result.start == @exact_start() and result.end == @exact_end()
   }
 
-  @narrowed_to else Bounds { start: 0, end: @total() }
+  @progress.bounds(() => @family.total())
 }
 
 // Returns a cursor that stands at `start` and finishes at `end`, which have to be within this one's
@@ -229,9 +223,7 @@ pub fn Cursor.range(self, start: Int, end: Int) -> Cursor<T> fails BadRange {
   claim succeeds == (@exact_start() <= start <= end <= @exact_end())
   claim if succeeds { result.is_range_of(self, start, end) }
 
-  outer = @bounds() catch _ { widest }
-  if not outer.has_range(start, end) { fail BadRange { start, end } }
-  @narrowed(Bounds { start, end })
+  @narrowed(@progress.range(start, end, () => @family.total()))
 }
 
 // Returns one of `count` consecutive ranges that fill this cursor's bounds, counting from 0. Their
@@ -243,15 +235,14 @@ pub fn Cursor.share(self, index: Int, count: Int) -> Cursor<T> fails BadShare | 
     fails BadShare
   } else if @bounds() returns whole {
     succeeds
-      and result.narrowed_to is some(part)
+      and result.progress.narrowed_to is some(part)
       and part.is_share_of(whole, index, count)
       and result.is_range_of(self, part.start, part.end)
   } else {
     fails Overflow
   }
 
-  if not (0 <= index < count) { fail BadShare { index, count } }
-  @narrowed(@bounds().share(index, count))
+  @narrowed(@progress.share(index, count, () => @family.total()))
 }
 
 // Returns the position of an arrangement in the whole sequence, or none if it isn't there. A
@@ -295,16 +286,14 @@ pub type PartitionCursor<T: Copy> {
   runs: Runs,
   // The partition that comes next, or none at the end.
   upcoming: Deal?,
-  // How many partitions come before that one, or none if that overflows.
-  passed: Int?,
-  narrowed_to: Bounds? = none,
+  progress: Progress,
 }
   claim @items.size == @runs.ends.size
   claim if @upcoming is some(deal) { deal.is_complete(@runs) }
 
   // If it's narrowed, it's within its bounds, and so is whatever it gives next.
-  claim if @narrowed_to is some(bounds) {
-    @passed is some(position)
+  claim if @progress.narrowed_to is some(bounds) {
+    @progress.passed is some(position)
       and bounds.start <= position <= bounds.end
       and (position < bounds.end or @upcoming is none)
   }
@@ -316,29 +305,32 @@ pub PartitionCursor<T: Copy> is Iterator {
   fn next(edit self) -> List<List<T>>? {
     claim never panics
     claim terminates
-    claim identical(@items, old @items) and @runs == old @runs and @narrowed_to == old @narrowed_to
+    claim identical(@items, old @items)
+      and @runs == old @runs
+      and @progress.narrowed_to == old @progress.narrowed_to
     claim if old @upcoming is some(from) {
       result is some(given)
         and is_dealt_into(@items, from.block_of, given)
         and if @upcoming is some(to) {
           is_next(@runs, from.block_of, to.block_of)
         } else {
-          is_last(@runs, from.block_of) or (@narrowed_to is some(bounds) and @passed == bounds.end)
+          is_last(@runs, from.block_of)
+            or (@progress.narrowed_to is some(bounds) and @progress.passed == bounds.end)
         }
     } else {
       result is none and @upcoming is none
     }
 
-    claim if old @passed is some(from) {
-      stands_for(@passed, from + Int(result is not none))
+    claim if old @progress.passed is some(from) {
+      stands_for(@progress.passed, from + Int(result is not none))
     } else {
-      @passed is none
+      @progress.passed is none
     }
 
     edit deal = try @upcoming
     blocks = deal.arrange(@items)
-    @passed = @passed?.checked_add(1)
-    if ends_at(@narrowed_to, @passed) or not deal.advance(@runs) { @upcoming = none }
+    @progress.step()
+    if @progress.is_cut_off() or not deal.advance(@runs) { @upcoming = none }
     blocks
   }
 }
@@ -355,9 +347,9 @@ pub fn PartitionCursor.total(self) -> Int fails Overflow {
 pub fn PartitionCursor.position(self) -> Int fails Overflow {
   claim never panics
   claim terminates
-  claim if succeeds { @passed == result } else { @passed is none }
+  claim if succeeds { @progress.passed == result } else { @progress.passed is none }
 
-  @passed else fail Overflow {}
+  @progress.position()
 }
 
 // Moves the cursor to where a new one would be after `position` steps, so a jump to the end of
@@ -367,23 +359,24 @@ pub fn PartitionCursor.jump_to(edit self, position: Int) fails OutOfRange {
   claim terminates
   claim succeeds
     == (0 <= position <= ((old self).total() catch _ { Int.max_value() })
-      and if @narrowed_to is some(bounds) { bounds.start <= position <= bounds.end })
+      and if @progress.narrowed_to is some(bounds) { bounds.start <= position <= bounds.end })
   claim if succeeds {
     (@upcoming is none)
       == (((old self).total() returns total and total == position)
-        or (@narrowed_to is some(bounds) and bounds.end == position))
+        or (@progress.narrowed_to is some(bounds) and bounds.end == position))
   }
 
-  claim if succeeds { @passed == position }
-  claim identical(@items, old @items) and @runs == old @runs and @narrowed_to == old @narrowed_to
+  claim if succeeds { @progress.passed == position }
+  claim identical(@items, old @items)
+    and @runs == old @runs
+    and @progress.narrowed_to == old @progress.narrowed_to
   claim if fails { identical(self, old self) }
 
-  if not allows(@narrowed_to, position) { fail OutOfRange { position } }
-  target = partition_counts.at(@runs, position)
-  if target is none and partition_counts.total(@runs) != position { fail OutOfRange { position } }
-  deal = target.map(block_of => Deal.of(@runs, block_of))
-  @upcoming = if ends_at(@narrowed_to, position) { none } else { deal }
-  @passed = position
+  @upcoming = @progress.jump_to(
+    position,
+    target => deal_at(@runs, target),
+    () => partition_counts.total(@runs),
+  )
 }
 
 // Returns the positions that the cursor keeps to, which are 0 and the total if it was never
@@ -391,7 +384,7 @@ pub fn PartitionCursor.jump_to(edit self, position: Int) fails OutOfRange {
 pub fn PartitionCursor.bounds(self) -> Bounds fails Overflow {
   claim never panics except ["deep recursion"]
   claim terminates
-  claim if @narrowed_to is some(bounds) {
+  claim if @progress.narrowed_to is some(bounds) {
     succeeds and result == bounds
   } else if @total() returns total {
     succeeds and result.start == 0 and result.end == total
@@ -399,7 +392,7 @@ pub fn PartitionCursor.bounds(self) -> Bounds fails Overflow {
     fails Overflow
   }
 
-  @narrowed_to else Bounds { start: 0, end: @total() }
+  @progress.bounds(() => partition_counts.total(@runs))
 }
 
 // Returns a cursor that stands at `start` and finishes at `end`, which have to be within this one's
@@ -415,9 +408,7 @@ pub fn PartitionCursor.range(self, start: Int, end: Int) -> PartitionCursor<T> f
 
   claim if succeeds { result.is_range_of(self, start, end) }
 
-  outer = @bounds() catch _ { widest }
-  if not outer.has_range(start, end) { fail BadRange { start, end } }
-  @narrowed(Bounds { start, end })
+  @narrowed(@progress.range(start, end, () => partition_counts.total(@runs)))
 }
 
 // Returns one of `count` consecutive ranges that fill this cursor's bounds, counting from 0. Their
@@ -429,15 +420,14 @@ pub fn PartitionCursor.share(self, index: Int, count: Int) -> PartitionCursor<T>
     fails BadShare
   } else if @bounds() returns whole {
     succeeds
-      and result.narrowed_to is some(part)
+      and result.progress.narrowed_to is some(part)
       and part.is_share_of(whole, index, count)
       and result.is_range_of(self, part.start, part.end)
   } else {
     fails Overflow
   }
 
-  if not (0 <= index < count) { fail BadShare { index, count } }
-  @narrowed(@bounds().share(index, count))
+  @narrowed(@progress.share(index, count, () => partition_counts.total(@runs)))
 }
 
 // Returns the position of a partition in the whole sequence, or none if it isn't there. The blocks
@@ -491,27 +481,27 @@ fn cursor_at_start<T: Copy>(take items: List<T>, take family: Family) -> Cursor<
 
   upcoming = family.first()
   proof if upcoming is some(picks) { positions_follow_the_order(family, picks, picks) }
-  Cursor { items, family, upcoming, passed: 0 }
+  Cursor { items, family, upcoming, progress: Progress.new() }
 }
 
 fn Cursor.narrowed(self, bounds: Bounds) -> Cursor<T> {
   proved require bounds.end <= @exact_total()
   claim result.is_range_of(self, bounds.start, bounds.end)
 
-  upcoming = if bounds.start < bounds.end { @family.at(bounds.start) } else { none }
-  Cursor { items: @items, family: @family, upcoming, passed: bounds.start, narrowed_to: bounds }
+  progress = Progress.at_start_of(bounds)
+  upcoming = if progress.is_cut_off() { none } else { @family.at(bounds.start) }
+  Cursor { items: @items, family: @family, upcoming, progress }
 }
 
 fn PartitionCursor.narrowed(self, bounds: Bounds) -> PartitionCursor<T> {
   claim result.is_range_of(self, bounds.start, bounds.end)
 
-  target = if bounds.start < bounds.end { partition_counts.at(@runs, bounds.start) } else { none }
-  upcoming = target.map(block_of => Deal.of(@runs, block_of))
-  PartitionCursor {
-    items: @items,
-    runs: @runs,
-    upcoming,
-    passed: bounds.start,
-    narrowed_to: bounds,
-  }
+  progress = Progress.at_start_of(bounds)
+  upcoming = if progress.is_cut_off() { none } else { deal_at(@runs, bounds.start) }
+  PartitionCursor { items: @items, runs: @runs, upcoming, progress }
+}
+
+// Returns the partition at `position`, or none if there are too few.
+fn deal_at(runs: Runs, position: Int) -> Deal? {
+  partition_counts.at(runs, position).map(block_of => Deal.of(runs, block_of))
 }

@@ -9,15 +9,15 @@ pub spec fn Cursor.exact_position(self) -> Int {
 }
 
 pub spec fn Cursor.exact_start(self) -> Int {
-  if @narrowed_to is some(bounds) { bounds.start } else { 0 }
+  if @progress.narrowed_to is some(bounds) { bounds.start } else { 0 }
 }
 
 pub spec fn Cursor.exact_end(self) -> Int {
-  if @narrowed_to is some(bounds) { bounds.end } else { @exact_total() }
+  if @progress.narrowed_to is some(bounds) { bounds.end } else { @exact_total() }
 }
 
 // Whether it stands at 0, and has the whole sequence ahead of it.
-pub spec fn Cursor.is_new(self) -> Bool { @exact_position() == 0 and @narrowed_to is none }
+pub spec fn Cursor.is_new(self) -> Bool { @exact_position() == 0 and @progress.narrowed_to is none }
 
 // Whether it's narrowed to this part of the other's sequence, and stands at the start of that.
 pub spec fn Cursor.is_range_of(self, other: Cursor<T>, start: Int, end: Int) -> Bool {
@@ -55,7 +55,7 @@ pub spec fn Cursor.has_sequence_of(self, other: Cursor<T>) -> Bool {
 }
 
 pub spec fn Cursor.has_bounds_of(self, other: Cursor<T>) -> Bool {
-  @narrowed_to == other.narrowed_to
+  @progress.narrowed_to == other.progress.narrowed_to
 }
 
 spec fn is_picked<T: Exact>(items: [T], picks: [Int], list: [T]) -> Bool {
@@ -95,8 +95,8 @@ spec fn is_dealing_order<T: Copy>(
 spec fn PartitionCursor.is_range_of(self, other: PartitionCursor<T>, start: Int, end: Int) -> Bool {
   identical(@items, other.items)
     and @runs == other.runs
-    and @passed == start
-    and @narrowed_to is some(bounds)
+    and @progress.passed == start
+    and @progress.narrowed_to is some(bounds)
     and bounds.start == start
     and bounds.end == end
 }
