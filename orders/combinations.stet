@@ -30,10 +30,13 @@ pub fn advance(runs: Runs, edit picks: [Int]) -> Bool {
     is_combination(runs, size, picks) and exact_position(runs, size, picks) == next
   }
 
+  // The claims above say nothing of picks that `is_subset` leaves out, or of what a last call
+  // leaves. These add that any selection stays one, and that a step from any picks goes forward.
   claim if is_selection(runs, old picks) { is_selection(runs, picks) }
   claim if result { is_later(runs, old picks, picks) }
 
-  // No combination is skipped.
+  // No combination is skipped, whichever of the equal items it takes. Positions only count what
+  // `is_subset` allows, so they wouldn't show it if that left one out.
   claim every other: List<Int> {
     if other.size == picks.size and is_selection(runs, other) and is_later(runs, old picks, other) {
       result and not has_lower_indexes(other, picks)

@@ -25,10 +25,12 @@ pub fn advance(runs: Runs, edit picks: [Int]) -> Bool {
     is_ordering(runs, picks) and exact_position(runs, picks) == next
   }
 
+  // The claims above say nothing of picks that aren't an ordering, or of what a last call leaves.
+  // These add that no pick is ever lost, and that a step from any picks goes forward.
   claim is_permutation(picks, old picks)
   claim if result { is_later(runs, old picks, picks) }
 
-  // It only stops once no item has a greater one after it.
+  // This says where it stops without counting: once no item has a greater one after it.
   claim if not result {
     every slot in 1..picks.size { (old picks)[slot] < runs.ends[(old picks)[slot - 1]] }
   }

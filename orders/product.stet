@@ -47,11 +47,7 @@ pub fn advance(spans: [Span], edit picks: [Int]) -> Bool {
 
 // Returns the number of tuples, or none if it overflows.
 pub fn total(spans: [Span]) -> Int? {
-  claim if result is some(count) {
-    count == exact_total(spans)
-  } else {
-    exact_total(spans) > Int.max_value()
-  }
+  claim stands_for(result, exact_total(spans))
 
   // This comes first, since the spans before an empty one may overflow.
   if has_empty(spans) { return 0 }

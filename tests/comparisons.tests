@@ -30,7 +30,9 @@ test "seven items in a random order match brute force" (ranks: [Rank; 7]) {
 }
 
 test "a comparison written with <= gives every sequence just as < does" {
-  for hand in hands_in_every_order(4) { expect_brute_force(hand, (a, b) => a.rank <= b.rank) }
+  for hand in hands_in_every_order(4) + [cards([2, 1, 2, 1, 3])] {
+    expect_brute_force(hand, (a, b) => a.rank <= b.rank)
+  }
 }
 
 // Long lists are sorted by another algorithm than short ones.

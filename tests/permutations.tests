@@ -1,5 +1,5 @@
 import combinatorics { Overflow, permutations }
-import ./brute_force { by_rank, cards, hands }
+import ./brute_force { by_rank, hands }
 import ./checks {
   Position, arrangement_at, ascending, expect_sequence, expect_step_matches_jump, last_position,
   numbers,
@@ -14,11 +14,6 @@ test "permutations match brute force" {
   for hand in hands(6) {
     expect_sequence(permutations(hand, by_rank), brute_force.permutations(hand))
   }
-}
-
-test "a comparison written with <= finds the same ties" {
-  hand = cards([2, 1, 2, 1, 3])
-  expect permutations(hand, (a, b) => a.rank <= b.rank) == permutations(hand, by_rank)
 }
 
 test "a copy of a cursor moves by itself" {
