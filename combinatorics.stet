@@ -200,6 +200,9 @@ pub fn Cursor.jump_to(edit self, position: Int) fails OutOfRange {
   claim if fails { identical(self, old self) }
 
   @upcoming = @progress.jump_to(position, target => @family.at(target), () => @family.total())
+
+  // Without this step, it takes a long search to show that the cursor is within its bounds.
+  proof if @upcoming is some(picks) { positions_follow_the_order(@family, picks, picks) }
 }
 
 // Returns the positions that the cursor keeps to, which are 0 and the total if it was never

@@ -201,8 +201,7 @@ fn find_sorted_choice<T: Copy>(choices: [T], item: T, before: fn(T, T) -> Bool) 
   found
 }
 
-// Returns the index of the choice that equals `item`. `offsets` has their indexes in sorted
-// offsets.
+// Returns the index of the choice that equals `item`. `offsets` has their indexes in sorted order.
 fn find_written_choice<T: Copy>(
   choices: [T],
   offsets: [Int],
