@@ -18,11 +18,9 @@ None.
 12. README.md's examples work as shown.
 
 ## Other rules
-- A comparison written with `<=` means the same as one written with `<`.
 - A comparison that contradicts itself gives an unspecified order and unspecified ties, so a product or a combination may never offer some item, and rules 10 and 11 don't apply. Each permutation and partition still has every item, and totals, positions, jumps, ranges and shares still agree with the steps.
 - Rule 9 only applies to a lookup whose comparison is the cursor's own, and is consistent over what's looked up too.
 - The comparison is only called while a cursor is made, and during a lookup.
 - A product's lookup never goes through a whole list, in either order.
-- A range or a jump near the start of the partitions may cost a count, even where stepping there would be quick.
 - An arrangement that the sequence doesn't have is absent, even if it starts as one whose position overflows does.
 - `==` tells a narrowed cursor from one that was never narrowed, even if its range is the whole sequence. It also tells a product in written order from a sorted one, even if the lists were written sorted.
