@@ -141,7 +141,7 @@ The exception is partitions of a few dozen items or more, in which several repea
 Stepping is proved for every sequence. Counting, jumping, sharing and looking up are proved for all but partitions. The lists below say just what that covers.
 
 These limits apply to all of it:
-- Your comparison has to be as "Comparisons" says.
+- The rules about order, equal items, distinct arrangements and lookups assume what "Comparisons" asks of you.
 - "Always ends" and "never panics" assume that your comparison ends and doesn't panic, and that memory doesn't run out.
 - The algorithms work on indexes, so their proofs don't depend on your items. The code that compares and copies items is proved for Int items, with a comparison that has no effects. Other types use the same code.
 
