@@ -129,6 +129,7 @@ fn distinct_as_written<T: Copy>(items: [T], before: fn(T, T) -> Bool) -> (List<T
 
   // Each kept item came from one of the sources, so the order leaves none out.
   prove every at in 0..kept.size { order.has(at) } by {
+    // The order has it at the rank of its source.
     if sources.find(came_from[at]) is some(rank) { prove order[rank] == at }
   }
 
